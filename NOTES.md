@@ -1,0 +1,23 @@
+# Notes
+
+## Open questions
+- **What is an extra's price when several are ordered?** Extras affect each other: two may share a
+  larger filler, or need one only together. Each is priced alone against the base line. The offer
+  says so, and also prices all of them together. Any other selection needs an offer of its own.
+- **What can be an extra?** Taken to be a station that the order marks as optional, since that is
+  what can require adapters and larger models. Spare parts and services aren't quoted.
+- **Which output is promised?** The customer's target. What the line could do at most is shown on
+  the technical sheet, and isn't promised.
+- **What has to match at a connection?** SPEC.md names only heights. They have to be equal to the
+  millimeter. A catalog may also name a transfer, such as "single-lane", which has to be equal too.
+- **Should the documents be in German, or show VAT?** They're in English, with net prices in euros.
+
+## Rules that must always hold
+1. Every machine in my line fits the next one: the same height and the same transfer.
+2. The output that I'm promised is never more than any machine can support, after its own rejects
+   and all later ones.
+3. An extra's price is exactly what it changes in my total, with every adapter and larger model.
+4. The machine that's shown as limiting the output is the one that does.
+5. I get the stations that I asked for, in my order, as the cheapest line that the catalog allows,
+   and I'm only refused if it allows none.
+6. A pack is written whole or not at all, and never replaces an earlier one.

@@ -7,7 +7,7 @@ pub type Flow = Int where 0 <= it <= 1_000_000_000
 // A capacity or a target, which is never zero.
 pub type Speed = Flow where it >= 1
 
-type Percent = Decimal(2)
+pub type Percent = Decimal(2)
 pub type RejectRate = Percent where 0 <= it < 100
 
 // 100 %, in the units of a RejectRate.

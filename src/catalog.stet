@@ -1,0 +1,77 @@
+// What the machine builder sells. These types are also the format of the catalog's JSON file.
+import format
+import json { Json }
+import ./flow { RejectRate, Speed }
+
+pub type Name = Text where not it.is_blank(), "can't be blank"
+
+// The upper bounds are far beyond any real machine, and keep the arithmetic in range.
+pub type Eur = Decimal(2)
+pub type Price = Eur where 0 <= it <= 100_000_000
+pub type Millimeters = Int where 0 <= it <= 20_000
+pub type Quantity = Decimal(3)
+pub type Consumption = Quantity where 0 <= it <= 1_000_000
+
+const default_transfer = "single-lane"
+
+// A machine's inlet or outlet. `transfer` says how products cross it, as in "multi-lane".
+pub data Connection { height_mm: Millimeters, transfer: Name = default_transfer }
+
+pub data Utilities {
+  power_kw: Consumption,
+  air_nl_per_min: Consumption = 0,
+  water_l_per_hour: Consumption = 0,
+}
+
+// What models and connectors have in common.
+pub data Article {
+  id: Name,
+  name: Name,
+  price_eur: Price,
+  capacity_per_hour: Map<Text, Speed>,  // The most that it takes in, for each product it handles.
+  utilities: Utilities,
+}
+
+// A machine that can be one station of a line.
+pub data Model {
+  article: format.Flat<Article>,
+  station: Name,
+  reject_percent: RejectRate,
+  inlet: Connection,
+  outlet: Connection,
+}
+
+pub type ConnectorKind = conveyor | adapter
+
+// Equipment that goes between stations. It rejects nothing, can stand at any height, and can be set
+// to any rise or drop up to its limits.
+pub data Connector {
+  article: format.Flat<Article>,
+  kind: ConnectorKind,
+  max_rise_mm: Millimeters = 0,
+  max_drop_mm: Millimeters = 0,
+  inlet_transfer: Name = default_transfer,
+  outlet_transfer: Name = default_transfer,
+}
+
+pub data Catalog { supplier: Name, models: List<Model>, connectors: List<Connector> = [] }
+
+Catalog is Json
+
+pub data RepeatedId { id: Text }
+
+pub fn Article.capacity(self, product: Str) -> Speed? { @capacity_per_hour.get(product) }
+
+pub fn parse(source: [u8]) -> Catalog {
+  catalog = json.decode_strict<Catalog>(source)
+  ids = catalog.models.map(model => model.article.value.id)
+    + catalog.connectors.map(connector => connector.article.value.id)
+
+  var seen = Set<Text>()
+  for id in ids {
+    if seen.has(id) { fail RepeatedId { id } }
+    seen.add(id)
+  }
+
+  catalog
+}

@@ -1,0 +1,34 @@
+const example: Str = embed "../examples/catalog.json"
+
+test "reads the example catalog" {
+  catalog = parse(example)
+  filler = catalog.models[2]
+  expect filler.station == "filler" and filler.reject_percent == 0.8
+  expect filler.inlet == Connection { height_mm: 1100, transfer: "single-lane" }
+  expect filler.article.value.price_eur == 186_000
+  expect filler.article.value.capacity("Glass 0.7 l") == 8_000
+  expect filler.article.value.capacity("Cans") is none
+  expect catalog.connectors[3].outlet_transfer == "multi-lane"
+}
+
+table Mistake    | right: Str              | wrong: Str              | path: Str {
+  rejects_all    | `"reject_percent": 0.8` | `"reject_percent": 100` | "models[2].reject_percent"
+  negative_price | `"price_eur": 48000`    | `"price_eur": -1`       | "models[0].price_eur"
+  part_of_a_cent | `"price_eur": 850`      | `"price_eur": 850.005`  | "connectors[0].price_eur"
+  underground    | `"height_mm": 930`      | `"height_mm": -1`       | "models[10].outlet.height_mm"
+  blank_id       | `"RS-14"`               | `" "`                   | "models[0].id"
+  misspelled     | `"outlet_transfer"`     | `"outlet_transfers"`    | "connectors[3].outlet_transfers"
+}
+
+test "a mistake is refused with its place" {
+  mistake = each(Mistake.all)
+  _ = parse(example.replace(mistake.right, mistake.wrong)) catch json.Error(e) {
+    expect e.path == mistake.path
+    return
+  }
+
+  expect false
+}
+
+expect parse(example.replace("12400", "0")) fails json.Error { .. }
+expect parse(example.replace("TP-30", "RS-14")) fails RepeatedId { id: "RS-14" }

@@ -1,0 +1,38 @@
+import ./catalog
+
+const example: Str = embed "../examples/catalog.json"
+
+fn at(height_mm: Millimeters) -> Connection { Connection { height_mm } }
+fn lanes(height_mm: Millimeters) -> Connection { Connection { height_mm, transfer: "multi-lane" } }
+
+fn chain(from: Connection, to: Connection, flow: Flow = 1, product: Str = "PET 0.5 l") -> Text? {
+  connectors = (catalog.parse(example) catch _ { panic("the example is valid") }).connectors
+  machines = try cheapest(connectors, product, flow, from, to)
+  machines.map(machine => machine.id).sorted().join(" ")
+}
+
+test "matching neighbors need nothing" { expect chain(at(900), at(900)) == "" }
+
+test "a plate only leads down, and only so far" {
+  expect chain(at(930), at(900)) == "TP-30"
+  expect chain(at(931), at(900)) == "TP-30 TP-30"
+  expect chain(at(900), at(901)) == "IC-150"
+}
+
+test "short conveyors are chained until a long one is cheaper" {
+  expect chain(at(900), at(1200)) == "IC-150 IC-150"
+  expect chain(at(900), at(1201)) == "IC-400"
+}
+
+test "a connector has to carry the flow and the product" {
+  expect chain(at(900), at(1000), 16_000) == "IC-150"
+  expect chain(at(900), at(1000), 16_001) == "IC-400"
+  expect chain(at(900), at(1000), 28_001) is none
+  expect chain(at(900), at(1000), product: "Cans") is none
+}
+
+test "an adapter changes the transfer, in one direction" {
+  expect chain(at(900), lanes(900)) == "LD-3"
+  expect chain(at(900), lanes(1000)) == "IC-150 LD-3"
+  expect chain(lanes(900), at(900)) is none
+}

@@ -1,0 +1,180 @@
+// Sizes a line backward from the required output, and picks the cheapest line as a whole.
+//
+// Taking the cheapest model at each station wouldn't do. Its rejects can force a larger model
+// upstream, or leave none that's fast enough, and its heights can call for a costly conveyor.
+import ./bridge
+import ./catalog { Catalog, Connection, Connector, Eur }
+import ./flow { Flow, Speed, good_output, required_intake }
+import ./line { Line, Machine }
+
+// Why the catalog allows no line.
+pub type NoLine =
+  | unknown_station(station: Text)
+  | wrong_product(station: Text, product: Text)
+  | too_slow(station: Text, needed: Flow, best: Flow)
+  | no_connection(from: Text, to: Text)
+
+pub fn NoLine.message(self) -> Text {
+  match self {
+    :unknown_station(station) => "the catalog has no station \"{station}\""
+    :wrong_product(station, product) => "no {station} in the catalog handles \"{product}\""
+    :too_slow(station, needed, best) => "the {station} has to put out {needed} good products per hour, and the best model gives {best}"
+    :no_connection(from, to) =>
+      "no conveyors or adapters join the {from} to the {to} for this product and speed"
+  }
+}
+
+// Returns the models of a station that handle the product.
+fn candidates(catalog: Catalog, station: Str, product: Str) -> List<Machine> {
+  models = catalog.models.filter(model => model.station == station)
+  if models.is_empty() { fail NoLine.unknown_station(station) }
+
+  machines = models.filter_map(model => {
+    article = model.article.value
+    some(Machine {
+      role: :station(station),
+      id: article.id,
+      name: article.name,
+      price: article.price_eur,
+      capacity: try article.capacity(product),
+      rejects: model.reject_percent,
+      inlet: model.inlet,
+      outlet: model.outlet,
+      utilities: article.utilities,
+    })
+  })
+
+  if machines.is_empty() { fail NoLine.wrong_product(station, product) }
+  machines
+}
+
+// Remembers what each gap costs to bridge. A flow matters only by which connectors can carry it,
+// and since a higher flow only rules more of them out, their count says which those are.
+type BridgePrices {
+  connectors: [Connector],
+  product: Str,
+  known: Map<(Connection, Connection, Int), Eur?> = Map(),
+}
+
+fn BridgePrices.get(edit self, from: Connection, to: Connection, flow: Flow) -> Eur? {
+  usable = @connectors.count(connector => bridge.can_carry(connector, @product, flow))
+  key = (from, to, usable)
+  if @known.get(key) is some(price) { return price }
+
+  price = bridge.cheapest(@connectors, @product, flow, from, to)
+    .map(chain => chain.sum(machine => machine.price))
+  @known[key] = price
+  price
+}
+
+// One way to build the line from some station to its end.
+data Tail {
+  model: Size,   // Which of that station's candidates it starts with.
+  intake: Flow,  // What that model has to take in.
+  price: Eur,
+  rest: Size,  // Which of the next stage's tails it goes on with, if there's a next stage.
+}
+
+data Stage { station: Text, models: List<Machine>, tails: List<Tail> }
+
+// Drops each tail that another with the same first model matches or beats in both price and intake,
+// since no choice upstream could make it the better one. The cheapest comes first.
+fn worth_keeping(take tails: List<Tail>) -> List<Tail> {
+  tails.sort_by(tail => (tail.price, tail.intake))
+  var kept = List<Tail>(), lowest_intake = Map<Int, Int>()
+  for tail in tails {
+    if lowest_intake.get(tail.model) is some(lowest) and lowest <= tail.intake { continue }
+    lowest_intake[tail.model] = tail.intake
+    kept.push(tail)
+  }
+
+  kept
+}
+
+// Returns what a machine has to take in to put out `output`, or none if it's too small for that.
+fn intake_for(machine: Machine, output: Flow) -> Flow? {
+  claim (result is not none) == (good_output(machine.capacity, machine.rejects) >= output)
+
+  intake = required_intake(output, machine.rejects)
+  if intake <= machine.capacity { intake } else { none }
+}
+
+fn check_speed(station: Str, models: [Machine], needed: Flow) {
+  best = models.map(model => good_output(model.capacity, model.rejects)).max()
+    else panic("a station has candidates")
+  if best < needed { fail NoLine.too_slow(station, needed, best) }
+}
+
+fn last_stage(station: Str, take models: List<Machine>, target: Speed) -> Stage {
+  check_speed(station, models, target)
+  var tails = List<Tail>()
+  for model, machine in models {
+    intake = intake_for(machine, target) else continue
+    tails.push(Tail { model, intake, price: machine.price, rest: 0 })
+  }
+
+  Stage { station, models, tails: worth_keeping(tails) }
+}
+
+fn stage_before(
+  next: Stage,
+  station: Str,
+  take models: List<Machine>,
+  edit bridge_prices: BridgePrices,
+) -> Stage {
+  needed = next.tails.map(tail => tail.intake).min() else panic("a stage has tails")
+  check_speed(station, models, needed)
+
+  var tails = List<Tail>()
+  for model, machine in models {
+    for rest, tail in next.tails {
+      intake = intake_for(machine, tail.intake) else continue
+      inlet = next.models[tail.model].inlet
+      bridge_price = bridge_prices.get(machine.outlet, inlet, tail.intake) else continue
+      tails.push(Tail { model, intake, price: machine.price + bridge_price + tail.price, rest })
+    }
+  }
+
+  if tails.is_empty() { fail NoLine.no_connection(station, next.station) }
+  Stage { station, models, tails: worth_keeping(tails) }
+}
+
+// Follows the first stage's cheapest tail to the end of the line.
+fn assemble(stages: [Stage], connectors: [Connector], product: Str) -> List<Machine> {
+  var machines = List<Machine>(), chosen = 0
+  for stage in stages {
+    tail = stage.tails[chosen]
+    machine = stage.models[tail.model]
+    if machines.last() is some(previous) {
+      chain = bridge.cheapest(connectors, product, tail.intake, previous.outlet, machine.inlet)
+        else panic("the search priced this bridge")
+      machines.append(chain)
+    }
+
+    machines.push(machine)
+    chosen = tail.rest
+  }
+
+  machines
+}
+
+pub fn cheapest_line(catalog: Catalog, stations: [Text], product: Str, target: Speed) -> Line {
+  require stations.size > 0
+  claim if succeeds { result.promised == target }
+
+  var stages = List<Stage>()
+  var bridge_prices = BridgePrices { connectors: catalog.connectors, product }
+  for station in reverse stations {
+    models = candidates(catalog, station, product)
+    stage = match stages.last() {
+      some(next) => stage_before(next, station, models, edit bridge_prices)
+      none => last_stage(station, models, target)
+    }
+
+    stages.push(stage)
+  }
+
+  stages.reverse()
+  Line.of(assemble(stages, catalog.connectors, product), target)
+    else panic("the search only proposes lines that fit together and reach the target")
+}

@@ -1,0 +1,44 @@
+// What the customer wants. These types are also the format of the order's JSON file.
+import json { Json }
+import time
+import ./catalog { Name }
+import ./flow { Speed }
+
+pub data Wish { station: Name, optional: Bool = false }
+
+pub type Wishes = List<Wish>
+  where it.any(wish => not wish.optional), "needs a station that isn't optional"
+
+pub data Order {
+  offer_number: Name,
+  date: time.Date,
+  customer: Name,
+  product: Name,
+  target_per_hour: Speed,  // Good products at the end of the line.
+  stations: Wishes,        // In the order that products pass through them.
+}
+
+Order is Json
+
+pub fn parse(source: [u8]) -> Order { json.decode_strict<Order>(source) }
+
+// Which optional stations a line has. One is named by its position, since a line may have two
+// alike.
+pub type Selection = no_extras | only(Size) | all_extras
+
+fn Selection.includes(self, position: Size) -> Bool {
+  match self {
+    :no_extras => false
+    :only(chosen) => position == chosen
+    :all_extras => true
+  }
+}
+
+pub fn Order.stations_with(self, selection: Selection) -> List<Text> {
+  var names = List<Text>()
+  for position, wish in @stations {
+    if not wish.optional or selection.includes(position) { names.push(wish.station) }
+  }
+
+  names
+}

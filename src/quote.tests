@@ -1,0 +1,46 @@
+import ./samples { catalog_json, order_json, quote_for }
+
+fn ids(machines: [Machine]) -> Text { machines.map(machine => machine.id).sorted().join(" ") }
+
+test "the base line leaves the extras out" {
+  base = quote_for().base
+  expect base.total() == 48_000 + 186_000 + 54_000 + 62_000 + 139_000 + 17_200 + 7 * 850
+}
+
+test "an extra that changes nothing else costs its list price" {
+  coder = quote_for().extras[1]
+  expect coder.price == 14_900 and ids(coder.added) == "DC-30" and coder.removed.is_empty()
+}
+
+test "an extra pays for the larger model and the adapters that it requires" {
+  weigher = quote_for().extras[0]
+  expect ids(weigher.added) == "CW-20 FL-18 IC-150 TP-30 TP-30 TP-30 TP-30"
+  expect ids(weigher.removed) == "FL-12"
+  expect weigher.price == 21_500 + 243_000 - 186_000 + 6_400 + 4 * 850
+}
+
+test "extras taken together are priced as one line, and not by adding up" {
+  offered = quote_for()
+  :priced(all) = offered.together else panic("the extras fit together")
+
+  // Alone, the inspection needs a better capper. The checkweigher's larger filler saves that.
+  expect ids(offered.extras[2].removed) == "CP-15" and ids(all.removed) == "FL-12"
+  expect all.price == offered.extras[0].price + 14_900 + 33_400 - 850
+}
+
+test "an extra that saves more than it costs has a negative price" {
+  cheap_camera = catalog_json.replace("33400", "100")
+  inspection = quote_for(cheap_camera, order_json.replace("12000", "5000")).extras[2]
+  expect ids(inspection.removed) == "TP-30" and inspection.price == -750
+}
+
+test "extras can be possible alone and impossible together" {
+  offered = quote_for(order_text: order_json.replace("12000", "17400"))
+  expect offered.extras.size == 3
+  expect offered.together is :impossible(:too_slow("filler", _, 17_892))
+}
+
+test "an extra that's impossible alone is refused by name" {
+  glass = order_json.replace("PET 0.5 l", "Glass 0.7 l").replace("12000", "5000")
+  expect quote_for(order_text: glass) fails ImpossibleExtra { station: "date coder", .. }
+}

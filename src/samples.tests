@@ -1,0 +1,11 @@
+// The files in examples/, for tests to read and vary.
+import ./catalog
+import ./order
+import ./quote { Quote }
+
+pub const catalog_json: Str = embed "../examples/catalog.json"
+pub const order_json: Str = embed "../examples/order.json"
+
+pub fn quote_for(catalog_text: Str = catalog_json, order_text: Str = order_json) -> Quote {
+  Quote(catalog.parse(catalog_text), order.parse(order_text))
+}

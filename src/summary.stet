@@ -1,0 +1,49 @@
+// What the sales engineer sees in the terminal.
+import printf
+import unicode
+import ./line { Line }
+import ./quote { Extra, Quote }
+import ./wording { euros }
+
+fn line_table(base: Line) -> Text {
+  var rows: List<List<Text>> = [["Item", "Function", "Model", "Supports/h", "Price"]]
+  for at, machine in base.machines {
+    supported = base.supported_by(at).with_commas()
+    rows.push(["{at + 1}", wording.role(machine), machine.id, supported, euros(machine.price)])
+  }
+
+  rows.push(["", "Total", "", "", euros(base.total())])
+  unicode.format_table(rows, [:right, :left, :left, :right, :right])
+}
+
+fn extra_row(extra: Extra, quote: Quote) -> List<Text> {
+  [wording.extra_name(extra, quote.order), euros(extra.price), euros(extra.line.total())]
+}
+
+fn extras_table(quote: Quote) -> Text {
+  var rows: List<List<Text>> = [["Extra", "Price", "Total with it"]], warning = ""
+  for extra in quote.extras { rows.push(extra_row(extra, quote)) }
+  match quote.together {
+    :fewer_than_two => {}
+    :priced(extra) => rows.push(extra_row(extra, quote))
+    :impossible(reason) =>
+      warning = sentence("The extras can't all be combined: {reason.message()}.")
+  }
+
+  unicode.format_table(rows, [:left, :right, :right]) + warning
+}
+
+fn sentence(text: Str) -> Text { "{printf.replace_control_chars(text)}\n" }
+
+pub fn text(quote: Quote) -> Text {
+  order = quote.order
+  promise = "Promised: {quote.base.promised.with_commas()} per hour of {order.product}."
+  var parts: List<Text> = [
+    sentence("Offer {order.offer_number} for {order.customer}"),
+    line_table(quote.base),
+    sentence(promise) + sentence(wording.limit(quote.base)),
+  ]
+
+  if not quote.extras.is_empty() { parts.push(extras_table(quote)) }
+  parts.join("\n")
+}

@@ -1,0 +1,40 @@
+// Phrases that the summary and the documents share.
+import ./catalog { Eur }
+import ./line { Line, Machine }
+import ./order { Order }
+import ./quote { Extra }
+
+pub fn euros(amount: Eur) -> Text { "{amount.text().with_commas()} EUR" }
+
+pub fn role(machine: Machine) -> Text {
+  match machine.role {
+    :station(station) => station
+    :connector(kind) => kind.name
+  }
+}
+
+pub fn extra_name(extra: Extra, order: Order) -> Text {
+  match extra.selection {
+    :no_extras => "no extras"
+    :only(position) => station_name(order, position)
+    :all_extras => "all extras together"
+  }
+}
+
+// A station that the order lists more than once is numbered, as in "labeler no. 2".
+fn station_name(order: Order, position: Size) -> Text {
+  name = order.stations[position].station
+  if order.stations.count(wish => wish.station == name) == 1 { return name }
+  "{name} no. {order.stations[..position].count(wish => wish.station == name) + 1}"
+}
+
+pub fn limit(line: Line) -> Text {
+  found = line.limit()
+  names = found.positions.map(
+    at => "the {role(line.machines[at])} {line.machines[at].id} (item {at + 1})"
+  )
+  "Output is limited to {found.output.with_commas()} per hour by {names.join(" and ")}."
+}
+
+expect euros(1_234_567.5) == "1,234,567.50 EUR"
+expect euros(-750) == "-750.00 EUR"

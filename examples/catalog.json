@@ -82,7 +82,7 @@
   ],
   "connectors": [
     {
-      "id": "TP-30", "name": "Transfer plate", "kind": "adapter", "price_eur": 850,
+      "id": "TP-30", "name": "Roller transfer plate, 0.5 m", "kind": "adapter", "price_eur": 850,
       "capacity_per_hour": {"PET 0.5 l": 20000, "Glass 0.7 l": 12000},
       "max_rise_mm": 0, "max_drop_mm": 30,
       "utilities": {"power_kw": 0}

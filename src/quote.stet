@@ -90,3 +90,8 @@ pub fn Quote.new(catalog: Catalog, order: Order) -> Quote {
 
   Quote { supplier: catalog.supplier, order, base, extras, together }
 }
+
+// Returns each extra alone, and then all of them together if that has a price.
+pub fn Quote.priced_extras(self) -> List<Extra> {
+  if @together is :priced(extra) { @extras + [extra] } else { @extras }
+}

@@ -1,4 +1,5 @@
 // The files in examples/, for tests to read and vary.
+import markup
 import ./catalog
 import ./order
 import ./quote { Quote }
@@ -8,4 +9,10 @@ pub const order_json: Str = embed "../examples/order.json"
 
 pub fn quote_for(catalog_text: Str = catalog_json, order_text: Str = order_json) -> Quote {
   Quote(catalog.parse(catalog_text), order.parse(order_text))
+}
+
+// Returns a page without its tags, and with a bar after each cell.
+pub fn readable(page: Html) -> Text {
+  with_bars = page.text().replace("</td>", "|")
+  with_bars.split('<').map(piece => piece.cut('>').1 else piece).join("")
 }

@@ -1,0 +1,71 @@
+// The offer: what the line costs, and what each extra changes.
+import markup
+import /src/line { Line, Machine }
+import /src/quote { Extra, Quote }
+import /src/wording { euros }
+import ./layout { Column, Row }
+
+fn line_prices(base: Line) -> Html {
+  columns: List<Column> = [
+    :numbers("Item"),
+    :words("Function"),
+    :words("Model"),
+    :words("Description"),
+    :numbers("Price"),
+  ]
+  var rows = List<Row>()
+  for at, machine in base.machines {
+    rows.push(Row {
+      cells: ["{at + 1}", wording.role(machine), machine.id, machine.name, euros(machine.price)],
+    })
+  }
+
+  rows.push(Row { cells: ["", "Total", "", "", euros(base.total())], is_marked: true })
+  "<h2>Base line</h2>\n{layout.grid(columns, rows)}"
+}
+
+fn changes(verb: Str, machines: [Machine]) -> List<Text> {
+  machines.group_by(machine => machine.id).map((id, alike) => {
+    "{verb} {alike.size} × {id} {alike[0].name}: {euros(alike.sum(machine => machine.price))}"
+  })
+}
+
+fn extra_row(extra: Extra, quote: Quote) -> Row {
+  name = wording.extra_name(extra, quote.order)
+  details = changes("Adds", extra.added) + changes("Removes", extra.removed)
+  Row { cells: [name, details.join("\n"), euros(extra.price), euros(extra.line.total())] }
+}
+
+fn combination_note(quote: Quote) -> Html {
+  match quote.together {
+    :fewer_than_two => ""
+    :priced(_) => """
+      <p>Each price is for that extra alone. Extras affect each other, so their prices can't be
+      added up. Please ask us for the price of any combination that isn't listed.</p>
+
+      """
+    :impossible(_) => """
+      <p>Each price is for that extra alone. <strong>These extras can't all be combined in one
+      line.</strong> Please ask us about any combination.</p>
+
+      """
+  }
+}
+
+fn extra_prices(quote: Quote) -> Html {
+  columns: List<Column> = [
+    :words("Extra"),
+    :words("Changes to the base line"),
+    :numbers("Price"),
+    :numbers("Total with it"),
+  ]
+  rows = quote.priced_extras().map(extra => extra_row(extra, quote))
+  "<h2>Optional extras</h2>\n{layout.grid(columns, rows)}{combination_note(quote)}"
+}
+
+pub fn page(quote: Quote) -> Html {
+  var body: List<Html> = [line_prices(quote.base)]
+  if not quote.extras.is_empty() { body.push(extra_prices(quote)) }
+  body.push("<p>All prices are net, and exclude VAT.</p>\n")
+  layout.page("Offer", quote, body)
+}

@@ -1,0 +1,37 @@
+import /src/samples { order_json, quote_for, readable }
+
+fn offer_for(order_text: Str) -> Text { readable(page(quote_for(order_text: order_text))) }
+
+test "lists the line, its total and the promise" {
+  text = offer_for(order_json)
+  expect text.contains("12,000 good products per hour")
+  expect text.contains("\n2|filler|FL-12|Filler, 24 valves|186,000.00 EUR|\n")
+  expect text.contains("\n12|adapter|LD-3|Lane divider|17,200.00 EUR|\n")
+  expect text.contains("\n|Total|||512,150.00 EUR|\n")
+}
+
+test "says what makes up an extra's price" {
+  expected = """
+    checkweigher|Adds 1 × IC-150 Incline conveyor, 2 m: 6,400.00 EUR
+    Adds 1 × FL-18 Filler, 36 valves: 243,000.00 EUR
+    Adds 1 × CW-20 Checkweigher with pusher: 21,500.00 EUR
+    Adds 4 × TP-30 Roller transfer plate, 0.5 m: 3,400.00 EUR
+    Removes 1 × FL-12 Filler, 24 valves: 186,000.00 EUR|88,300.00 EUR|600,450.00 EUR|
+    """
+  expect offer_for(order_json).contains(expected)
+}
+
+test "offers all the extras together only if they can be combined" {
+  expect offer_for(order_json).contains("|135,750.00 EUR|647,900.00 EUR|")
+  clashing = offer_for(order_json.replace("12000", "17400"))
+  expect clashing.contains("can't all be combined") and not clashing.contains("all extras together")
+}
+
+test "an order with no extras has no section for them" {
+  expect not offer_for(order_json.replace("true", "false")).contains("extra")
+}
+
+test "a name can't add markup" {
+  html = page(quote_for(order_text: order_json.replace("Quellen", "<b>"))).text()
+  expect html.contains("Schwarzwälder &lt;b&gt; GmbH &amp; Co. KG")
+}

@@ -101,3 +101,15 @@ pub fn Line.limit(self) -> Limit {
 }
 
 pub fn Line.total(self) -> Eur { @machines.sum(machine => machine.price) }
+
+// Returns what each machine has to take in for the line to reach its promised output.
+pub fn Line.required_intakes(self) -> List<Flow> {
+  var intakes = List<Flow>(), needed: Flow = @promised
+  for machine in reverse @machines {
+    needed = Flow.of(flow.required_intake(needed, machine.rejects))
+      else panic("no machine has to take in more than its capacity")
+    intakes.push(needed)
+  }
+
+  intakes.reversed()
+}

@@ -40,3 +40,8 @@ test "machines that tie all limit the line" {
   line = line_of([machine(2_000), machine(1_000, 10), machine(900)])
   expect line.limit() == Limit { output: 900, positions: [1, 2] }
 }
+
+test "the intakes grow from the end of the line to its start" {
+  line = line_of([machine(2_000, 10), machine(2_000), machine(2_000, 10)], 810)
+  expect line.required_intakes() == [1_000, 900, 900]
+}

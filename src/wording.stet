@@ -13,6 +13,8 @@ pub fn role(machine: Machine) -> Text {
   }
 }
 
+pub fn machine_name(machine: Machine) -> Text { "{role(machine)} {machine.id}" }
+
 pub fn extra_name(extra: Extra, order: Order) -> Text {
   match extra.selection {
     :no_extras => "no extras"
@@ -30,9 +32,7 @@ fn station_name(order: Order, position: Size) -> Text {
 
 pub fn limit(line: Line) -> Text {
   found = line.limit()
-  names = found.positions.map(
-    at => "the {role(line.machines[at])} {line.machines[at].id} (item {at + 1})"
-  )
+  names = found.positions.map(at => "the {machine_name(line.machines[at])} (item {at + 1})")
   "Output is limited to {found.output.with_commas()} per hour by {names.join(" and ")}."
 }
 

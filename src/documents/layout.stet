@@ -1,6 +1,8 @@
 // The page and the tables that all the documents are made of.
 import markup
+import /src/line { Line }
 import /src/quote { Quote }
+import /src/wording
 
 const style: Html = embed "style.html"
 
@@ -34,6 +36,16 @@ pub fn grid(columns: [Column], rows: [Row]) -> Html {
   headings = columns.map(column => column.heading())
   body = rows.map(row => row.html(columns))
   "<table>\n<thead><tr>{headings}</tr></thead>\n<tbody>\n{body}</tbody>\n</table>\n"
+}
+
+// Returns a section for the base line, and one for each other line that the offer prices.
+pub fn section_per_line(quote: Quote, describe: fn(Line) -> Html) -> Html {
+  var sections: List<Html> = ["<h2>Base line</h2>\n{describe(quote.base)}"]
+  for extra in quote.priced_extras() {
+    sections.push("<h2>With {wording.extra_name(extra, quote.order)}</h2>\n{describe(extra.line)}")
+  }
+
+  "{sections}"
 }
 
 pub fn page(title: Str, quote: Quote, body: [Html]) -> Html {

@@ -1,4 +1,4 @@
-// The command: reads the two files, and reports the quote or why there's none.
+// The command: reads the two files, saves the pack, and reports the quote or why there's none.
 import cli
 import io
 import json
@@ -6,6 +6,7 @@ import scan
 import system
 import ./catalog
 import ./order
+import ./pack
 import ./planner { NoLine }
 import ./quote { ImpossibleExtra, Quote }
 import ./summary
@@ -14,12 +15,15 @@ import ./summary
 data Options {
   catalog: cli.File,  // the models and connectors on sale, as JSON
   order: cli.File,    // the customer's stations, product and target speed, as JSON
+  out: cli.File?,     // write the offer, technical sheet and utilities list to this new folder
 }
 
-Options is cli.Cli { catalog as "CATALOG", order as "ORDER" }
+Options is cli.Cli {
+  catalog as "CATALOG", order as "ORDER", out as "-o --out FOLDER"
+}
 
 // The ways that a run can fail. Each one holds the message for the user.
-type Failure = no_offer(Text) | bad_input(Text)
+type Failure = no_offer(Text) | bad_input(Text) | not_saved(Text)
 
 fn read_file(path: Path) -> List<u8> {
   io.read(path) catch e { fail Failure.bad_input("{e.unquoted()}") }
@@ -56,8 +60,15 @@ fn read_quote(options: Options) -> Quote {
   }
 }
 
+fn save_pack(folder: Path, offered: Quote) {
+  pack.save(folder, offered) catch e {
+    fail Failure.not_saved("couldn't make the folder {folder}: {e}")
+  }
+}
+
 fn run(options: Options) {
   offered = read_quote(options)
+  if options.out is some(folder) { save_pack(folder.path(), offered) }
   Console.print(summary.text(offered).trim_end())
 }
 
@@ -72,6 +83,7 @@ fn main() -> u8 {
     return match failure {
       :no_offer(message) => report_error(1, message)
       :bad_input(message) => report_error(2, message)
+      :not_saved(message) => report_error(3, message)
     }
   }
 

@@ -1,5 +1,7 @@
 // These tests run the real main on a simulated machine.
-import server/scenarios { CommandResult, run_command, write_file }
+import server/scenarios {
+  CommandResult, check_all_or_nothing, check_concurrent, run_command, write_file,
+}
 import ./samples { catalog_json, order_json }
 
 const example_summary: Str = embed "../examples/summary.txt"
@@ -71,5 +73,39 @@ test "damaged input is quoted or refused, and never panics" (
     write_file(if in_order { "order" } else { "catalog" }, input)
     outcome = run_command("catalog order")
     expect outcome.exit_code <= 2 and outcome.stdout.is_empty() == (outcome.exit_code != 0)
+  })
+}
+
+fn saved(path: Str) -> Text {
+  scenarios.read_file(path) else panic("the file should be there")
+}
+
+test "writes the three documents" with scenarios {
+  with_tool(() => {
+    expect run_command("catalog order --out pack") == CommandResult { stdout: example_summary }
+    expect saved("pack/offer.html").contains("<h1>Offer</h1>")
+    expect saved("pack/technical-sheet.html").contains("<h1>Technical sheet</h1>")
+    expect saved("pack/utilities.html").contains("<h1>Utilities list</h1>")
+  })
+}
+
+test "an earlier pack is never replaced" with scenarios {
+  with_tool(() => {
+    expect run_command("catalog order -o pack").exit_code == 0
+    sent = saved("pack/offer.html")
+    write_file("order", order_json.replace("12000", "15000"))
+    expect run_command("catalog order -o pack").exit_code == 3
+    expect saved("pack/offer.html") == sent
+  })
+}
+
+test "whatever fails, the pack is whole or absent" with scenarios {
+  with_tool(() => check_all_or_nothing("catalog order -o pack"))
+}
+
+test "two runs into one folder don't mix their documents" with scenarios {
+  with_tool(() => {
+    write_file("faster", order_json.replace("12000", "15000"))
+    check_concurrent("catalog order -o pack", "catalog faster -o pack", busy: ["busy"])
   })
 }

@@ -41,6 +41,13 @@ write_order 900
 expect_exit 0 "$PROGRAM" catalog.json order.json
 expect_text out '1,000.50 EUR'
 
+expect_exit 0 "$PROGRAM" catalog.json order.json --out pack
+expect_text pack/offer.html '1,000.50 EUR'
+expect_text pack/technical-sheet.html 'limited to 900 per hour by the filler F1'
+expect_text pack/utilities.html 'Power (kW)'
+expect_exit 3 "$PROGRAM" catalog.json order.json -o pack
+expect_text err 'exists'
+
 expect_exit 2 "$PROGRAM" catalog.json missing
 expect_text err 'no such file or folder'
 

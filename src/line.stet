@@ -44,10 +44,12 @@ spec fn yield_denominator(machines: [Machine]) -> Int {
 // Returns how many of `intake` products are still good after these machines.
 fn after_rejects(intake: Flow, machines: [Machine]) -> Flow {
   claim can_yield(intake, machines, result)
+  claim not can_yield(intake, machines, result + machines.size + 1)
 
   var good: Flow = intake
   for at, machine in machines {
     invariant can_yield(intake, machines[..at], good)
+    invariant not can_yield(intake, machines[..at], good + at + 1)
 
     good = good_output(good, machine.rejects)
   }
@@ -72,6 +74,9 @@ pub fn Line.of(take machines: List<Machine>, promised: Speed) -> Line? {
 pub fn Line.supported_by(self, at: Size) -> Flow {
   require at < @machines.size
   claim can_yield(@machines[at].capacity, @machines[at..], result)
+
+  // Rounding loses at most one product for each machine.
+  claim not can_yield(@machines[at].capacity, @machines[at..], result + @machines.size - at + 1)
 
   after_rejects(@machines[at].capacity, @machines[at..])
 }

@@ -44,3 +44,25 @@ test "an extra that's impossible alone is refused by name" {
   glass = order_json.replace("PET 0.5 l", "Glass 0.7 l").replace("12000", "5000")
   expect quote_for(order_text: glass) fails ImpossibleExtra { station: "date coder", .. }
 }
+
+// Returns the total of a new order that has these extras as ordinary stations, and no others.
+fn firm_total(wanted: Order, chosen: [Str]) -> Eur {
+  stations = wanted.stations
+    .filter(wish => not wish.optional or chosen.has(wish.station))
+    .map(wish => order.Wish { station: wish.station })
+  Quote(catalog.parse(catalog_json), Order { ..wanted, stations }).base.total()
+}
+
+test "a customer who orders an extra pays the base total plus its price" {
+  extras = ["checkweigher", "date coder", "inspection"]
+  for target in 11_800..17_400 by 50 {
+    offered = quote_for(order_text: order_json.replace("12000", "{target}"))
+    for at, station in extras {
+      expect firm_total(offered.order, [station]) == offered.base.total() + offered.extras[at].price
+    }
+
+    if offered.together is :priced(all) {
+      expect firm_total(offered.order, extras) == offered.base.total() + all.price
+    }
+  }
+}

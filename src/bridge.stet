@@ -15,9 +15,12 @@ fn outlet_height(connector: Connector, start: Millimeters, goal: Millimeters) ->
   goal.clamp(start - connector.max_drop_mm, start + connector.max_rise_mm)
 }
 
-fn install(connector: Connector, product: Str, inlet: Connection, goal: Connection) -> Machine {
+// One of the catalog's connectors, and the heights that it's set to. The search makes very many of
+// these, so they hold no text.
+data Link { connector: Size, inlet_mm: Millimeters, outlet_mm: Millimeters }
+
+fn install(link: Link, connector: Connector, product: Str) -> Machine {
   article = connector.article.value
-  height_mm = outlet_height(connector, inlet.height_mm, goal.height_mm)
   Machine {
     role: :connector(connector.kind),
     id: article.id,
@@ -25,14 +28,14 @@ fn install(connector: Connector, product: Str, inlet: Connection, goal: Connecti
     price: article.price_eur,
     capacity: article.capacity(product) else panic("the connector handles this product"),
     rejects: 0,
-    inlet: Connection { height_mm: inlet.height_mm, transfer: connector.inlet_transfer },
-    outlet: Connection { height_mm, transfer: connector.outlet_transfer },
+    inlet: Connection { height_mm: link.inlet_mm, transfer: connector.inlet_transfer },
+    outlet: Connection { height_mm: link.outlet_mm, transfer: connector.outlet_transfer },
     utilities: article.utilities,
   }
 }
 
 // A chain of connectors, of which only the last is kept. The rest is the best chain to its inlet.
-data Chain { price: Eur, length: Int, last: Machine? }
+data Chain { price: Eur, length: Int, last: Link? }
 
 fn is_better(a: Chain, b: Chain) -> Bool { (a.price, a.length) < (b.price, b.length) }
 
@@ -45,32 +48,47 @@ pub fn cheapest(
   from: Connection,
   to: Connection,
 ) -> List<Machine>? {
-  // This is Dijkstra's search, over the connections that a chain can end in.
+  usable = connectors.map(connector => can_carry(connector, product, flow))
+
+  // This is Dijkstra's search, over the heights and transfers that a chain can end in.
   var reached_by = Map<Connection, Chain>(), open = Heap<Chain>()
   open.push(Chain { price: 0, length: 0, last: none }, is_better)
   while open.pop(is_better) is some(chain) {
-    end = chain.last?.outlet else from
+    end = match chain.last {
+      some(link) => Connection {
+        height_mm: link.outlet_mm,
+        transfer: connectors[link.connector].outlet_transfer,
+      }
+      none => from
+    }
+
     if reached_by.has(end) { continue }
     reached_by[end] = chain
-    if end == to { return trace_back(reached_by, to) }
+    if end == to { return trace_back(reached_by, to, connectors, product) }
 
-    for connector in connectors {
-      if connector.inlet_transfer == end.transfer and can_carry(connector, product, flow) {
-        next = install(connector, product, end, to)
-        price = chain.price + next.price
-        open.push(Chain { price, length: chain.length + 1, last: next }, is_better)
-      }
+    for at, connector in connectors {
+      if not usable[at] or connector.inlet_transfer != end.transfer { continue }
+      outlet_mm = outlet_height(connector, end.height_mm, to.height_mm)
+      last = Link { connector: at, inlet_mm: end.height_mm, outlet_mm }
+      price = chain.price + connector.article.value.price_eur
+      open.push(Chain { price, length: chain.length + 1, last }, is_better)
     }
   }
 
   none
 }
 
-fn trace_back(reached_by: Map<Connection, Chain>, to: Connection) -> List<Machine> {
+fn trace_back(
+  reached_by: Map<Connection, Chain>,
+  to: Connection,
+  connectors: [Connector],
+  product: Str,
+) -> List<Machine> {
   var machines = List<Machine>(), end = to
-  while reached_by[end].last is some(machine) {
-    machines.push(machine)
+  while reached_by[end].last is some(link) {
+    machine = install(link, connectors[link.connector], product)
     end = machine.inlet
+    machines.push(machine)
   }
 
   machines.reverse()

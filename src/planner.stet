@@ -48,23 +48,31 @@ fn candidates(catalog: Catalog, station: Str, product: Str) -> List<Machine> {
   machines
 }
 
-// Remembers what each gap costs to bridge. A flow matters only by which connectors can carry it,
-// and since a higher flow only rules more of them out, their count says which those are.
+// What the cheapest bridge for some flow costs, or none if there's no bridge. A higher flow only
+// rules out more connectors, so the answer stays the same as far as `holds_up_to`.
+data BridgePrice { price: Eur?, holds_up_to: Int }
+
+// Remembers each gap's price, by its two transfers, its rise and how many connectors can carry the
+// flow. That count says which connectors they are.
 type BridgePrices {
   connectors: [Connector],
   product: Str,
-  known: Map<(Connection, Connection, Int), Eur?> = Map(),
+  known: Map<(Text, Text, Int, Int), BridgePrice> = Map(),
 }
 
-fn BridgePrices.get(edit self, from: Connection, to: Connection, flow: Flow) -> Eur? {
+fn BridgePrices.get(edit self, from: Connection, to: Connection, flow: Flow) -> BridgePrice {
   usable = @connectors.count(connector => bridge.can_carry(connector, @product, flow))
-  key = (from, to, usable)
-  if @known.get(key) is some(price) { return price }
+  key = (from.transfer, to.transfer, to.height_mm - from.height_mm, usable)
+  if @known.get(key) is some(found) { return found }
 
-  price = bridge.cheapest(@connectors, @product, flow, from, to)
-    .map(chain => chain.sum(machine => machine.price))
-  @known[key] = price
-  price
+  var found = BridgePrice { price: none, holds_up_to: Int.max_value() }
+  if bridge.cheapest(@connectors, @product, flow, from, to) is some(chain) {
+    found.price = chain.sum(machine => machine.price)
+    for machine in chain { found.holds_up_to = min(found.holds_up_to, machine.capacity) }
+  }
+
+  @known[key] = found
+  found
 }
 
 // One way to build the line from some station to its end.
@@ -75,20 +83,12 @@ data Tail {
   rest: Size,  // Which of the next stage's tails it goes on with, if there's a next stage.
 }
 
+// The tails are sorted by intake.
 data Stage { station: Text, models: List<Machine>, tails: List<Tail> }
 
-// Drops each tail that another with the same first model matches or beats in both price and intake,
-// since no choice upstream could make it the better one. The cheapest comes first.
-fn worth_keeping(take tails: List<Tail>) -> List<Tail> {
-  tails.sort_by(tail => (tail.price, tail.intake))
-  var kept = List<Tail>(), lowest_intake = Map<Int, Int>()
-  for tail in tails {
-    if lowest_intake.get(tail.model) is some(lowest) and lowest <= tail.intake { continue }
-    lowest_intake[tail.model] = tail.intake
-    kept.push(tail)
-  }
-
-  kept
+fn Stage.new(station: Str, take models: List<Machine>, take tails: List<Tail>) -> Stage {
+  tails.sort_by_int(tail => tail.intake)
+  Stage { station, models, tails }
 }
 
 // Returns what a machine has to take in to put out `output`, or none if it's too small for that.
@@ -113,35 +113,48 @@ fn last_stage(station: Str, take models: List<Machine>, target: Speed) -> Stage 
     tails.push(Tail { model, intake, price: machine.price, rest: 0 })
   }
 
-  Stage { station, models, tails: worth_keeping(tails) }
+  Stage(station, models, tails)
+}
+
+// Puts one model in front of each of the next stage's tails. A tail that needs more intake than an
+// earlier one is only kept if it's cheaper, since otherwise no choice upstream could favor it.
+fn tails_with(model: Size, machine: Machine, next: Stage, edit prices: BridgePrices) -> List<Tail> {
+  var tails = List<Tail>()
+  var bridges =
+    next.models.map(other => prices.get(machine.outlet, other.inlet, next.tails[0].intake))
+  for rest, tail in next.tails {
+    edit to_tail = bridges[tail.model]
+    if tail.intake > to_tail.holds_up_to {
+      to_tail = prices.get(machine.outlet, next.models[tail.model].inlet, tail.intake)
+    }
+
+    price = machine.price + (to_tail.price else continue) + tail.price
+    if tails.last() is some(cheapest) and cheapest.price <= price { continue }
+    intake = intake_for(machine, tail.intake) else break
+    tails.push(Tail { model, intake, price, rest })
+  }
+
+  tails
 }
 
 fn stage_before(
   next: Stage,
   station: Str,
   take models: List<Machine>,
-  edit bridge_prices: BridgePrices,
+  edit prices: BridgePrices,
 ) -> Stage {
-  needed = next.tails.map(tail => tail.intake).min() else panic("a stage has tails")
-  check_speed(station, models, needed)
-
+  check_speed(station, models, next.tails[0].intake)
   var tails = List<Tail>()
-  for model, machine in models {
-    for rest, tail in next.tails {
-      intake = intake_for(machine, tail.intake) else continue
-      inlet = next.models[tail.model].inlet
-      bridge_price = bridge_prices.get(machine.outlet, inlet, tail.intake) else continue
-      tails.push(Tail { model, intake, price: machine.price + bridge_price + tail.price, rest })
-    }
-  }
+  for model, machine in models { tails.append(tails_with(model, machine, next, edit prices)) }
 
   if tails.is_empty() { fail NoLine.no_connection(station, next.station) }
-  Stage { station, models, tails: worth_keeping(tails) }
+  Stage(station, models, tails)
 }
 
 // Follows the first stage's cheapest tail to the end of the line.
 fn assemble(stages: [Stage], connectors: [Connector], product: Str) -> List<Machine> {
-  var machines = List<Machine>(), chosen = 0
+  var machines = List<Machine>()
+  var chosen = stages[0].tails.find_min_by(tail => tail.price) else panic("a stage has tails")
   for stage in stages {
     tail = stage.tails[chosen]
     machine = stage.models[tail.model]

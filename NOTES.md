@@ -21,3 +21,17 @@
 5. I get the stations that I asked for, in my order, as the cheapest line that the catalog allows,
    and I'm only refused if it allows none.
 6. A pack is written whole or not at all, and never replaces an earlier one.
+
+## Other rules
+- Rates are whole products per hour, even after a case packer. Each machine's good output is rounded
+  down, so a model that would only just do in fractions may be passed over.
+- A station is one machine. Two are never run side by side, and nothing is allowed for downtime.
+- A conveyor or an adapter can be what limits the output. Machines that tie are all named.
+- Of lines that cost the same, one that takes in the fewest products is offered.
+- An extra that saves more than it costs has a negative price.
+- If one extra is impossible, the order is refused. If they're only impossible together, the offer
+  says so.
+- Stations, products and transfers match only if they're spelled exactly alike.
+- An unknown field or a repeated id is an error. So is a number that no machine has: a rate above
+  1,000,000,000, a height above 20,000 mm, a price above 100,000,000 EUR, a utility above 1,000,000,
+  or rejects of 100 %. Prices and reject rates have two decimal places, and utilities three.

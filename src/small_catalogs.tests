@@ -1,0 +1,130 @@
+// Random catalogs that are small enough to try every line in, and the slow search that does so.
+// They have three stations, four heights and two transfers, and the product is "jar".
+import format
+import random
+import ./catalog { Article, Catalog, Connection, Connector, Eur, Model, Quantity, Utilities }
+import ./flow { Percent, Speed }
+import ./line { Machine }
+
+// A connection is numbered as transfer * 4 + height.
+const connection_count = 8
+
+fn transfer(number: Int) -> Text {
+  if number == 0 { "single" } else { "multi" }
+}
+
+fn connection(number: Int) -> Connection {
+  Connection { height_mm: number % 4, transfer: transfer(number / 4) }
+}
+
+fn draw_article(edit rng: random.Rng, id: Str, price_count: Int) -> format.Flat<Article> {
+  var capacity_per_hour = Map<Text, Speed>()
+  capacity_per_hour["other"] = 15 + rng.below(40)
+  if rng.below(10) > 0 { capacity_per_hour["jar"] = 15 + rng.below(40) }
+
+  utilities = Utilities {
+    power_kw: Quantity.units(rng.below(9_000)),
+    air_nl_per_min: Quantity.units(rng.below(9_000)),
+    water_l_per_hour: Quantity.units(rng.below(9_000)),
+  }
+
+  price_eur = Eur.units(rng.below(price_count) * 101)
+  format.Flat(Article { id, name: "Name of {id}", price_eur, capacity_per_hour, utilities })
+}
+
+pub fn draw_catalog(edit rng: random.Rng) -> Catalog {
+  // With only two prices, different lines often cost the same.
+  price_count = if rng.below(2) == 0 { 2 } else { 20 }
+  models = List.filled_by(9, n => Model {
+    article: draw_article(edit rng, "M{n}", price_count),
+    station: "S{n % 3}",
+    reject_percent: Percent.units(rng.below(4) * 833),
+    inlet: connection(rng.below(connection_count)),
+    outlet: connection(rng.below(connection_count)),
+  })
+
+  connectors = List.filled_by(rng.below(8), n => Connector {
+    article: draw_article(edit rng, "C{n}", price_count),
+    kind: if rng.below(2) == 0 { :conveyor } else { :adapter },
+    max_rise_mm: rng.below(3),
+    max_drop_mm: rng.below(3),
+    inlet_transfer: transfer(rng.below(2)),
+    outlet_transfer: transfer(rng.below(2)),
+  })
+
+  Catalog { supplier: "S", models, connectors }
+}
+
+fn can_join(connector: Connector, from: Connection, to: Connection) -> Bool {
+  connector.inlet_transfer == from.transfer
+    and connector.outlet_transfer == to.transfer
+    and -connector.max_drop_mm <= to.height_mm - from.height_mm <= connector.max_rise_mm
+}
+
+// Tries every setting of every connector, even those that lead away from the goal.
+fn slow_bridge_price(given: Catalog, from: Connection, to: Connection, needed: Int) -> Eur? {
+  var prices = Map.of_pairs([(from, Eur(0))])
+  for _ in 0..connection_count {
+    for start, price in copy prices {
+      for connector in given.connectors {
+        article = connector.article.value
+        if (article.capacity_per_hour.get("jar") else 0) < needed { continue }
+        for end in 0..connection_count {
+          if not can_join(connector, start, connection(end)) { continue }
+          edit best = prices.get_or_insert(connection(end), price + article.price_eur)
+          best = min(best, price + article.price_eur)
+        }
+      }
+    }
+  }
+
+  prices.get(to)
+}
+
+pub data Best { price: Eur, intake: Int }
+
+// The lowest price at which these stations deliver `needed` good products to `next`, and the least
+// that they take in at that price.
+pub fn slow_best(given: Catalog, stations: [Text], needed: Int, next: Connection? = none) -> Best? {
+  station = stations.last() else return Best { price: 0, intake: needed }
+  given.models
+    .filter(model => model.station == station)
+    .filter_map(model => {
+      var intake = 0
+      while intake * (10_000 - model.reject_percent.units) < needed * 10_000 { intake += 1 }
+      if intake > try model.article.value.capacity_per_hour.get("jar") { return none }
+
+      var price: Eur = model.article.value.price_eur
+      if next is some(inlet) {
+        price += try slow_bridge_price(given, model.outlet, inlet, needed)
+      }
+
+      upstream = try slow_best(given, stations[..stations.size - 1], intake, model.inlet)
+      some(Best { price: price + upstream.price, intake: upstream.intake })
+    })
+    .min_by(best => (best.price, best.intake))
+}
+
+fn has_article(machine: Machine, article: Article) -> Bool {
+  (machine.id, machine.name) == (article.id, article.name)
+    and machine.price == article.price_eur
+    and article.capacity_per_hour.get("jar") == machine.capacity
+    and machine.utilities == article.utilities
+}
+
+pub fn is_in_catalog(given: Catalog, machine: Machine) -> Bool {
+  match machine.role {
+    :station(station) => given.models.any(model => {
+      has_article(machine, model.article.value)
+        and model.station == station
+        and model.reject_percent == machine.rejects
+        and (model.inlet, model.outlet) == (machine.inlet, machine.outlet)
+    })
+    :connector(kind) => given.connectors.any(connector => {
+      has_article(machine, connector.article.value)
+        and connector.kind == kind
+        and machine.rejects == 0
+        and can_join(connector, machine.inlet, machine.outlet)
+    })
+  }
+}

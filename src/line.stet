@@ -23,6 +23,8 @@ pub type Line { pub readonly machines: List<Machine>, pub readonly promised: Spe
   claim every at in 1..@machines.size { @machines[at - 1].outlet == @machines[at].inlet }
   // Every machine supports the promised output, after its own rejects and all later ones.
   claim every at, machine in @machines { can_yield(machine.capacity, @machines[at..], @promised) }
+  // It does so in whole products too.
+  claim is_fast_enough(@machines, @promised)
 
 // Whether `intake` products leave at least `output` good ones after these machines. It works in
 // exact fractions, so it shares none of the code's rounding.
@@ -41,13 +43,32 @@ spec fn yield_denominator(machines: [Machine]) -> Int {
   if machines.size == 0 { 1 } else { yield_denominator(machines[..machines.size - 1]) * whole }
 }
 
+// What these machines leave of `intake`, if each one passes on only whole products.
+spec fn whole_yield(intake: Int, machines: [Machine]) -> Int {
+  first = machines.first() else return intake
+  whole_yield(intake * passing_share(first.rejects) / whole, machines[1..])
+}
+
+spec fn is_fast_enough(machines: [Machine], output: Int) -> Bool {
+  every at, machine in machines { whole_yield(machine.capacity, machines[at..]) >= output }
+}
+
+// Whether `needed` products, or any more, leave `output` good ones, and no fewer do.
+spec fn is_least_intake(needed: Int, machines: [Machine], output: Int) -> Bool {
+  every intake: Flow {
+    (intake >= needed) == (whole_yield(intake, machines) >= output)
+  }
+}
+
 // Returns how many of `intake` products are still good after these machines.
 fn after_rejects(intake: Flow, machines: [Machine]) -> Flow {
+  claim result == whole_yield(intake, machines)
   claim can_yield(intake, machines, result)
   claim not can_yield(intake, machines, result + machines.size + 1)
 
   var good: Flow = intake
   for at, machine in machines {
+    invariant whole_yield(good, machines[at..]) == whole_yield(intake, machines)
     invariant can_yield(intake, machines[..at], good)
     invariant not can_yield(intake, machines[..at], good + at + 1)
 
@@ -85,6 +106,7 @@ pub fn Line.supported_by(self, at: Size) -> Flow {
 pub data Limit { output: Flow, positions: List<Size> }
 
 pub fn Line.limit(self) -> Limit {
+  claim result.output >= @promised
   claim every at in 0..@machines.size { result.output <= @supported_by(at) }
   claim every at in 0..@machines.size {
     result.positions.has(at) == (@supported_by(at) == result.output)
@@ -109,12 +131,24 @@ pub fn Line.total(self) -> Eur { @machines.sum(machine => machine.price) }
 
 // Returns what each machine has to take in for the line to reach its promised output.
 pub fn Line.required_intakes(self) -> List<Flow> {
-  var intakes = List<Flow>(), needed: Flow = @promised
-  for machine in reverse @machines {
+  claim result.size == @machines.size
+  claim every at, needed in result { is_least_intake(needed, @machines[at..], @promised) }
+
+  // No machine is asked for more than it can take in.
+  claim every at, needed in result { needed <= @machines[at].capacity }
+
+  var intakes: List<Flow> = List.filled(@machines.size, 0), needed: Flow = @promised
+  for at, machine in reverse @machines {
+    invariant intakes.size == @machines.size
+    invariant is_least_intake(needed, @machines[at..], @promised)
+    invariant every done in at..@machines.size {
+      is_least_intake(intakes[done], @machines[done..], @promised)
+    }
+
     needed = Flow.of(flow.required_intake(needed, machine.rejects))
       else panic("no machine has to take in more than its capacity")
-    intakes.push(needed)
+    intakes[at] = needed
   }
 
-  intakes.reversed()
+  intakes
 }

@@ -1,5 +1,5 @@
 // Prices an order. An extra is priced by planning the whole line again with it.
-import ./catalog { Catalog, Eur }
+import ./catalog { Catalog, Eur, Price }
 import ./line { Line, Machine }
 import ./order { Order, Selection }
 import ./planner { NoLine }
@@ -29,11 +29,27 @@ pub type Quote {
 
 spec fn cents(machines: [Machine]) -> Int { machines.sum(machine => machine.price.units) }
 
+// Machines are the same article wherever they stand, and whatever heights they're set to.
+spec fn quantity(machines: [Machine], article: (Text, Price)) -> Int {
+  machines.count(machine => (machine.id, machine.price) == article)
+}
+
+// Making the listed changes to the base line gives the extra's line, and none undoes another.
+spec fn lists_the_changes(extra: Extra, base: Line) -> Bool {
+  every article: (Text, Price) {
+    added = quantity(extra.added, article)
+    removed = quantity(extra.removed, article)
+    quantity(base.machines, article) + added - removed == quantity(extra.line.machines, article)
+      and (added == 0 or removed == 0)
+  }
+}
+
 // The price is the difference in the totals, the listed changes add up to it, and the customer is
 // promised the same output.
 spec fn is_fair(extra: Extra, base: Line) -> Bool {
   cents(base.machines) + extra.price.units == cents(extra.line.machines)
     and extra.price.units == cents(extra.added) - cents(extra.removed)
+    and lists_the_changes(extra, base)
     and extra.line.promised == base.promised
 }
 
@@ -44,6 +60,14 @@ fn compare(base: Line, take extended: Line, selection: Selection) -> Extra {
   var added = List<Machine>(), removed = copy base.machines
   for at, machine in extended.machines {
     invariant cents(added) - cents(removed) == cents(extended.machines[..at]) - cents(base.machines)
+    invariant every article: (Text, Price) {
+      quantity(added, article) - quantity(removed, article)
+        == quantity(extended.machines[..at], article) - quantity(base.machines, article)
+    }
+
+    invariant every article: (Text, Price) {
+      quantity(added, article) == 0 or quantity(removed, article) == 0
+    }
 
     match removed.find_where(other => other.id == machine.id and other.price == machine.price) {
       some(kept) => _ = removed.remove(kept)

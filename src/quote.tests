@@ -19,6 +19,13 @@ test "an extra pays for the larger model and the adapters that it requires" {
   expect weigher.price == 21_500 + 243_000 - 186_000 + 6_400 + 4 * 850
 }
 
+test "a swap of two models with one price is listed" {
+  // At one price the small filler is preferred, since it needs no conveyors.
+  weigher = quote_for(catalog_json.replace("243000", "186000")).extras[0]
+  expect ids(weigher.added) == "CW-20 FL-18 IC-150 TP-30 TP-30 TP-30 TP-30"
+  expect ids(weigher.removed) == "FL-12"
+}
+
 test "extras taken together are priced as one line, and not by adding up" {
   offered = quote_for()
   :priced(all) = offered.together else panic("the extras fit together")

@@ -2,6 +2,7 @@
 import ./catalog { Connection, Connector, Eur, Millimeters }
 import ./flow { Flow }
 import ./line { Machine }
+import ./listing { is_among_connectors, is_connector }
 
 pub fn can_carry(connector: Connector, product: Str, flow: Flow) -> Bool {
   connector.article.value.capacity(product) is some(capacity) and capacity >= flow
@@ -19,7 +20,14 @@ fn outlet_height(connector: Connector, start: Millimeters, goal: Millimeters) ->
 // these, so they hold no text.
 data Link { connector: Size, inlet_mm: Millimeters, outlet_mm: Millimeters }
 
+spec fn is_within_reach(link: Link, connector: Connector) -> Bool {
+  -connector.max_drop_mm <= link.outlet_mm - link.inlet_mm <= connector.max_rise_mm
+}
+
 fn install(link: Link, connector: Connector, product: Str) -> Machine {
+  proved require is_within_reach(link, connector)
+  claim is_connector(result, connector, product)
+
   article = connector.article.value
   Machine {
     role: :connector(connector.kind),
@@ -37,6 +45,11 @@ fn install(link: Link, connector: Connector, product: Str) -> Machine {
 // A chain of connectors, of which only the last is kept. The rest is the best chain to its inlet.
 data Chain { price: Eur, length: Int, last: Link? }
 
+spec fn can_be_built(chain: Chain, connectors: [Connector]) -> Bool {
+  link = chain.last else return true
+  link.connector < connectors.size and is_within_reach(link, connectors[link.connector])
+}
+
 fn is_better(a: Chain, b: Chain) -> Bool { (a.price, a.length) < (b.price, b.length) }
 
 // Returns the cheapest chain of connectors that carries `flow`, and of those the shortest. It's
@@ -48,12 +61,19 @@ pub fn cheapest(
   from: Connection,
   to: Connection,
 ) -> List<Machine>? {
+  claim if result is some(machines) {
+    every machine in machines { is_among_connectors(machine, connectors, product) }
+  }
+
   usable = connectors.map(connector => can_carry(connector, product, flow))
 
   // This is Dijkstra's search, over the heights and transfers that a chain can end in.
   var reached_by = Map<Connection, Chain>(), open = Heap<Chain>()
   open.push(Chain { price: 0, length: 0, last: none }, is_better)
   while open.pop(is_better) is some(chain) {
+    invariant every waiting in open.items() { can_be_built(waiting, connectors) }
+    invariant every _, best in reached_by { can_be_built(best, connectors) }
+
     end = match chain.last {
       some(link) => Connection {
         height_mm: link.outlet_mm,
@@ -84,6 +104,9 @@ fn trace_back(
   connectors: [Connector],
   product: Str,
 ) -> List<Machine> {
+  proved require every _, best in reached_by { can_be_built(best, connectors) }
+  claim every machine in result { is_among_connectors(machine, connectors, product) }
+
   var machines = List<Machine>(), end = to
   while reached_by[end].last is some(link) {
     machine = install(link, connectors[link.connector], product)

@@ -6,6 +6,7 @@ import ./bridge
 import ./catalog { Catalog, Connection, Connector, Eur }
 import ./flow { Flow, Speed, good_output, required_intake }
 import ./line { Line, Machine }
+import ./listing { are_listed, is_among_models }
 
 // Why the catalog allows no line.
 pub type NoLine =
@@ -24,8 +25,18 @@ pub fn NoLine.message(self) -> Text {
   }
 }
 
+spec fn are_candidates(machines: [Machine], catalog: Catalog, station: Str, product: Str) -> Bool {
+  every machine in machines {
+    machine.role is :station(name)
+      and name == station
+      and is_among_models(machine, catalog.models, product)
+  }
+}
+
 // Returns the models of a station that handle the product.
 fn candidates(catalog: Catalog, station: Str, product: Str) -> List<Machine> {
+  claim if succeeds { are_candidates(result, catalog, station, product) }
+
   models = catalog.models.filter(model => model.station == station)
   if models.is_empty() { fail NoLine.unknown_station(station) }
 
@@ -152,15 +163,22 @@ fn stage_before(
 }
 
 // Follows the first stage's cheapest tail to the end of the line.
-fn assemble(stages: [Stage], connectors: [Connector], product: Str) -> List<Machine> {
+fn assemble(stages: [Stage], catalog: Catalog, product: Str) -> List<Machine> {
+  proved require every stage in stages {
+    are_candidates(stage.models, catalog, stage.station, product)
+  }
+
+  claim are_listed(result, catalog, product)
+
   var machines = List<Machine>()
   var chosen = stages[0].tails.find_min_by(tail => tail.price) else panic("a stage has tails")
   for stage in stages {
     tail = stage.tails[chosen]
     machine = stage.models[tail.model]
     if machines.last() is some(previous) {
-      chain = bridge.cheapest(connectors, product, tail.intake, previous.outlet, machine.inlet)
-        else panic("the search priced this bridge")
+      chain = bridge.cheapest(
+        catalog.connectors, product, tail.intake, previous.outlet, machine.inlet,
+      ) else panic("the search priced this bridge")
       machines.append(chain)
     }
 
@@ -174,6 +192,7 @@ fn assemble(stages: [Stage], connectors: [Connector], product: Str) -> List<Mach
 pub fn cheapest_line(catalog: Catalog, stations: [Text], product: Str, target: Speed) -> Line {
   require stations.size > 0
   claim if succeeds { result.promised == target }
+  claim if succeeds { are_listed(result.machines, catalog, product) }
 
   var stages = List<Stage>()
   var bridge_prices = BridgePrices { connectors: catalog.connectors, product }
@@ -188,6 +207,6 @@ pub fn cheapest_line(catalog: Catalog, stations: [Text], product: Str, target: S
   }
 
   stages.reverse()
-  Line.of(assemble(stages, catalog.connectors, product), target)
+  Line.of(assemble(stages, catalog, product), target)
     else panic("the search only proposes lines that fit together and reach the target")
 }

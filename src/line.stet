@@ -17,6 +17,11 @@ pub data Machine {
   utilities: Utilities,
 }
 
+// The stations among these machines, in their order.
+pub spec fn station_names(machines: [Machine]) -> [Text] {
+  machines.flat_map(machine => if machine.role is :station(name) { [name] } else { [] })
+}
+
 pub type Line { pub readonly machines: List<Machine>, pub readonly promised: Speed }
   claim @machines.size > 0
   // Every neighboring pair has matching connections.

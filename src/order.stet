@@ -34,9 +34,37 @@ fn Selection.includes(self, position: Size) -> Bool {
   }
 }
 
+spec fn all_stations(wishes: [Wish]) -> [Text] { wishes.map(wish => wish.station) }
+
+spec fn ordinary_stations(wishes: [Wish]) -> [Text] {
+  all_stations(wishes.filter(wish => not wish.optional))
+}
+
+// The stations that a customer who makes this selection expects, from first to last.
+pub spec fn expected_stations(wishes: [Wish], selection: Selection) -> [Text] {
+  match selection {
+    :all_extras => all_stations(wishes)
+    :only(at) if at < wishes.size =>
+      ordinary_stations(wishes[..at]) + [wishes[at].station] + ordinary_stations(wishes[at + 1..])
+    else => ordinary_stations(wishes)
+  }
+}
+
+pub spec fn optional_positions(wishes: [Wish]) -> [Int] {
+  claim every at: Size { result.has(at) == (at < wishes.size and wishes[at].optional) }
+
+  last = wishes.last() else return []
+  earlier = optional_positions(wishes[..wishes.size - 1])
+  if last.optional { earlier + [wishes.size - 1] } else { earlier }
+}
+
 pub fn Order.stations_with(self, selection: Selection) -> List<Text> {
+  claim result == expected_stations(@stations, selection)
+
   var names = List<Text>()
   for position, wish in @stations {
+    invariant names == expected_stations(@stations[..position], selection)
+
     if not wish.optional or selection.includes(position) { names.push(wish.station) }
   }
 

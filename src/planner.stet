@@ -5,7 +5,7 @@
 import ./bridge
 import ./catalog { Catalog, Connection, Connector, Eur }
 import ./flow { Flow, Speed, good_output, required_intake }
-import ./line { Line, Machine }
+import ./line { Line, Machine, station_names }
 import ./listing { are_listed, is_among_models }
 
 // Why the catalog allows no line.
@@ -169,10 +169,13 @@ fn assemble(stages: [Stage], catalog: Catalog, product: Str) -> List<Machine> {
   }
 
   claim are_listed(result, catalog, product)
+  claim station_names(result) == stages.map(stage => stage.station)
 
   var machines = List<Machine>()
   var chosen = stages[0].tails.find_min_by(tail => tail.price) else panic("a stage has tails")
-  for stage in stages {
+  for at, stage in stages {
+    invariant station_names(machines) == stages[..at].map(done => done.station)
+
     tail = stage.tails[chosen]
     machine = stage.models[tail.model]
     if machines.last() is some(previous) {
@@ -192,6 +195,7 @@ fn assemble(stages: [Stage], catalog: Catalog, product: Str) -> List<Machine> {
 pub fn cheapest_line(catalog: Catalog, stations: [Text], product: Str, target: Speed) -> Line {
   require stations.size > 0
   claim if succeeds { result.promised == target }
+  claim if succeeds { station_names(result.machines) == stations }
   claim if succeeds { are_listed(result.machines, catalog, product) }
 
   var stages = List<Stage>()

@@ -1,7 +1,8 @@
 // Prices an order. An extra is priced by planning the whole line again with it.
 import ./catalog { Catalog, Eur, Price }
-import ./line { Line, Machine }
-import ./order { Order, Selection }
+import ./line { Line, Machine, station_names }
+import ./listing { are_listed }
+import ./order { Order, Selection, expected_stations, optional_positions }
 import ./planner { NoLine }
 
 // The line with one or more extras, and how it differs from the base line.
@@ -26,6 +27,24 @@ pub type Quote {
   claim @base.promised == @order.target_per_hour
   claim every extra in @extras { is_fair(extra, @base) }
   claim if @together is :priced(extra) { is_fair(extra, @base) }
+  // Each line has the stations that its name says.
+  claim is_ordered(@base, @order, :no_extras)
+  claim every extra in @extras { is_ordered(extra.line, @order, extra.selection) }
+  claim if @together is :priced(extra) {
+    extra.selection is :all_extras and is_ordered(extra.line, @order, :all_extras)
+  }
+  // There's one extra for each optional station, and several are also tried together.
+  claim are_one_each(@extras, optional_positions(@order.stations))
+  claim (@together is :fewer_than_two) == (@extras.size < 2)
+
+spec fn is_ordered(line: Line, order: Order, selection: Selection) -> Bool {
+  station_names(line.machines) == expected_stations(order.stations, selection)
+}
+
+spec fn are_one_each(extras: [Extra], positions: [Int]) -> Bool {
+  extras.size == positions.size
+    and every at, extra in extras { extra.selection is :only(chosen) and chosen == positions[at] }
+}
 
 spec fn cents(machines: [Machine]) -> Int { machines.sum(machine => machine.price.units) }
 
@@ -56,6 +75,7 @@ spec fn is_fair(extra: Extra, base: Line) -> Bool {
 fn compare(base: Line, take extended: Line, selection: Selection) -> Extra {
   require extended.promised == base.promised
   claim is_fair(result, base)
+  claim result.line == old extended and result.selection == selection
 
   var added = List<Machine>(), removed = copy base.machines
   for at, machine in extended.machines {
@@ -80,6 +100,9 @@ fn compare(base: Line, take extended: Line, selection: Selection) -> Extra {
 }
 
 fn plan(catalog: Catalog, order: Order, selection: Selection) -> Line {
+  claim if succeeds { is_ordered(result, order, selection) }
+  claim if succeeds { are_listed(result.machines, catalog, order.product) }
+
   planner.cheapest_line(
     catalog,
     order.stations_with(selection),
@@ -91,15 +114,32 @@ fn plan(catalog: Catalog, order: Order, selection: Selection) -> Line {
 pub data ImpossibleExtra { station: Text, reason: NoLine }
 
 pub fn Quote.new(catalog: Catalog, order: Order) -> Quote {
+  claim if succeeds {
+    result.order == order and result.supplier == catalog.supplier
+  }
+
+  claim if succeeds {
+    are_listed(result.base.machines, catalog, order.product)
+      and every extra in result.priced_extras() {
+        are_listed(extra.line.machines, catalog, order.product)
+      }
+  }
+
   base = plan(catalog, order, :no_extras)
 
   var extras = List<Extra>()
   for position, wish in order.stations {
+    invariant are_one_each(extras, optional_positions(order.stations[..position]))
+    invariant every extra in extras { is_ordered(extra.line, order, extra.selection) }
+    invariant every extra in extras { are_listed(extra.line.machines, catalog, order.product) }
+
     if not wish.optional { continue }
     extended = plan(catalog, order, :only(position)) catch reason {
       fail ImpossibleExtra { station: wish.station, reason }
     }
 
+    prove optional_positions(order.stations[..position + 1])
+      == optional_positions(order.stations[..position]) + [position]
     extras.push(compare(base, extended, :only(position)))
   }
 

@@ -1,5 +1,6 @@
 // The command: reads the two files, saves the pack, and reports the quote or why there's none.
 import cli
+import file_trees
 import io
 import json
 import scan
@@ -10,6 +11,19 @@ import ./pack
 import ./planner { NoLine }
 import ./quote { ImpossibleExtra, Quote }
 import ./summary
+
+// All that's ever written is one new folder, by the call that makes it whole or not at all.
+claim never uses files except [
+  files.read,
+  file_trees.save_tree_with,
+  file_trees.TreeWriter.add_file,
+]
+
+claim before file_trees.save_tree_with(_, _, _) { not file_trees.save_tree_with called }
+
+claim before file_trees.save_tree_with(_, options, _) {
+  not options.replace_target and not options.allow_empty_target
+}
 
 // Expands a customer's order into a priced production line.
 data Options {

@@ -99,6 +99,25 @@ test "an earlier pack is never replaced" with scenarios {
   })
 }
 
+test "an order that's refused leaves no folder behind" with scenarios {
+  with_tool(() => {
+    write_file("backward", order_json.replace("rinser", "case packer"))
+    expect run_command("catalog backward -o pack") == refusal(
+      1,
+      "no conveyors or adapters join the case packer to the filler for this product and speed",
+    )
+    expect run_command("catalog order -o pack").exit_code == 0
+  })
+}
+
+test "an input file is never replaced" with scenarios {
+  with_tool(() => {
+    expect run_command("catalog order -o order")
+      == refusal(3, "couldn't make the folder order: it already exists")
+    expect saved("order") == order_json
+  })
+}
+
 test "whatever fails, the pack is whole or absent" with scenarios {
   with_tool(() => check_all_or_nothing("catalog order -o pack"))
 }

@@ -36,3 +36,9 @@ test "an adapter changes the transfer, in one direction" {
   expect chain(at(900), lanes(1000)) == "IC-150 LD-3"
   expect chain(lanes(900), at(900)) is none
 }
+
+test "of two chains at one price, the shorter is used" {
+  connectors = catalog.parse(example.replace("14800", "12800")).connectors
+  machines = cheapest(connectors, "PET 0.5 l", 1, at(900), at(1200)) else panic("a chain exists")
+  expect machines.map(machine => machine.id) == ["IC-400"]
+}

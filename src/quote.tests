@@ -1,4 +1,6 @@
+import random
 import ./samples { catalog_json, order_json, quote_for }
+import ./small_catalogs { draw_catalog, draw_order, slow_best }
 
 fn ids(machines: [Machine]) -> Text { machines.map(machine => machine.id).sorted().join(" ") }
 
@@ -72,4 +74,54 @@ test "a customer who orders an extra pays the base total plus its price" {
       expect firm_total(offered.order, extras) == offered.base.total() + all.price
     }
   }
+}
+
+// The lowest total for the ordinary stations and those at the chosen positions.
+fn slow_total(given: Catalog, wanted: Order, chosen: [Int]) -> Eur? {
+  var stations = List<Text>()
+  for at, wish in wanted.stations {
+    if chosen.has(at) or not wish.optional { stations.push(wish.station) }
+  }
+
+  slow_best(given, stations, wanted.target_per_hour)?.price
+}
+
+test "prices and refusals agree with trying every line" {
+  var rng = random.new(1), outcomes = Set<Text>()
+  for _ in 0..400 {
+    given = draw_catalog(edit rng)
+    wanted = draw_order(edit rng)
+    optional =
+      List.filled_by(wanted.stations.size, at => Int(at)).filter(at => wanted.stations[at].optional)
+    base = slow_total(given, wanted, []) else {
+      expect Quote(given, wanted) fails NoLine(_)
+      outcomes.add("no base line")
+      continue
+    }
+
+    totals = optional.map(at => slow_total(given, wanted, [at]))
+    if totals.find_where(total => total is none) is some(first) {
+      expect Quote(given, wanted) fails ImpossibleExtra { station, .. }
+        and station == wanted.stations[optional[first]].station
+      outcomes.add("impossible alone")
+      continue
+    }
+
+    offered = Quote(given, wanted)
+    expect offered.base.total() == base
+    expect offered.extras.map(extra => some(base + extra.price)) == totals
+    match offered.together {
+      :fewer_than_two => expect optional.size < 2
+      :priced(all) => {
+        expect optional.size >= 2 and slow_total(given, wanted, optional) == base + all.price
+        outcomes.add("priced together")
+      }
+      :impossible(_) => {
+        expect slow_total(given, wanted, optional) is none
+        outcomes.add("impossible together")
+      }
+    }
+  }
+
+  expect outcomes.size == 4
 }

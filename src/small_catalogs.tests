@@ -2,9 +2,11 @@
 // They have three stations, four heights and two transfers, and the product is "jar".
 import format
 import random
+import time
 import ./catalog { Article, Catalog, Connection, Connector, Eur, Model, Quantity, Utilities }
 import ./flow { Percent, Speed }
 import ./line { Machine }
+import ./order { Order, Wish }
 
 // A connection is numbered as transfer * 4 + height.
 const connection_count = 8
@@ -28,7 +30,7 @@ fn draw_article(edit rng: random.Rng, id: Str, price_count: Int) -> format.Flat<
     water_l_per_hour: Quantity.units(rng.below(9_000)),
   }
 
-  price_eur = Eur.units(rng.below(price_count) * 101)
+  price_eur = Eur.units(rng.below(price_count))
   format.Flat(Article { id, name: "Name of {id}", price_eur, capacity_per_hour, utilities })
 }
 
@@ -53,6 +55,22 @@ pub fn draw_catalog(edit rng: random.Rng) -> Catalog {
   })
 
   Catalog { supplier: "S", models, connectors }
+}
+
+pub fn draw_order(edit rng: random.Rng) -> Order {
+  count = 1 + rng.below(4)
+  ordinary = rng.below(count)
+  Order {
+    offer_number: "A-1",
+    date: time.Date { year: 2027, month: 1, day: 7 },
+    customer: "Ann",
+    product: "jar",
+    target_per_hour: 5 + rng.below(20),
+    stations: List.filled_by(count, at => Wish {
+      station: "S{rng.below(3)}",
+      optional: at != ordinary and rng.below(4) > 0,
+    }),
+  }
 }
 
 fn can_join(connector: Connector, from: Connection, to: Connection) -> Bool {

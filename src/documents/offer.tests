@@ -2,6 +2,19 @@ import /src/samples { order_json, quote_for, readable }
 
 fn offer_for(order_text: Str) -> Text { readable(page(quote_for(order_text: order_text))) }
 
+test "says who offers what to whom" {
+  expected = """
+    Müller Verpackungstechnik GmbH
+    Offer
+
+    Offer numberA-2027-014
+    Date2027-01-07
+    CustomerSchwarzwälder Quellen GmbH &amp; Co. KG
+    ProductPET 0.5 l
+    """
+  expect offer_for(order_json).contains(expected)
+}
+
 test "lists the line, its total and the promise" {
   text = offer_for(order_json)
   expect text.contains("12,000 good products per hour")

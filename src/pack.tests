@@ -1,0 +1,172 @@
+// The proofs end at the Quote. These tests read the pages as a customer would, and check the rules
+// on what's printed there, against the catalog and the order.
+import markup
+import random
+import ./catalog { Article, Catalog }
+import ./order { Order }
+import ./small_catalogs { draw_catalog, draw_order }
+
+data Row { cells: List<Text>, is_marked: Bool }
+data Section { title: Text, html: Text, rows: List<Row> }
+
+// Returns each piece of `html` that's between `start` and the next `end`.
+fn between(html: Str, start: Str, end: Str) -> List<Text> {
+  html.split_text(start).list()[1..].map(piece => Text(piece.cut_text(end).0))
+}
+
+fn read_row(html: Str) -> Row {
+  cells = between(html, "<td", "</td>").map(cell => Text(cell.cut('>').1 else panic("a tag ends")))
+  Row { cells, is_marked: html.starts_with(" class='marked'") }
+}
+
+fn sections(page: Html) -> List<Section> {
+  between(page.text(), "<h2>", "</body>").map(html => Section {
+    title: html.cut('<').0,
+    html,
+    rows: between(html, "<tr", "</tr>")[1..].map(row => read_row(row)),
+  })
+}
+
+// Reads a cell such as "1,200.5 EUR" as a count of its last decimal place.
+fn number(cell: Str, places: Size = 0) -> Int {
+  (units, fraction) = cell.cut(' ').0.cut('.')
+  (units.replace(",", "") + (fraction else "").pad_end(places, '0')).to_int() else panic("a number")
+}
+
+fn find_article(given: Catalog, id: Str) -> Article {
+  articles = given.models.map(model => model.article.value)
+    + given.connectors.map(connector => connector.article.value)
+  articles.first_where(article => article.id == id) else panic("the id is in the catalog")
+}
+
+// On the technical sheet and the utilities list, a machine is named by its function and its id.
+fn Row.id(self) -> Text { @cells[1].cut(' ').1 else panic("a machine has an id") }
+
+fn Section.cents(self, given: Catalog) -> Int {
+  @rows.sum(row => find_article(given, row.id()).price_eur.units)
+}
+
+data Pack {
+  given: Catalog,
+  wanted: Order,
+  prices: List<Section>,
+  sheets: List<Section>,
+  utilities: List<Section>,
+}
+
+fn draw_packs() -> List<Pack> {
+  var rng = random.new(1), packs = List<Pack>()
+  while packs.size < 200 {
+    given = draw_catalog(edit rng)
+    wanted = draw_order(edit rng)
+    offered = Quote(given, wanted) catch _ { continue }
+    packs.push(Pack {
+      given,
+      wanted,
+      prices: sections(offer.page(offered)),
+      sheets: sections(technical_sheet.page(offered)),
+      utilities: sections(utilities_list.page(offered)),
+    })
+  }
+
+  packs
+}
+
+test "on the sheet, neighbors fit, the promise holds, and just the slowest machines are named" {
+  var tie_count = 0
+  for pack in draw_packs() {
+    for sheet in pack.sheets {
+      limit = sheet.rows.map(row => number(row.cells[7])).min() else panic("a line has machines")
+      expect limit >= pack.wanted.target_per_hour and sheet.html.contains("limited to {limit} per")
+      if sheet.rows.count(row => row.is_marked) > 2 { tie_count += 1 }
+
+      for at, row in sheet.rows {
+        [item, name, inlet, _, _, intake, capacity, supported] = row.cells else panic("8 columns")
+        expect number(item) == at + 1
+        expect at == 0 or inlet == sheet.rows[at - 1].cells[3]
+        expect find_article(pack.given, row.id()).capacity_per_hour["jar"] == number(capacity)
+        expect number(supported) == survivors(number(capacity), sheet.rows[at..])
+        expect survivors(number(intake) - 1, sheet.rows[at..]) < pack.wanted.target_per_hour
+        expect survivors(number(intake), sheet.rows[at..]) >= pack.wanted.target_per_hour
+        expect row.is_marked == (number(supported) == limit)
+        expect row.is_marked == sheet.html.contains("the {name} (item {item})")
+      }
+    }
+  }
+
+  expect tie_count > 0
+}
+
+fn survivors(intake: Int, rows: [Row]) -> Int {
+  var good = intake
+  for row in rows { good -= (good * number(row.cells[4], 2)).ceil_div(10_000) }
+  good
+}
+
+// Makes changes such as "Adds 2 × C1 Name of C1: 0.04 EUR" to a list of ids.
+fn with_changes(take ids: List<Text>, changes: Str, given: Catalog) -> List<Text> {
+  for change in changes.lines() {
+    [verb, count, "×", id, .., price, "EUR"] = change.words().list() else panic("a change")
+    expect number(price, 2) == number(count) * find_article(given, id).price_eur.units
+    for _ in 0..number(count) {
+      if verb == "Adds" {
+        ids.push(id)
+      } else {
+        _ = ids.remove(ids.find(id) else panic("it's there"))
+      }
+    }
+  }
+
+  ids.sorted()
+}
+
+test "the offer's prices and changes are those of the lines on the sheet" {
+  for pack in draw_packs() {
+    base = pack.sheets[0]
+    items = pack.prices[0].rows
+    expect items.size == base.rows.size + 1
+    expect number(items[base.rows.size].cells[4], 2) == base.cents(pack.given)
+    for at, row in base.rows {
+      [item, function, id, name, price] = items[at].cells else panic("5 columns")
+      article = find_article(pack.given, id)
+      expect item == row.cells[0] and "{function} {id}" == row.cells[1]
+      expect name == article.name and number(price, 2) == article.price_eur.units
+    }
+
+    optional_count = pack.wanted.stations.count(wish => wish.optional)
+    extras = pack.prices[1..].flat_map(section => section.rows)
+    clash = pack.prices.any(section => section.html.contains("can't all be combined"))
+    has_sum_warning = pack.prices.any(section => section.html.contains("Extras affect each other"))
+    expect has_sum_warning == (optional_count >= 2 and not clash)
+    expect extras.size == optional_count + if has_sum_warning { 1 } else { 0 }
+    expect extras.size == pack.sheets.size - 1
+    for at, sheet in pack.sheets[1..] {
+      [name, changes, price, total] = extras[at].cells else panic("4 columns")
+      expect sheet.title == "With {name}"
+      expect number(total, 2) == sheet.cents(pack.given)
+      expect number(price, 2) == sheet.cents(pack.given) - base.cents(pack.given)
+      expect with_changes(base.rows.map(row => row.id()), changes, pack.given)
+        == sheet.rows.map(row => row.id()).sorted()
+    }
+  }
+}
+
+test "the utilities list has each line on the sheet, with the catalog's figures and their sums" {
+  for pack in draw_packs() {
+    expect pack.utilities.map(list => list.title) == pack.sheets.map(sheet => sheet.title)
+    for line_number, sheet in pack.sheets {
+      rows = pack.utilities[line_number].rows
+      expect rows.map(row => row.cells[1]) == sheet.rows.map(row => row.cells[1]) + ["Total"]
+
+      var totals = [0, 0, 0]
+      for row in rows[..sheet.rows.size] {
+        use = find_article(pack.given, row.id()).utilities
+        amounts = [use.power_kw.units, use.air_nl_per_min.units, use.water_l_per_hour.units]
+        expect row.cells[2..].map(cell => number(cell, 3)) == amounts
+        for at, amount in amounts { totals[at] += amount }
+      }
+
+      expect rows[sheet.rows.size].cells[2..].map(cell => number(cell, 3)) == totals
+    }
+  }
+}

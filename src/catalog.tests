@@ -32,3 +32,22 @@ test "a mistake is refused with its place" {
 
 expect parse(example.replace("12400", "0")) fails json.Error { .. }
 expect parse(example.replace("TP-30", "RS-14")) fails RepeatedId { id: "RS-14" }
+
+table Bound | field: Str       | now: Str | highest: Str | too_high: Str {
+  rate      | "PET 0.5 l"      | "12400"  | "1000000000" | "1000000001"
+  height    | "height_mm"      | "930"    | "20000"      | "20001"
+  reach     | "max_drop_mm"    | "400"    | "20000"      | "20001"
+  price     | "price_eur"      | "48000"  | "100000000"  | "100000000.01"
+  utility   | "power_kw"       | "7.5"    | "1000000"    | "1000000.001"
+  rejects   | "reject_percent" | "0.8"    | "99.99"      | "99.991"
+}
+
+test "a number is accepted up to its bound, and no further" {
+  bound = each(Bound.all)
+  field = "\"{bound.field}\": "
+  expect parse(example.replace(field + bound.now, field + bound.highest)) succeeds
+  expect parse(example.replace(field + bound.now, field + bound.too_high)) fails json.Error { .. }
+}
+
+// Otherwise one of two capacities would silently win.
+expect parse(example.replace("Glass 0.7 l", "PET 0.5 l")) fails json.Error { .. }

@@ -31,6 +31,11 @@ test "a refusal names its cause" {
   expect ids(["case packer", "filler"], 1) fails NoLine.no_connection("case packer", "filler")
 }
 
+test "stations and products have to be spelled exactly alike" {
+  expect ids([each("Filler", "filler ", "fill")], 1) fails NoLine.unknown_station(_)
+  expect ids(["filler"], 1, each("pet 0.5 l", "PET")) fails NoLine.wrong_product(_, _)
+}
+
 test "of two lines at one price, the one that takes in less is offered" {
   same_price = catalog.parse(example.replace("243000", "186000"))
   expect cheapest_line(same_price, ["filler"], "PET 0.5 l", 10_000).machines[0].id == "FL-18"

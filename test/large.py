@@ -1,7 +1,9 @@
 #!/usr/bin/env python3
 # Quotes a line far larger than a real one: 30 stations, 10 of them optional, with 30 models each.
 # Dearer models reject less, which leaves the search as many trade-offs as it can have.
+import functools
 import json
+import math
 import os
 import random
 import subprocess
@@ -58,3 +60,45 @@ for name, contents in [("catalog.json", catalog), ("order.json", order)]:
 subprocess.run([os.environ["PROGRAM"], "catalog.json", "order.json", "-o", "pack"], check=True)
 with open("pack/technical-sheet.html", encoding="utf-8") as file:
     assert file.read().count("Output is limited to") == 12  # The base, each extra, and all together.
+
+
+# The search in src/small_catalogs.tests tries everything, but only on short lines with small gaps.
+# This works out the lowest total at full size, pricing the gaps another way.
+@functools.cache
+def gap_prices(conveyors):
+    prices = [0]
+    for gap in range(1, 800):
+        choices = (price + prices[max(gap - reach, 0)] for reach, price in conveyors)
+        prices.append(min(choices, default=math.inf))
+    return prices
+
+
+def conveyors_for(flow):
+    usable = (c for c in catalog["connectors"] if c["capacity_per_hour"]["jar"] >= flow)
+    return tuple((c["max_rise_mm"], c["price_eur"]) for c in usable)
+
+
+def lowest_total(stations):
+    tails = [(order["target_per_hour"], 0, None)]  # Each has an intake, a price and an inlet height.
+    for station in reversed(stations):
+        later = [(*tail, gap_prices(conveyors_for(tail[0]))) for tail in sorted(tails)]
+        tails = []
+        for machine in (m for m in catalog["models"] if m["station"] == station):
+            passing = 10_000 - round(machine["reject_percent"] * 100)
+            outlet, lowest = machine["outlet"]["height_mm"], math.inf
+            for flow, price, inlet, bridges in later:
+                price += 0 if inlet is None else bridges[abs(inlet - outlet)]
+                if price >= lowest:
+                    continue
+                lowest = price
+                intake = -(-flow * 10_000 // passing)
+                if intake <= machine["capacity_per_hour"]["jar"]:
+                    height = machine["inlet"]["height_mm"]
+                    tails.append((intake, price + machine["price_eur"], height))
+    return min(price for _, price, _ in tails)
+
+
+total = lowest_total([wish["station"] for wish in order["stations"] if not wish["optional"]])
+with open("pack/offer.html", encoding="utf-8") as file:
+    total_row = next(row for row in file if "<td>Total</td>" in row)
+assert f">{total:,}.00 EUR<" in total_row, (total, total_row)

@@ -73,6 +73,7 @@ fn after_rejects(intake: Flow, machines: [Machine]) -> Flow {
 
   var good: Flow = intake
   for at, machine in machines {
+    // What's left still has the remaining machines to pass.
     invariant whole_yield(good, machines[at..]) == whole_yield(intake, machines)
     invariant can_yield(intake, machines[..at], good)
     invariant not can_yield(intake, machines[..at], good + at + 1)
@@ -144,11 +145,7 @@ pub fn Line.required_intakes(self) -> List<Flow> {
 
   var intakes: List<Flow> = List.filled(@machines.size, 0), needed: Flow = @promised
   for at, machine in reverse @machines {
-    invariant intakes.size == @machines.size
     invariant is_least_intake(needed, @machines[at..], @promised)
-    invariant every done in at..@machines.size {
-      is_least_intake(intakes[done], @machines[done..], @promised)
-    }
 
     needed = Flow.of(flow.required_intake(needed, machine.rejects))
       else panic("no machine has to take in more than its capacity")

@@ -130,6 +130,8 @@ pub fn Quote.new(catalog: Catalog, order: Order) -> Quote {
   var extras = List<Extra>()
   for position, wish in order.stations {
     invariant are_one_each(extras, optional_positions(order.stations[..position]))
+
+    // Each line so far keeps what `plan` claimed of it.
     invariant every extra in extras { is_ordered(extra.line, order, extra.selection) }
     invariant every extra in extras { are_listed(extra.line.machines, catalog, order.product) }
 
@@ -138,6 +140,7 @@ pub fn Quote.new(catalog: Catalog, order: Order) -> Quote {
       fail ImpossibleExtra { station: wish.station, reason }
     }
 
+    // This is the next optional station, so its extra goes last.
     prove optional_positions(order.stations[..position + 1])
       == optional_positions(order.stations[..position]) + [position]
     extras.push(compare(base, extended, :only(position)))

@@ -12,6 +12,9 @@ pub fn can_carry(connector: Connector, product: Str, flow: Flow) -> Bool {
 // later connector can also be set level.
 fn outlet_height(connector: Connector, start: Millimeters, goal: Millimeters) -> Millimeters {
   claim -connector.max_drop_mm <= result - start <= connector.max_rise_mm
+  claim every rise in -connector.max_drop_mm..=connector.max_rise_mm {
+    (goal - result).abs() <= (goal - start - rise).abs()
+  }
 
   goal.clamp(start - connector.max_drop_mm, start + connector.max_rise_mm)
 }

@@ -133,7 +133,11 @@ pub fn Line.limit(self) -> Limit {
   limit
 }
 
-pub fn Line.total(self) -> Eur { @machines.sum(machine => machine.price) }
+pub fn Line.total(self) -> Eur {
+  claim result.units == @machines.sum(machine => machine.price.units)
+
+  @machines.sum(machine => machine.price)
+}
 
 // Returns what each machine has to take in for the line to reach its promised output.
 pub fn Line.required_intakes(self) -> List<Flow> {

@@ -113,17 +113,19 @@ fn plan(catalog: Catalog, order: Order, selection: Selection) -> Line {
 
 pub data ImpossibleExtra { station: Text, reason: NoLine }
 
+spec fn is_from_catalog(quote: Quote, catalog: Catalog) -> Bool {
+  product = quote.order.product
+  are_listed(quote.base.machines, catalog, product)
+    and every extra in quote.extras { are_listed(extra.line.machines, catalog, product) }
+    and if quote.together is :priced(all) { are_listed(all.line.machines, catalog, product) }
+}
+
 pub fn Quote.new(catalog: Catalog, order: Order) -> Quote {
   claim if succeeds {
     result.order == order and result.supplier == catalog.supplier
   }
 
-  claim if succeeds {
-    are_listed(result.base.machines, catalog, order.product)
-      and every extra in result.priced_extras() {
-        are_listed(extra.line.machines, catalog, order.product)
-      }
-  }
+  claim if succeeds { is_from_catalog(result, catalog) }
 
   base = plan(catalog, order, :no_extras)
 

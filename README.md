@@ -49,22 +49,41 @@ already or can't be written.
 accept it. It's proved that no line can skip that check, and that in any line that passes:
 
 - every machine's outlet has the height and the transfer of the next one's inlet;
-- every machine supports the promised output after its own rejects and all later ones, in exact
-  fractions.
+- every machine supports the promised output after its own rejects and all later ones, both in exact
+  fractions and in whole products.
 
-**Proved.**
+A line that failed the check would stop the run with a panic. That none does is only tested.
+
+**Proved.** The proofs about a quote start from the catalog and the order as they were read, and end
+at its figures, before those are put into words.
 
 - The promised output is the order's target, with or without extras.
-- An extra's price is the total of its line less the base total, to the cent, and so is the price
-  of what it adds less what it removes. That its line has the right stations is only tested.
+- The base line has just the order's ordinary stations, in order. There's one extra for each optional
+  station, and its line has the ordinary stations and that one, in its place. If all the extras are
+  priced together, that line has every station.
+- Every machine in those lines has the catalog's id, name, price, utilities and capacity for the
+  order's product. A model has its listed rejects, inlet and outlet. A conveyor or an adapter has
+  its listed transfers, rejects nothing, and stays within its reach.
+- A line's total is the sum of its machines' prices. An extra's price is the total of its line less
+  the base total, to the cent, and so is the price of what it adds less what it removes.
+- The base line, with what an extra adds and without what it removes, has as many of each article
+  as the extra's line. No article is both added and removed.
 - A machine's supported output is never above the exact figure, and in whole products is short of
   it by at most one for each machine from there on. The machines found to limit the line are
-  exactly those for which it's lowest.
+  exactly those for which it's lowest, and that limit is never below the promise.
+- A machine's required intake is the least that leaves the promised output in whole products, and
+  is never above its capacity.
+- A run writes no file outside one folder, and asks for that folder to be new. Making it whole or
+  not at all is left to Stet's library, and is only tested.
 
 **Only tested.**
 
-- The line has the stations that were asked for and the catalog's figures, keeps each connector
-  within its reach, is the cheapest, and is only refused if there's none. This is compared with
-  trying every combination, on 1,000 small catalogs.
-- Reading the files, and what the summary and the documents say, including the utilities' totals.
-- A pack is whole or absent after a crash or a failing disk, and never replaces another.
+- Each line is the cheapest, takes in the fewest products of those at its price, and is only refused
+  if there's none. This is compared with trying every combination, for 2,000 lines and 400 whole
+  orders from small catalogs. One line of 20 stations is compared with a second search, in
+  test/large.py.
+- Reading the files.
+- What the summary and the documents say, including the utilities' totals, and that machines which
+  tie for the limit are all named. Every table row of 200 random packs is read back and checked.
+- A pack is whole or absent after a crash or a failing disk, and never replaces another, even if
+  two runs write it at once.

@@ -61,6 +61,18 @@ test "bad input exits with 2, and says where it is" with scenarios {
   })
 }
 
+test "an unknown field or a product with a bad capacity is named" with scenarios {
+  with_tool(() => {
+    expect run_with_order(order_json.replace("optional", "extra"))
+      == refusal(2, `order: "stations[3].extra": line 11: the name at column 33 isn't allowed here`)
+    write_file("catalog", catalog_json.replace(`"Glass 0.7 l": 9000`, `"Glass 0.7 l": 0`))
+    expect run_command("catalog order") == refusal(
+      2,
+      `catalog, line 6: "models[0].capacity_per_hour.Glass 0.7 l": must be at least 1`,
+    )
+  })
+}
+
 test "damaged input is quoted or refused, and never panics" (
   position: u16,
   new_byte: u8?,

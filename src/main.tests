@@ -73,6 +73,33 @@ test "an unknown field or a product with a bad capacity is named" with scenarios
   })
 }
 
+// What can be slipped in before any field. No field may be null, so each one is always wrong.
+type Slip = new_field | repeated_field | stray_character
+
+test "a slip before any field is reported with its name, and with its line once" with scenarios {
+  (file, text) = each(("catalog", catalog_json), ("order", order_json))
+  slip = each(Slip.all)
+  pieces = text.split_text(`": `).list()
+  with_tool(() => {
+    for count in 1..pieces.size {
+      (before, after_quote) = pieces[..count].join(`": `).cut_last('"')
+      field = after_quote else panic("a field's name is quoted")
+      (inserted, name) = match slip {
+        :new_field => (`"colour": null, `, "colour")
+        :repeated_field => ("\"{field}\": null, ", field)
+        :stray_character => ("?", "")
+      }
+
+      write_file(file, before + inserted + text[before.size..])
+      outcome = run_command("catalog order")
+      expect outcome.exit_code == 2 and outcome.stderr.starts_with("quotepack: {file}")
+      expect outcome.stderr.contains(name)
+      [_, after_line] = outcome.stderr.split_text("line ").list() else panic("one line is given")
+      expect after_line.split_in(ascii_set(":,")).first() == "{before.count("\n") + 1}"
+    }
+  })
+}
+
 test "damaged input is quoted or refused, and never panics" (
   position: u16,
   new_byte: u8?,

@@ -44,8 +44,10 @@ fn read_file(path: Path) -> List<u8> {
 }
 
 fn invalid_json(path: Path, source: [u8], e: json.Error) -> Failure {
-  line = e.offset.map(offset => ", line {scan.position(source.utf8_lossy(), offset).line}")
-  :bad_input("{path}{line else ""}: {e}")
+  // For a syntax error or an unknown field, the reason gives the line itself.
+  offset = if "{e.reason}".contains("line ") { none } else { e.offset }
+  line = offset.map(at => ", line {scan.position(source.utf8_lossy(), at).line}")
+  :bad_input("{path}{line else ""}: {e.public_message()}")
 }
 
 fn read_catalog(path: Path) -> catalog.Catalog {

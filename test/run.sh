@@ -48,6 +48,12 @@ expect_text pack/utilities.html 'Power (kW)'
 expect_exit 3 "$PROGRAM" catalog.json order.json -o pack
 expect_text err 'exists'
 
+if [ -e /dev/full ]; then
+  expect_exit 4 sh -c '"$PROGRAM" catalog.json order.json -o kept > /dev/full'
+  expect_text err "made the folder kept, but couldn't print the summary"
+  cmp kept/offer.html pack/offer.html
+fi
+
 expect_exit 2 "$PROGRAM" catalog.json missing
 expect_text err 'no such file or folder'
 

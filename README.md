@@ -21,7 +21,8 @@ Each extra is priced alone, and then all of them together. Their prices don't si
 they can share a larger model. To quote another selection, make those stations ordinary ones.
 
 It exits with 1 if the catalog can't meet the order, 2 for bad input, and 3 if the folder exists
-already or can't be written.
+already or can't be written. It exits with 4 if the summary can't be printed, and the folder is
+complete by then.
 
 ## The two files
 

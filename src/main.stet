@@ -37,7 +37,7 @@ Options is cli.Cli {
 }
 
 // The ways that a run can fail. Each one holds the message for the user.
-type Failure = no_offer(Text) | bad_input(Text) | not_saved(Text)
+type Failure = no_offer(Text) | bad_input(Text) | not_saved(Text) | not_printed(Text)
 
 fn read_file(path: Path) -> List<u8> {
   io.read(path) catch e { fail Failure.bad_input("{e.unquoted()}") }
@@ -85,7 +85,10 @@ fn save_pack(folder: Path, offered: Quote) {
 fn run(options: Options) {
   offered = read_quote(options)
   if options.out is some(folder) { save_pack(folder.path(), offered) }
-  Console.print(summary.text(offered).trim_end())
+  io.write_stdout(summary.text(offered)) catch e {
+    done = options.out.map(folder => "made the folder {folder.path()}, but ")
+    fail Failure.not_printed("{done else ""}couldn't print the summary: {e.reason}")
+  }
 }
 
 // Prints the message on standard error, with any control characters escaped, and returns the code.
@@ -100,6 +103,7 @@ fn main() -> u8 {
       :no_offer(message) => report_error(1, message)
       :bad_input(message) => report_error(2, message)
       :not_saved(message) => report_error(3, message)
+      :not_printed(message) => report_error(4, message)
     }
   }
 

@@ -157,6 +157,27 @@ test "an input file is never replaced" with scenarios {
   })
 }
 
+table Outcome | order: Str | folder: Str | exit_code: Int | exit_code_if_unread: Int {
+  quoted      | "order"    | "pack"      | 0              | 4
+  no_offer    | "faster"   | "pack"      | 1              | 1
+  bad_input   | "missing"  | "pack"      | 2              | 2
+  not_saved   | "order"    | "catalog"   | 3              | 3
+}
+
+test "the exit code says whether there's a pack, even if nobody reads the output" with scenarios {
+  outcome = each(Outcome.all)
+  is_read = each(true, false)
+  with_tool(() => {
+    write_file("faster", order_json.replace("12000", "30000"))
+    process = scenarios.start_command("catalog {outcome.order} -o {outcome.folder}")
+    if not is_read { process.close_output() }
+    exit_code = process.wait_for_exit(10s) else panic("the run ends")
+    expect exit_code == if is_read { outcome.exit_code } else { outcome.exit_code_if_unread }
+    expect (scenarios.read_file("pack/offer.html") is not none) == (exit_code is 0 | 4)
+    expect process.stderr().starts_with("quotepack: ") == (exit_code != 0)
+  })
+}
+
 test "whatever fails, the pack is whole or absent" with scenarios {
   with_tool(() => check_all_or_nothing("catalog order -o pack"))
 }

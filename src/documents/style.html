@@ -10,7 +10,7 @@
   th { border-bottom: 2px solid #333; vertical-align: bottom; }
   td { white-space: pre-line; }
   .number { text-align: right; font-variant-numeric: tabular-nums; }
-  td.number { white-space: nowrap; }
+  td.number { white-space: pre; }
   .marked { font-weight: bold; background: #f0f0f0; }
   @page { size: A4; margin: 15mm; }
 </style>

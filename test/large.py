@@ -1,5 +1,5 @@
 #!/usr/bin/env python3
-# Quotes a line far larger than a real one: 30 stations, 10 of them optional, with 30 models each.
+# Quotes lines far larger than real ones, in which every third station is optional.
 # Dearer models reject less, which leaves the search as many trade-offs as it can have.
 import functools
 import json
@@ -40,26 +40,24 @@ def connector(number):
     }
 
 
-catalog = {
-    "supplier": "Müller",
-    "models": [model(station, number) for station in range(30) for number in range(30)],
-    "connectors": [connector(number) for number in range(20)],
-}
-order = {
-    "offer_number": "1",
-    "date": "2027-01-07",
-    "customer": "Ann",
-    "product": "jar",
-    "target_per_hour": 30_000,
-    "stations": [{"station": f"S{n}", "optional": n % 3 == 1} for n in range(30)],
-}
-for name, contents in [("catalog.json", catalog), ("order.json", order)]:
-    with open(name, "w") as file:
-        json.dump(contents, file)
-
-subprocess.run([os.environ["PROGRAM"], "catalog.json", "order.json", "-o", "pack"], check=True)
-with open("pack/technical-sheet.html", encoding="utf-8") as file:
-    assert file.read().count("Output is limited to") == 12  # The base, each extra, and all together.
+def write_files(stations, models, connectors):
+    catalog = {
+        "supplier": "Müller",
+        "models": [model(station, n) for station in range(stations) for n in range(models)],
+        "connectors": [connector(number) for number in range(connectors)],
+    }
+    order = {
+        "offer_number": "1",
+        "date": "2027-01-07",
+        "customer": "Ann",
+        "product": "jar",
+        "target_per_hour": 30_000,
+        "stations": [{"station": f"S{n}", "optional": n % 3 == 1} for n in range(stations)],
+    }
+    for name, contents in [("catalog.json", catalog), ("order.json", order)]:
+        with open(name, "w") as file:
+            json.dump(contents, file)
+    return catalog, order
 
 
 # The search in src/small_catalogs.tests tries everything, but only on short lines with small gaps.
@@ -73,15 +71,16 @@ def gap_prices(conveyors):
     return prices
 
 
-def conveyors_for(flow):
+def conveyors_for(catalog, flow):
     usable = (c for c in catalog["connectors"] if c["capacity_per_hour"]["jar"] >= flow)
     return tuple((c["max_rise_mm"], c["price_eur"]) for c in usable)
 
 
-def lowest_total(stations):
+def lowest_total(catalog, order):
+    stations = [wish["station"] for wish in order["stations"] if not wish["optional"]]
     tails = [(order["target_per_hour"], 0, None)]  # Each has an intake, a price and an inlet height.
     for station in reversed(stations):
-        later = [(*tail, gap_prices(conveyors_for(tail[0]))) for tail in sorted(tails)]
+        later = [(*tail, gap_prices(conveyors_for(catalog, tail[0]))) for tail in sorted(tails)]
         tails = []
         for machine in (m for m in catalog["models"] if m["station"] == station):
             passing = 10_000 - round(machine["reject_percent"] * 100)
@@ -98,7 +97,23 @@ def lowest_total(stations):
     return min(price for _, price, _ in tails)
 
 
-total = lowest_total([wish["station"] for wish in order["stations"] if not wish["optional"]])
-with open("pack/offer.html", encoding="utf-8") as file:
-    total_row = next(row for row in file if "<td>Total</td>" in row)
-assert f">{total:,}.00 EUR<" in total_row, (total, total_row)
+def check_quote(stations, models, connectors, seconds):
+    catalog, order = write_files(stations, models, connectors)
+    pack = f"pack-{stations}-{models}-{connectors}"
+    command = [os.environ["PROGRAM"], "catalog.json", "order.json", "-o", pack]
+    subprocess.run(command, check=True, timeout=seconds)
+
+    # The sheet has the base line, each extra, and all of them together.
+    extras = sum(wish["optional"] for wish in order["stations"])
+    with open(f"{pack}/technical-sheet.html", encoding="utf-8") as file:
+        assert file.read().count("Output is limited to") == 1 + extras + (extras > 1)
+
+    total = lowest_total(catalog, order)
+    with open(f"{pack}/offer.html", encoding="utf-8") as file:
+        total_row = next(row for row in file if "<td>Total</td>" in row)
+    assert f">{total:,}.00 EUR<" in total_row, (total, total_row)
+
+
+# Each time limit is about ten times what the run should take.
+check_quote(stations=30, models=30, connectors=20, seconds=60)
+check_quote(stations=3, models=10, connectors=1_000, seconds=12)

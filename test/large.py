@@ -8,7 +8,7 @@ import os
 import random
 import subprocess
 
-rng = random.Random(1)
+rng = random.Random()
 
 
 def article(id, price):
@@ -41,6 +41,7 @@ def connector(number):
 
 
 def write_files(stations, models, connectors):
+    rng.seed(1)
     catalog = {
         "supplier": "Müller",
         "models": [model(station, n) for station in range(stations) for n in range(models)],
@@ -114,6 +115,9 @@ def check_quote(stations, models, connectors, seconds):
     assert f">{total:,}.00 EUR<" in total_row, (total, total_row)
 
 
-# Each time limit is about ten times what the run should take.
+# The time limits leave room for a machine that is several times slower.
 check_quote(stations=30, models=30, connectors=20, seconds=60)
-check_quote(stations=3, models=10, connectors=1_000, seconds=12)
+
+# A quote stays quick, whichever part of the input is huge.
+for sizes in [(60, 4, 20), (6, 150, 20), (3, 10, 2_000)]:
+    check_quote(*sizes, seconds=20)

@@ -72,6 +72,7 @@ pub fn cheapest(
 
   // This is Dijkstra's search, over the heights and transfers that a chain can end in.
   var reached_by = Map<Connection, Chain>(), open = Heap<Chain>()
+  var best_queued = Map<(Millimeters, Str), Chain>()
   open.push(Chain { price: 0, length: 0, last: none }, is_better)
   while open.pop(is_better) is some(chain) {
     invariant every waiting in open.items() { can_be_built(waiting, connectors) }
@@ -94,7 +95,13 @@ pub fn cheapest(
       outlet_mm = outlet_height(connector, end.height_mm, to.height_mm)
       last = Link { connector: at, inlet_mm: end.height_mm, outlet_mm }
       price = chain.price + connector.article.value.price_eur
-      open.push(Chain { price, length: chain.length + 1, last }, is_better)
+      longer = Chain { price, length: chain.length + 1, last }
+
+      // Most chains end where a better one does. Queuing those too would be many times slower.
+      outlet = (outlet_mm, connector.outlet_transfer[..])
+      if best_queued.get(outlet) is some(other) and not is_better(longer, other) { continue }
+      best_queued[outlet] = longer
+      open.push(longer, is_better)
     }
   }
 

@@ -69,9 +69,10 @@ at its figures, before those are put into words.
   the base total, to the cent, and so is the price of what it adds less what it removes.
 - The base line, with what an extra adds and without what it removes, has as many of each article
   as the extra's line. No article is both added and removed.
-- A machine's supported output is never above the exact figure, and in whole products is short of
-  it by at most one for each machine from there on. The machines found to limit the line are
-  exactly those for which it's lowest, and that limit is never below the promise.
+- A machine's supported output is exactly what's left of its capacity in whole products. That's never
+  above the figure in exact fractions, and short of it by at most one for each machine from there on.
+  The machines found to limit the line are exactly those for which it's lowest, and that limit is
+  never below the promise.
 - A machine's required intake is the least that leaves the promised output in whole products, and
   is never above its capacity.
 - A run writes no file outside one folder, and asks for that folder to be new. Making it whole or

@@ -100,6 +100,7 @@ pub fn Line.of(take machines: List<Machine>, promised: Speed) -> Line? {
 // Returns the good output at the end of the line that one machine can support at full capacity.
 pub fn Line.supported_by(self, at: Size) -> Flow {
   require at < @machines.size
+  claim result == whole_yield(@machines[at].capacity, @machines[at..])
   claim can_yield(@machines[at].capacity, @machines[at..], result)
 
   // Rounding loses at most one product for each machine.

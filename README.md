@@ -24,6 +24,9 @@ It exits with 1 if the catalog can't meet the order, 2 for bad input, and 3 if t
 already or can't be written. It exits with 4 if the summary can't be printed, and the folder is
 complete by then.
 
+A run that's killed while it writes can leave a hidden folder, `.partial-tree-of-NAME`, beside the
+one that it was making. The next run into that name removes it.
+
 ## The two files
 
 [The order](examples/order.json) has an `offer_number`, a `date`, a `customer`, a `product`, a
@@ -75,17 +78,18 @@ at its figures, before those are put into words.
   never below the promise.
 - A machine's required intake is the least that leaves the promised output in whole products, and
   is never above its capacity.
-- A run writes no file outside one folder, and asks for that folder to be new. Making it whole or
-  not at all is left to Stet's library, and is only tested.
+- The only way that a run writes files is one call to Stet's library, which is asked for a new
+  folder. Making that whole or not at all is left to the library, and is only tested.
 
 **Only tested.**
 
 - Each line is the cheapest, takes in the fewest products of those at its price, and is only refused
   if there's none. This is compared with trying every combination, for 2,000 lines and 400 whole
-  orders from small catalogs. One line of 20 stations is compared with a second search, in
+  orders from small catalogs. Four very large lines are compared with a second search, and timed, in
   test/large.py.
-- Reading the files.
+- Reading the files, the error messages and the exit codes.
 - What the summary and the documents say, including the utilities' totals, and that machines which
   tie for the limit are all named. Every table row of 200 random packs is read back and checked.
+  No test shows the pages in a browser.
 - A pack is whole or absent after a crash or a failing disk, and never replaces another, even if
   two runs write it at once.

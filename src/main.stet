@@ -12,7 +12,7 @@ import ./planner { NoLine }
 import ./quote { ImpossibleExtra, Quote }
 import ./summary
 
-// All that's ever written is one new folder, by the call that makes it whole or not at all.
+// Files are only written by one call, which makes a new folder whole or not at all.
 claim never uses files except [
   files.read,
   file_trees.save_tree_with,

@@ -1,6 +1,11 @@
 # Notes
 
 ## Open questions
+- **Should a price written the German way be refused?** `48.000` is valid JSON, and is quoted as
+  48.00 EUR with no warning. The alternative is to refuse any price that's written with three decimal
+  places. That wouldn't help with a utility such as `1.500`, where three places are allowed.
+- **How many connectors may stand in a row?** Any number, if that's cheapest. The example's line has
+  five transfer plates in one gap. The alternative is a limit in the catalog, and dearer offers.
 - **What is an extra's price when several are ordered?** Extras affect each other: two may share a
   larger filler, or need one only together. Each is priced alone against the base line. The offer
   says so, and also prices all of them together. Any other selection needs an offer of its own.
@@ -27,7 +32,8 @@
   down, so a model that would only just do in fractions may be passed over.
 - A station is one machine. Two are never run side by side, and nothing is allowed for downtime.
 - A conveyor or an adapter can be what limits the output. Machines that tie are all named.
-- Of lines that cost the same, one that takes in the fewest products is offered.
+- Of lines that cost the same, one that takes in the fewest products is offered. Of chains of
+  connectors that cost the same, one of the shortest is.
 - An extra that saves more than it costs has a negative price.
 - If one extra is impossible, the order is refused. If they're only impossible together, the offer
   says so.

@@ -47,6 +47,8 @@ one that it was making. The next run into that name removes it.
 | connectors | `max_rise_mm`, `max_drop_mm` | How far it can lead up or down from any height. 0 if left out. |
 | connectors | `inlet_transfer`, `outlet_transfer` | Each is "single-lane" if left out. |
 
+A point in a number is always a decimal point. Write 48,000 euros as `48000`, since `48.000` is 48.
+
 ## How sure it is
 
 **Checked on every run.** The search proposes each line, with or without extras, and a check has to

@@ -73,6 +73,21 @@ test "an unknown field or a product with a bad capacity is named" with scenarios
   })
 }
 
+const too_many_places =
+  "must have at most 2 digits after the point. Write thousands without a point"
+
+test "a price or a water use that's written the German way is refused" with scenarios {
+  (plain, german, place) = each(
+    (": 48000,", ": 48.000,", `line 5: "models[0].price_eur"`),
+    (`: 1500}`, `: 1.500}`, `line 14: "models[1].utilities.water_l_per_hour"`),
+  )
+  with_tool(() => {
+    write_file("catalog", catalog_json.replace(plain, german))
+    expect run_command("catalog order -o pack") == refusal(2, "catalog, {place}: {too_many_places}")
+    expect scenarios.read_file("pack/offer.html") is none
+  })
+}
+
 // What can be slipped in before any field. No field may be null, so each one is always wrong.
 type Slip = new_field | repeated_field | stray_character
 

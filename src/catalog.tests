@@ -49,5 +49,30 @@ test "a number is accepted up to its bound, and no further" {
   expect parse(example.replace(field + bound.now, field + bound.too_high)) fails json.Error { .. }
 }
 
+test "a price, air or water with up to two places is read as it's written" {
+  (number, cents) = each(
+    ("48000", 48_000_00),
+    ("48000.5", 48_000_50),
+    ("48000.50", 48_000_50),
+    ("48.00", 48_00),
+    ("4.85e+04", 48_500_00),
+    (`"48000.50"`, 48_000_50),
+  )
+  text = example
+    .replace(": 48000,", ": {number},")
+    .replace(`150, "water_l_per_hour": 900`, "{number}, \"water_l_per_hour\": {number}")
+  rinser = parse(text).models[0].article.value
+  expect rinser.price_eur.units == cents
+  expect rinser.utilities.air_nl_per_min.units == cents * 10
+  expect rinser.utilities.water_l_per_hour.units == cents * 10
+}
+
+test "power, a reject rate and a name may have three digits after a point" {
+  text = example.replace("2.2", "1.500").replace("0.1,", "0.100,").replace("24 grip", "1.100 grip")
+  rinser = parse(text).models[0]
+  expect rinser.article.value.utilities.power_kw == 1.5 and rinser.reject_percent == 0.1
+  expect rinser.article.value.name == "Rinser, 1.100 grippers"
+}
+
 // Otherwise one of two capacities would silently win.
 expect parse(example.replace("Glass 0.7 l", "PET 0.5 l")) fails json.Error { .. }

@@ -88,6 +88,25 @@ test "a price or a water use that's written the German way is refused" with scen
   })
 }
 
+test "no price, air or water anywhere in the catalog may have a third place" with scenarios {
+  field = each("price_eur", "air_nl_per_min", "water_l_per_hour")
+  number = each("7.000", "21.500", "1.234", "0.000", "5.0001", "4.800e1", `"7.000"`, `"7\u002e000"`)
+  label = "\"{field}\": "
+  pieces = catalog_json.split_text(label).list()
+  expect pieces.size > 1
+  with_tool(() => {
+    for count in 1..pieces.size {
+      before = pieces[..count].join(label) + label
+      after = catalog_json[catalog_json.skip(before.size, ascii_set("0123456789"))..]
+      write_file("catalog", before + number + after)
+      outcome = run_command("catalog order")
+      expect outcome.exit_code == 2 and outcome.stdout == ""
+      expect outcome.stderr.starts_with("quotepack: catalog, line {before.count("\n") + 1}: ")
+      expect outcome.stderr.ends_with(".{field}\": {too_many_places}\n")
+    }
+  })
+}
+
 // What can be slipped in before any field. No field may be null, so each one is always wrong.
 type Slip = new_field | repeated_field | stray_character
 

@@ -1,9 +1,6 @@
 # Notes
 
 ## Open questions
-- **Should a price written the German way be refused?** `48.000` is valid JSON, and is quoted as
-  48.00 EUR with no warning. The alternative is to refuse any price that's written with three decimal
-  places. That wouldn't help with a utility such as `1.500`, where three places are allowed.
 - **How many connectors may stand in a row?** Any number, if that's cheapest. The example's line has
   five transfer plates in one gap. The alternative is a limit in the catalog, and dearer offers.
 - **What is an extra's price when several are ordered?** Extras affect each other: two may share a
@@ -26,6 +23,7 @@
 5. I get the stations that I asked for, in my order, as the cheapest line that the catalog allows,
    and I'm only refused if it allows none.
 6. A pack is written whole or not at all, and never replaces an earlier one.
+7. A price written with a point before its last three digits never reaches an offer.
 
 ## Other rules
 - Rates are whole products per hour, even after a case packer. Each machine's good output is rounded
@@ -40,4 +38,6 @@
 - Stations, products and transfers match only if they're spelled exactly alike.
 - An unknown field or a repeated id is an error. So is a number that no machine has: a rate above
   1,000,000,000, a height above 20,000 mm, a price above 100,000,000 EUR, a utility above 1,000,000,
-  or rejects of 100 %. Prices and reject rates have two decimal places, and utilities three.
+  or rejects of 100 %. A reject rate is a whole number of hundredths of a percent.
+- The limit of two digits after the point also holds for a figure in quotes, and for one with an
+  exponent, whose own digits don't count. So `4.85e4` is valid, and `4.850e4` isn't.

@@ -47,7 +47,10 @@ one that it was making. The next run into that name removes it.
 | connectors | `max_rise_mm`, `max_drop_mm` | How far it can lead up or down from any height. 0 if left out. |
 | connectors | `inlet_transfer`, `outlet_transfer` | Each is "single-lane" if left out. |
 
-A point in a number is always a decimal point. Write 48,000 euros as `48000`, since `48.000` is 48.
+Write thousands without a point. A `price_eur`, `air_nl_per_min` or `water_l_per_hour` with more than
+two digits after its point is bad input, even if they're zeros, and even if the order doesn't use that
+machine. So `48.000` is refused, and `48000`, `48000.5` and `48000.50` are valid. This can't protect
+`power_kw`, which has three places: there `1.500` is 1.5 kW.
 
 ## How sure it is
 
@@ -89,7 +92,8 @@ at its figures, before those are put into words.
   if there's none. This is compared with trying every combination, for 2,000 lines and 400 whole
   orders from small catalogs. Four very large lines are compared with a second search, and timed, in
   test/large.py.
-- Reading the files, the error messages and the exit codes.
+- Reading the files, the error messages and the exit codes. A third decimal place is tried in every
+  price, air and water figure of the example catalog.
 - What the summary and the documents say, including the utilities' totals, and that machines which
   tie for the limit are all named. Every table row of 200 random packs is read back and checked.
   No test shows the pages in a browser.

@@ -1,6 +1,7 @@
 // What the machine builder sells. These types are also the format of the catalog's JSON file.
 import format
 import json { Json }
+import ./decimal_places
 import ./flow { RejectRate, Speed }
 
 pub type Name = Text where not it.is_blank(), "can't be blank"
@@ -63,6 +64,9 @@ pub data RepeatedId { id: Text }
 pub fn Article.capacity(self, product: Str) -> Speed? { @capacity_per_hour.get(product) }
 
 pub fn parse(source: [u8]) -> Catalog {
+  // This comes first, or a price such as 21.555 would be refused without the advice on thousands.
+  decimal_places.check(source)
+
   catalog = json.decode_strict<Catalog>(source)
   ids = catalog.models.map(model => model.article.value.id)
     + catalog.connectors.map(connector => connector.article.value.id)

@@ -20,9 +20,12 @@ pages, to open or print in a browser:
 Each extra is priced alone, and then all of them together. Their prices don't simply add up, since
 they can share a larger model. To quote another selection, make those stations ordinary ones.
 
-It exits with 1 if the catalog can't meet the order, 2 for bad input, and 3 if the folder exists
-already or can't be written. It exits with 4 if the summary can't be printed, and the folder is
-complete by then.
+An extra that can't be added doesn't stop the offer. The summary and the offer name it and say why,
+and the others together are then "all priced extras together".
+
+It exits with 1 if the catalog allows no base line or doesn't have an optional station at all, 2 for
+bad input, and 3 if the folder exists already or can't be written. It exits with 4 if the summary
+can't be printed, and the folder is complete by then.
 
 A run that's killed while it writes can leave a hidden folder, `.partial-tree-of-NAME`, beside the
 one that it was making. The next run into that name removes it.
@@ -67,9 +70,10 @@ A line that failed the check would stop the run with a panic. That none does is 
 at its figures, before those are put into words.
 
 - The promised output is the order's target, with or without extras.
-- The base line has just the order's ordinary stations, in order. There's one extra for each optional
-  station, and its line has the ordinary stations and that one, in its place. If all the extras are
-  priced together, that line has every station.
+- The base line has just the order's ordinary stations, in order.
+- Each optional station is either priced or listed as impossible, once, and in the order's sequence.
+  A priced one's line has the ordinary stations and that one, in its place. If the extras are priced
+  together, that line has every station but the impossible ones.
 - Every machine in those lines has the catalog's id, name, price, utilities and capacity for the
   order's product. A model has its listed rejects, inlet and outlet. A conveyor or an adapter has
   its listed transfers, rejects nothing, and stays within its reach.
@@ -89,9 +93,9 @@ at its figures, before those are put into words.
 **Only tested.**
 
 - Each line is the cheapest, takes in the fewest products of those at its price, and is only refused
-  if there's none. This is compared with trying every combination, for 2,000 lines and 400 whole
-  orders from small catalogs. Four very large lines are compared with a second search, and timed, in
-  test/large.py.
+  or called an impossible extra if there's none. This is compared with trying every combination, for
+  2,000 lines and 400 whole orders from small catalogs. Four very large lines are compared with a
+  second search, and timed, in test/large.py.
 - Reading the files, the error messages and the exit codes. A third decimal place is tried in every
   price, air and water figure of the example catalog.
 - What the summary and the documents say, including the utilities' totals, and that machines which

@@ -9,7 +9,7 @@ import ./catalog
 import ./order
 import ./pack
 import ./planner { NoLine }
-import ./quote { ImpossibleExtra, Quote }
+import ./quote { Quote, UnknownExtra }
 import ./summary
 
 // Files are only written by one call, which makes a new folder whole or not at all.
@@ -71,7 +71,8 @@ fn read_quote(options: Options) -> Quote {
   Quote(on_sale, wanted) catch failure {
     fail Failure.no_offer(match failure {
       NoLine(reason) => reason.message()
-      ImpossibleExtra(extra) => "with the optional {extra.station}, {extra.reason.message()}"
+      UnknownExtra { station } =>
+        "with the optional {station}, {NoLine.unknown_station(station).message()}"
     })
   }
 }

@@ -2,7 +2,7 @@
 import server/scenarios {
   CommandResult, check_all_or_nothing, check_concurrent, run_command, write_file,
 }
-import ./samples { catalog_json, order_json }
+import ./samples { catalog_json, glass_order_json, order_json }
 
 const example_summary: Str = embed "../examples/summary.txt"
 
@@ -37,6 +37,51 @@ test "the summary tells two stations of a kind apart, and warns of extras that c
       .contains("labeler no. 2")
     expect run_with_order(order_json.replace("12000", "17400")).stdout
       .contains("can't all be combined: the filler")
+  })
+}
+
+test "an impossible extra ends the summary, and is on no page but the offer" with scenarios {
+  ending = """
+    Output is limited to 7,832 per hour by the filler FL-12 (item 2).
+
+    Extra                               Price   Total with it
+    checkweigher                21,500.00 EUR  533,650.00 EUR
+    inspection                  32,550.00 EUR  544,700.00 EUR
+    all priced extras together  54,050.00 EUR  566,200.00 EUR
+    The optional date coder can't be added to the base line: no date coder in the catalog handles "Glass 0.7 l".
+
+    """
+  with_tool(() => {
+    write_file("order", glass_order_json())
+    outcome = run_command("catalog order -o pack")
+    expect outcome.exit_code == 0 and outcome.stdout.ends_with(ending)
+    for page in [saved("pack/technical-sheet.html"), saved("pack/utilities.html")] {
+      expect page.contains("With all priced extras together") and not page.contains("date coder")
+    }
+  })
+}
+
+test "if no extra has a price, the sentences stand in place of the table" with scenarios {
+  ending = """
+    (item 3).
+
+    The optional checkweigher can't be added to the base line: the filler has to put out 18153 good products per hour, and the best model gives 17892.
+    The optional labeler no. 2 can't be added to the base line: the filler has to put out 17970 good products per hour, and the best model gives 17892.
+    The optional inspection can't be added to the base line: the filler has to put out 18098 good products per hour, and the best model gives 17892.
+
+    """
+  with_tool(() => {
+    outcome = run_with_order(order_json.replace("date coder", "labeler").replace("12000", "17700"))
+    expect outcome.exit_code == 0 and outcome.stdout.ends_with(ending)
+  })
+}
+
+test "a warning of extras that clash comes before an impossible one" with scenarios {
+  with_tool(() => {
+    printed = run_with_order(glass_order_json().replace("7000", "11600")).stdout
+    [.., clash, impossible] = printed.lines() else panic("there's a summary")
+    expect clash.starts_with("The extras can't all be combined: the filler")
+    expect impossible.starts_with("The optional date coder can't be added")
   })
 }
 

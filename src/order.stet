@@ -24,13 +24,13 @@ pub fn parse(source: [u8]) -> Order { json.decode_strict<Order>(source) }
 
 // Which optional stations a line has. One is named by its position, since a line may have two
 // alike.
-pub type Selection = no_extras | only(Size) | all_extras
+pub type Selection = no_extras | only(Size) | all_except(List<Size>)
 
 fn Selection.includes(self, position: Size) -> Bool {
   match self {
     :no_extras => false
     :only(chosen) => position == chosen
-    :all_extras => true
+    :all_except(left_out) => not left_out.has(position)
   }
 }
 
@@ -40,22 +40,23 @@ spec fn ordinary_stations(wishes: [Wish]) -> [Text] {
   all_stations(wishes.filter(wish => not wish.optional))
 }
 
+spec fn stations_except(wishes: [Wish], left_out: [Size]) -> [Text] {
+  claim if left_out.size == 0 { result == all_stations(wishes) }
+
+  last = wishes.last() else return []
+  earlier = stations_except(wishes[..wishes.size - 1], left_out)
+  is_left_out = last.optional and any position in left_out { position == wishes.size - 1 }
+  if is_left_out { earlier } else { earlier + [last.station] }
+}
+
 // The stations that a customer who makes this selection expects, from first to last.
 pub spec fn expected_stations(wishes: [Wish], selection: Selection) -> [Text] {
   match selection {
-    :all_extras => all_stations(wishes)
+    :all_except(left_out) => stations_except(wishes, left_out)
     :only(at) if at < wishes.size =>
       ordinary_stations(wishes[..at]) + [wishes[at].station] + ordinary_stations(wishes[at + 1..])
     else => ordinary_stations(wishes)
   }
-}
-
-pub spec fn optional_positions(wishes: [Wish]) -> [Int] {
-  claim every at: Size { result.has(at) == (at < wishes.size and wishes[at].optional) }
-
-  last = wishes.last() else return []
-  earlier = optional_positions(wishes[..wishes.size - 1])
-  if last.optional { earlier + [wishes.size - 1] } else { earlier }
 }
 
 pub fn Order.stations_with(self, selection: Selection) -> List<Text> {

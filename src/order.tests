@@ -5,7 +5,9 @@ test "an extra takes its listed place in the line" {
   expect wanted.stations_with(:no_extras).join(",") == "rinser,filler,capper,labeler,case packer"
   expect wanted.stations_with(:only(3)).join(",")
     == "rinser,filler,capper,checkweigher,labeler,case packer"
-  expect wanted.stations_with(:all_extras).size == 8
+  expect wanted.stations_with(:all_except([])).size == 8
+  expect wanted.stations_with(:all_except([3, 6])).join(",")
+    == "rinser,filler,capper,labeler,date coder,case packer"
 }
 
 test "an order needs a station that isn't optional" {

@@ -23,7 +23,9 @@ fn sections(page: Html) -> List<Section> {
   between(page.text(), "<h2>", "</body>").map(html => Section {
     title: html.cut('<').0,
     html,
-    rows: between(html, "<tr", "</tr>")[1..].map(row => read_row(row)),
+    rows: between(html, "<tbody>", "</tbody>")
+      .flat_map(body => between(body, "<tr", "</tr>"))
+      .map(row => read_row(row)),
   })
 }
 
@@ -120,6 +122,34 @@ fn with_changes(take ids: List<Text>, changes: Str, given: Catalog) -> List<Text
   ids.sorted()
 }
 
+fn Pack.impossible_names(self) -> List<Text> {
+  @prices[1..].flat_map(section => between(section.html, "<p>The optional ", " can"))
+}
+
+test "the offer has each optional station once, with a price or as impossible" {
+  var mixed_count = 0
+  for pack in draw_packs() {
+    var names = List<Text>(), seen = Map<Text, Int>()
+    for wish in pack.wanted.stations {
+      seen.increment(wish.station)
+      if not wish.optional { continue }
+      is_repeated = pack.wanted.stations.count(other => other.station == wish.station) > 1
+      names.push(if is_repeated { "{wish.station} no. {seen[wish.station]}" } else { wish.station })
+    }
+
+    impossible = pack.impossible_names()
+    priced = pack.prices[1..]
+      .flat_map(section => section.rows.map(row => row.cells[0]))
+      .filter(name => not name.ends_with("together"))
+    expect impossible == names.filter(name => not priced.has(name))
+    expect priced == names.filter(name => not impossible.has(name))
+    expect pack.prices[1..].any(section => section.html.contains("<table>")) == (priced.size > 0)
+    if priced.size > 0 and impossible.size > 0 { mixed_count += 1 }
+  }
+
+  expect mixed_count > 0
+}
+
 test "the offer's prices and changes are those of the lines on the sheet" {
   for pack in draw_packs() {
     base = pack.sheets[0]
@@ -133,12 +163,12 @@ test "the offer's prices and changes are those of the lines on the sheet" {
       expect name == article.name and number(price, 2) == article.price_eur.units
     }
 
-    optional_count = pack.wanted.stations.count(wish => wish.optional)
+    priced_count = pack.wanted.stations.count(wish => wish.optional) - pack.impossible_names().size
     extras = pack.prices[1..].flat_map(section => section.rows)
     clash = pack.prices.any(section => section.html.contains("can't all be combined"))
     has_sum_warning = pack.prices.any(section => section.html.contains("Extras affect each other"))
-    expect has_sum_warning == (optional_count >= 2 and not clash)
-    expect extras.size == optional_count + if has_sum_warning { 1 } else { 0 }
+    expect has_sum_warning == (priced_count >= 2 and not clash)
+    expect extras.size == priced_count + if has_sum_warning { 1 } else { 0 }
     expect extras.size == pack.sheets.size - 1
     for at, sheet in pack.sheets[1..] {
       [name, changes, price, total] = extras[at].cells else panic("4 columns")

@@ -2,7 +2,7 @@
 import ./catalog { Catalog, Eur, Price }
 import ./line { Line, Machine, station_names }
 import ./listing { are_listed }
-import ./order { Order, Selection, expected_stations, optional_positions }
+import ./order { Order, Selection, Wish, expected_stations }
 import ./planner { NoLine }
 
 // The line with one or more extras, and how it differs from the base line.
@@ -14,7 +14,10 @@ pub data Extra {
   removed: List<Machine>,
 }
 
-// All the extras at once. Each may be possible alone when they aren't together.
+// An optional station that the catalog has, but allows no line with.
+pub data ImpossibleExtra { position: Size, reason: NoLine }
+
+// All the priced extras at once. Each may be possible alone when they aren't together.
 pub type Together = fewer_than_two | priced(Extra) | impossible(NoLine)
 
 pub type Quote {
@@ -22,6 +25,7 @@ pub type Quote {
   pub readonly order: Order,
   pub readonly base: Line,
   pub readonly extras: List<Extra>,
+  pub readonly impossible: List<ImpossibleExtra>,
   pub readonly together: Together,
 }
   claim @base.promised == @order.target_per_hour
@@ -31,19 +35,35 @@ pub type Quote {
   claim is_ordered(@base, @order, :no_extras)
   claim every extra in @extras { is_ordered(extra.line, @order, extra.selection) }
   claim if @together is :priced(extra) {
-    extra.selection is :all_extras and is_ordered(extra.line, @order, :all_extras)
+    extra.selection is :all_except(left_out)
+      and left_out == @impossible.map(other => other.position)
+      and is_ordered(extra.line, @order, extra.selection)
   }
-  // There's one extra for each optional station, and several are also tried together.
-  claim are_one_each(@extras, optional_positions(@order.stations))
+  // Each optional station is either priced or impossible, and several priced ones are also tried
+  // together.
+  claim are_one_each(@extras, @impossible, @order.stations)
   claim (@together is :fewer_than_two) == (@extras.size < 2)
 
 spec fn is_ordered(line: Line, order: Order, selection: Selection) -> Bool {
   station_names(line.machines) == expected_stations(order.stations, selection)
 }
 
-spec fn are_one_each(extras: [Extra], positions: [Int]) -> Bool {
-  extras.size == positions.size
-    and every at, extra in extras { extra.selection is :only(chosen) and chosen == positions[at] }
+// Between them, the two lists have each optional station once and nothing else.
+spec fn are_one_each(extras: [Extra], impossible: [ImpossibleExtra], wishes: [Wish]) -> Bool {
+  priced = extras.map(extra => if extra.selection is :only(chosen) { Int(chosen) } else { -1 })
+  left_out = impossible.map(extra => Int(extra.position))
+  are_in_sequence(priced, wishes.size)
+    and are_in_sequence(left_out, wishes.size)
+    and every at, wish in wishes {
+      wish.optional == (priced.has(at) or left_out.has(at))
+        and not (priced.has(at) and left_out.has(at))
+    }
+}
+
+spec fn are_in_sequence(positions: [Int], station_count: Int) -> Bool {
+  every at, position in positions {
+    0 <= position < station_count and (at == 0 or positions[at - 1] < position)
+  }
 }
 
 spec fn cents(machines: [Machine]) -> Int { machines.sum(machine => machine.price.units) }
@@ -111,7 +131,8 @@ fn plan(catalog: Catalog, order: Order, selection: Selection) -> Line {
   )
 }
 
-pub data ImpossibleExtra { station: Text, reason: NoLine }
+// An optional station that isn't in the catalog is likely a misspelling, so it refuses the order.
+pub data UnknownExtra { station: Text }
 
 spec fn is_from_catalog(quote: Quote, catalog: Catalog) -> Bool {
   product = quote.order.product
@@ -129,9 +150,9 @@ pub fn Quote.new(catalog: Catalog, order: Order) -> Quote {
 
   base = plan(catalog, order, :no_extras)
 
-  var extras = List<Extra>()
+  var extras = List<Extra>(), impossible = List<ImpossibleExtra>()
   for position, wish in order.stations {
-    invariant are_one_each(extras, optional_positions(order.stations[..position]))
+    invariant are_one_each(extras, impossible, order.stations[..position])
 
     // Each line so far keeps what `plan` claimed of it.
     invariant every extra in extras { is_ordered(extra.line, order, extra.selection) }
@@ -139,25 +160,25 @@ pub fn Quote.new(catalog: Catalog, order: Order) -> Quote {
 
     if not wish.optional { continue }
     extended = plan(catalog, order, :only(position)) catch reason {
-      fail ImpossibleExtra { station: wish.station, reason }
+      if reason is :unknown_station(station) { fail UnknownExtra { station } }
+      impossible.push(ImpossibleExtra { position, reason })
+      continue
     }
 
-    // This is the next optional station, so its extra goes last.
-    prove optional_positions(order.stations[..position + 1])
-      == optional_positions(order.stations[..position]) + [position]
     extras.push(compare(base, extended, :only(position)))
   }
 
   var together = Together.fewer_than_two
   if extras.size >= 2 {
+    selection = Selection.all_except(impossible.map(extra => extra.position))
     together = Together.priced(
-      compare(base, plan(catalog, order, :all_extras), :all_extras)
+      compare(base, plan(catalog, order, selection), selection)
     ) catch reason {
       Together.impossible(reason)
     }
   }
 
-  Quote { supplier: catalog.supplier, order, base, extras, together }
+  Quote { supplier: catalog.supplier, order, base, extras, impossible, together }
 }
 
 // Returns each extra alone, and then all of them together if that has a price.

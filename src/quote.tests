@@ -1,5 +1,5 @@
 import random
-import ./samples { catalog_json, order_json, quote_for }
+import ./samples { catalog_json, glass_order_json, order_json, quote_for }
 import ./small_catalogs { draw_catalog, draw_order, slow_best }
 
 fn ids(machines: [Machine]) -> Text { machines.map(machine => machine.id).sorted().join(" ") }
@@ -49,9 +49,16 @@ test "extras can be possible alone and impossible together" {
   expect offered.together is :impossible(:too_slow("filler", _, 17_892))
 }
 
-test "an extra that's impossible alone is refused by name" {
-  glass = order_json.replace("PET 0.5 l", "Glass 0.7 l").replace("12000", "5000")
-  expect quote_for(order_text: glass) fails ImpossibleExtra { station: "date coder", .. }
+test "an extra that's impossible alone is left out, and the others are priced" {
+  offered = quote_for(order_text: glass_order_json())
+  reason = NoLine.wrong_product("date coder", "Glass 0.7 l")
+  expect offered.impossible == [ImpossibleExtra { position: 5, reason }]
+  expect offered.priced_extras().map(extra => ids(extra.added)) == ["CW-20", "VI-25", "CW-20 VI-25"]
+}
+
+test "an extra that isn't in the catalog refuses the order, before or after an impossible one" {
+  misspelled = glass_order_json().replace(each("checkweigher", "inspection"), "oven")
+  expect quote_for(order_text: misspelled) fails UnknownExtra { station: "oven" }
 }
 
 // Returns the total of a new order that has these extras as ordinary stations, and no others.
@@ -99,29 +106,27 @@ test "prices and refusals agree with trying every line" {
       continue
     }
 
-    totals = optional.map(at => slow_total(given, wanted, [at]))
-    if totals.find_where(total => total is none) is some(first) {
-      expect Quote(given, wanted) fails ImpossibleExtra { station, .. }
-        and station == wanted.stations[optional[first]].station
-      outcomes.add("impossible alone")
-      continue
-    }
+    possible = optional.filter(at => slow_total(given, wanted, [at]) is not none)
+    impossible = optional.filter(at => not possible.has(at))
+    if not impossible.is_empty() { outcomes.add("impossible alone") }
 
     offered = Quote(given, wanted)
     expect offered.base.total() == base
-    expect offered.extras.map(extra => some(base + extra.price)) == totals
+    expect offered.impossible.map(extra => Int(extra.position)) == impossible
+    expect offered.extras.map(extra => some(base + extra.price))
+      == possible.map(at => slow_total(given, wanted, [at]))
     match offered.together {
-      :fewer_than_two => expect optional.size < 2
+      :fewer_than_two => expect possible.size < 2
       :priced(all) => {
-        expect optional.size >= 2 and slow_total(given, wanted, optional) == base + all.price
-        outcomes.add("priced together")
+        expect possible.size >= 2 and slow_total(given, wanted, possible) == base + all.price
+        outcomes.add(if impossible.is_empty() { "all together" } else { "the rest together" })
       }
       :impossible(_) => {
-        expect slow_total(given, wanted, optional) is none
+        expect slow_total(given, wanted, possible) is none
         outcomes.add("impossible together")
       }
     }
   }
 
-  expect outcomes.size == 4
+  expect outcomes.size == 5
 }

@@ -7,6 +7,11 @@ import ./quote { Quote }
 pub const catalog_json: Str = embed "../examples/catalog.json"
 pub const order_json: Str = embed "../examples/order.json"
 
+// The optional date coder doesn't handle glass.
+pub fn glass_order_json() -> Text {
+  order_json.replace("PET 0.5 l", "Glass 0.7 l").replace("12000", "7000")
+}
+
 pub fn quote_for(catalog_text: Str = catalog_json, order_text: Str = order_json) -> Quote {
   Quote(catalog.parse(catalog_text), order.parse(order_text))
 }

@@ -44,6 +44,8 @@ pub fn text(quote: Quote) -> Text {
     sentence(promise) + sentence(wording.limit(quote.base)),
   ]
 
-  if not quote.extras.is_empty() { parts.push(extras_table(quote)) }
+  var extras = if quote.extras.is_empty() { "" } else { extras_table(quote) }
+  for impossible in wording.impossible_extras(quote) { extras.add(sentence(impossible)) }
+  if not extras.is_empty() { parts.push(extras) }
   parts.join("\n")
 }

@@ -2,7 +2,7 @@
 import ./catalog { Eur }
 import ./line { Line, Machine }
 import ./order { Order }
-import ./quote { Extra }
+import ./quote { Extra, Quote }
 
 pub fn euros(amount: Eur) -> Text { "{amount.text().with_commas()} EUR" }
 
@@ -19,8 +19,17 @@ pub fn extra_name(extra: Extra, order: Order) -> Text {
   match extra.selection {
     :no_extras => "no extras"
     :only(position) => station_name(order, position)
-    :all_extras => "all extras together"
+    :all_except([]) => "all extras together"
+    :all_except(_) => "all priced extras together"
   }
+}
+
+// Returns one sentence for each.
+pub fn impossible_extras(quote: Quote) -> List<Text> {
+  quote.impossible.map(extra => {
+    name = station_name(quote.order, extra.position)
+    "The optional {name} can't be added to the base line: {extra.reason.message()}."
+  })
 }
 
 // A station that the order lists more than once is numbered, as in "labeler no. 2".

@@ -60,12 +60,14 @@ fn extra_prices(quote: Quote) -> Html {
     :numbers("Total with it"),
   ]
   rows = quote.priced_extras().map(extra => extra_row(extra, quote))
-  "<h2>Optional extras</h2>\n{layout.grid(columns, rows)}{combination_note(quote)}"
+  "{layout.grid(columns, rows)}{combination_note(quote)}"
 }
 
 pub fn page(quote: Quote) -> Html {
   var body: List<Html> = [line_prices(quote.base)]
+  if quote.order.stations.any(wish => wish.optional) { body.push("<h2>Optional extras</h2>\n") }
   if not quote.extras.is_empty() { body.push(extra_prices(quote)) }
+  for sentence in wording.impossible_extras(quote) { body.push("<p>{sentence}</p>\n") }
   body.push("<p>All prices are net, and exclude VAT.</p>\n")
   layout.page("Offer", quote, body)
 }

@@ -1,4 +1,4 @@
-import /src/samples { order_json, quote_for, readable }
+import /src/samples { glass_order_json, order_json, quote_for, readable }
 
 fn offer_for(order_text: Str) -> Text { readable(page(quote_for(order_text: order_text))) }
 
@@ -38,6 +38,15 @@ test "offers all the extras together only if they can be combined" {
   expect offer_for(order_json).contains("|135,750.00 EUR|647,900.00 EUR|")
   clashing = offer_for(order_json.replace("12000", "17400"))
   expect clashing.contains("can't all be combined") and not clashing.contains("all extras together")
+}
+
+test "names an impossible extra, and offers the others together" {
+  (_, some(extras)) =
+    offer_for(glass_order_json()).cut_text("Optional extras") else panic("there's a section")
+  expect extras.contains("\nall priced extras together|")
+  expect extras.contains(
+    "\nThe optional date coder can&#39;t be added to the base line: no date coder in the catalog handles &quot;Glass 0.7 l&quot;.\n"
+  )
 }
 
 test "an order with no extras has no section for them" {

@@ -1,5 +1,5 @@
 // Finds the conveyors and adapters that lead from one station's outlet to the next one's inlet.
-import ./catalog { Connection, Connector, Eur, Millimeters }
+import ./catalog { Connection, Connector, Eur, Millimeters, RowLimit }
 import ./flow { Flow }
 import ./line { Machine }
 import ./listing { is_among_connectors, is_connector }
@@ -45,8 +45,9 @@ fn install(link: Link, connector: Connector, product: Str) -> Machine {
   }
 }
 
-// A chain of connectors, of which only the last is kept. The rest is the best chain to its inlet.
-data Chain { price: Eur, length: Int, last: Link? }
+// A chain of connectors, of which only the last is kept. `rest` is the position, among the chains
+// that the search has settled on, of the one that leads to its inlet.
+data Chain { price: Eur, length: Size, last: Link?, rest: Size }
 
 spec fn can_be_built(chain: Chain, connectors: [Connector]) -> Bool {
   link = chain.last else return true
@@ -55,28 +56,61 @@ spec fn can_be_built(chain: Chain, connectors: [Connector]) -> Bool {
 
 fn is_better(a: Chain, b: Chain) -> Bool { (a.price, a.length) < (b.price, b.length) }
 
-// Returns the cheapest chain of connectors that carries `flow`, and of those the shortest. It's
-// empty if the two connections already match, and none if no chain joins them.
+// Returns the cheapest chain of connectors that carries `flow` and keeps the limit, and of those
+// the shortest. It's empty if the two connections already match, and none if no such chain joins
+// them.
 pub fn cheapest(
   connectors: [Connector],
   product: Str,
   flow: Flow,
   from: Connection,
   to: Connection,
+  limit: RowLimit?,
 ) -> List<Machine>? {
-  claim if result is some(machines) {
-    every machine in machines { is_among_connectors(machine, connectors, product) }
-  }
+  claim if result is some(machines) { is_allowed(machines, connectors, product, limit) }
+
+  // The search is quicker without a limit. Trying that first also settles ties the same way with
+  // and without a limit, wherever the limit isn't exceeded.
+  unlimited = try search(connectors, product, flow, from, to, none)
+  if limit is not some(most) or unlimited.size <= most { return unlimited }
+  search(connectors, product, flow, from, to, limit)
+}
+
+spec fn is_allowed(
+  chain: [Machine],
+  connectors: [Connector],
+  product: Str,
+  limit: RowLimit?,
+) -> Bool {
+  every machine in chain { is_among_connectors(machine, connectors, product) }
+    and if limit is some(most) { chain.size <= most }
+}
+
+// This is Dijkstra's search, over the heights and transfers that a chain can end in. Under a limit,
+// a dearer chain to the same end is also kept if it's shorter, since it has more room left.
+fn search(
+  connectors: [Connector],
+  product: Str,
+  flow: Flow,
+  from: Connection,
+  to: Connection,
+  limit: RowLimit?,
+) -> List<Machine>? {
+  claim if result is some(machines) { is_allowed(machines, connectors, product, limit) }
 
   usable = connectors.map(connector => can_carry(connector, product, flow))
 
-  // This is Dijkstra's search, over the heights and transfers that a chain can end in.
-  var reached_by = Map<Connection, Chain>(), open = Heap<Chain>()
-  var best_queued = Map<(Millimeters, Str), Chain>()
-  open.push(Chain { price: 0, length: 0, last: none }, is_better)
+  var settled = List<Chain>(), open = Heap<Chain>()
+  var least_room_used = Map<Connection, Size>()
+  var best_queued = Map<(Millimeters, Str, Size), Chain>()
+  open.push(Chain { price: 0, length: 0, last: none, rest: 0 }, is_better)
   while open.pop(is_better) is some(chain) {
     invariant every waiting in open.items() { can_be_built(waiting, connectors) }
-    invariant every _, best in reached_by { can_be_built(best, connectors) }
+    invariant every waiting in open.items() {
+      if limit is some(most) { waiting.length <= most }
+    }
+
+    invariant every best in settled { can_be_built(best, connectors) }
 
     end = match chain.last {
       some(link) => Connection {
@@ -86,19 +120,22 @@ pub fn cheapest(
       none => from
     }
 
-    if reached_by.has(end) { continue }
-    reached_by[end] = chain
-    if end == to { return trace_back(reached_by, to, connectors, product) }
+    if least_room_used.get(end) is some(least) and least <= room_used(chain, limit) { continue }
+    if end == to { return trace_back(chain, settled, connectors, product) }
+    least_room_used[end] = room_used(chain, limit)
+    if limit is some(most) and chain.length == most { continue }
 
+    rest = settled.size
+    settled.push(chain)
     for at, connector in connectors {
       if not usable[at] or connector.inlet_transfer != end.transfer { continue }
       outlet_mm = outlet_height(connector, end.height_mm, to.height_mm)
       last = Link { connector: at, inlet_mm: end.height_mm, outlet_mm }
       price = chain.price + connector.article.value.price_eur
-      longer = Chain { price, length: chain.length + 1, last }
+      longer = Chain { price, length: chain.length + 1, last, rest }
 
       // Most chains end where a better one does. Queuing those too would be many times slower.
-      outlet = (outlet_mm, connector.outlet_transfer[..])
+      outlet = (outlet_mm, connector.outlet_transfer[..], room_used(longer, limit))
       if best_queued.get(outlet) is some(other) and not is_better(longer, other) { continue }
       best_queued[outlet] = longer
       open.push(longer, is_better)
@@ -108,20 +145,27 @@ pub fn cheapest(
   none
 }
 
+// How many of a chain's connectors count against the limit.
+fn room_used(chain: Chain, limit: RowLimit?) -> Size {
+  if limit is none { 0 } else { chain.length }
+}
+
 fn trace_back(
-  reached_by: Map<Connection, Chain>,
-  to: Connection,
+  found: Chain,
+  settled: [Chain],
   connectors: [Connector],
   product: Str,
 ) -> List<Machine> {
-  proved require every _, best in reached_by { can_be_built(best, connectors) }
+  proved require can_be_built(found, connectors)
+  proved require every best in settled { can_be_built(best, connectors) }
   claim every machine in result { is_among_connectors(machine, connectors, product) }
+  claim result.size == found.length
 
-  var machines = List<Machine>(), end = to
-  while reached_by[end].last is some(link) {
-    machine = install(link, connectors[link.connector], product)
-    end = machine.inlet
-    machines.push(machine)
+  var machines = List<Machine>(), chain = found
+  for _ in 0..found.length {
+    link = chain.last else panic("a chain has as many links as its length")
+    machines.push(install(link, connectors[link.connector], product))
+    chain = settled[chain.rest]
   }
 
   machines.reverse()

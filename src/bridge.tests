@@ -5,9 +5,15 @@ const example: Str = embed "../examples/catalog.json"
 fn at(height_mm: Millimeters) -> Connection { Connection { height_mm } }
 fn lanes(height_mm: Millimeters) -> Connection { Connection { height_mm, transfer: "multi-lane" } }
 
-fn chain(from: Connection, to: Connection, flow: Flow = 1, product: Str = "PET 0.5 l") -> Text? {
+fn chain(
+  from: Connection,
+  to: Connection,
+  flow: Flow = 1,
+  product: Str = "PET 0.5 l",
+  limit: RowLimit? = none,
+) -> Text? {
   connectors = (catalog.parse(example) catch _ { panic("the example is valid") }).connectors
-  machines = try cheapest(connectors, product, flow, from, to)
+  machines = try cheapest(connectors, product, flow, from, to, limit)
   machines.map(machine => machine.id).sorted().join(" ")
 }
 
@@ -39,6 +45,26 @@ test "an adapter changes the transfer, in one direction" {
 
 test "of two chains at one price, the shorter is used" {
   connectors = catalog.parse(example.replace("14800", "12800")).connectors
-  machines = cheapest(connectors, "PET 0.5 l", 1, at(900), at(1200)) else panic("a chain exists")
+  machines =
+    cheapest(connectors, "PET 0.5 l", 1, at(900), at(1200), none) else panic("a chain exists")
   expect machines.map(machine => machine.id) == ["IC-400"]
+}
+
+test "a limit calls for dearer connectors once the cheapest are too many" {
+  expect chain(at(1100), at(950), limit: each(5, 100)) == "TP-30 TP-30 TP-30 TP-30 TP-30"
+  expect chain(at(1100), at(950), limit: each(1, 4)) == "IC-150"
+  expect chain(at(1100), at(900), limit: 3) == "IC-150 TP-30 TP-30"
+  expect chain(at(1100), at(900), limit: 2) == "IC-150 IC-150"
+  expect chain(at(1100), at(900), limit: 1) == "IC-400"
+}
+
+test "the cheapest way to a height is passed over if it leaves no room for the adapter" {
+  expect chain(at(950), lanes(900), limit: 3) == "LD-3 TP-30 TP-30"
+  expect chain(at(950), lanes(900), limit: 2) == "IC-150 LD-3"
+  expect chain(at(950), lanes(900), limit: 1) is none
+}
+
+test "with a limit of 0, neighbors have to match" {
+  expect chain(at(900), at(900), limit: 0) == ""
+  expect chain(at(901), at(900), limit: 0) is none
 }

@@ -13,6 +13,9 @@ pub type Millimeters = Int where 0 <= it <= 20_000
 pub type Quantity = Decimal(3)
 pub type Consumption = Quantity where 0 <= it <= 1_000_000
 
+// The most conveyors and adapters that may stand between two neighboring stations.
+pub type RowLimit = Int where 0 <= it <= 100
+
 const default_transfer = "single-lane"
 
 // A machine's inlet or outlet. `transfer` says how products cross it, as in "multi-lane".

@@ -77,7 +77,7 @@ fn BridgePrices.get(edit self, from: Connection, to: Connection, flow: Flow) -> 
   if @known.get(key) is some(found) { return found }
 
   var found = BridgePrice { price: none, holds_up_to: Int.max_value() }
-  if bridge.cheapest(@connectors, @product, flow, from, to) is some(chain) {
+  if bridge.cheapest(@connectors, @product, flow, from, to, none) is some(chain) {
     found.price = chain.sum(machine => machine.price)
     for machine in chain { found.holds_up_to = min(found.holds_up_to, machine.capacity) }
   }
@@ -180,7 +180,7 @@ fn assemble(stages: [Stage], catalog: Catalog, product: Str) -> List<Machine> {
     machine = stage.models[tail.model]
     if machines.last() is some(previous) {
       chain = bridge.cheapest(
-        catalog.connectors, product, tail.intake, previous.outlet, machine.inlet,
+        catalog.connectors, product, tail.intake, previous.outlet, machine.inlet, none,
       ) else panic("the search priced this bridge")
       machines.append(chain)
     }

@@ -50,6 +50,10 @@ one that it was making. The next run into that name removes it.
 | connectors | `max_rise_mm`, `max_drop_mm` | How far it can lead up or down from any height. 0 if left out. |
 | connectors | `inlet_transfer`, `outlet_transfer` | Each is "single-lane" if left out. |
 
+The catalog may also have `max_connectors_in_a_row` at its top level, a whole number from 0 to 100. It
+counts all the conveyors and adapters between two neighboring stations, so with 0 they have to match
+directly. Each line is the cheapest that keeps it. If it's left out, there's no limit.
+
 Write thousands without a point. A `price_eur`, `air_nl_per_min` or `water_l_per_hour` with more than
 two digits after its point is bad input, even if they're zeros, and even if the order doesn't use that
 machine. So `48.000` is refused, and `48000`, `48000.5` and `48000.50` are valid. This can't protect
@@ -77,6 +81,7 @@ at its figures, before those are put into words.
 - Every machine in those lines has the catalog's id, name, price, utilities and capacity for the
   order's product. A model has its listed rejects, inlet and outlet. A conveyor or an adapter has
   its listed transfers, rejects nothing, and stays within its reach.
+- None of those lines has more connectors in a row than the catalog allows.
 - A line's total is the sum of its machines' prices. An extra's price is the total of its line less
   the base total, to the cent, and so is the price of what it adds less what it removes.
 - The base line, with what an extra adds and without what it removes, has as many of each article
@@ -92,10 +97,11 @@ at its figures, before those are put into words.
 
 **Only tested.**
 
-- Each line is the cheapest, takes in the fewest products of those at its price, and is only refused
-  or called an impossible extra if there's none. This is compared with trying every combination, for
-  2,000 lines and 400 whole orders from small catalogs. Four very large lines are compared with a
-  second search, and timed, in test/large.py.
+- Each line is the cheapest within the catalog's limit, takes in the fewest products of those at its
+  price, and is only refused or called an impossible extra if there's none. This is compared with
+  trying every combination, for 6,000 gaps, 6,000 lines and 1,200 whole orders from small catalogs,
+  with and without a limit. Very large lines are compared with a second search, and timed, in
+  test/large.py.
 - Reading the files, the error messages and the exit codes. A third decimal place is tried in every
   price, air and water figure of the example catalog.
 - What the summary and the documents say, including the utilities' totals, and that machines which

@@ -1,4 +1,6 @@
+import random
 import ./catalog
+import ./small_catalogs { draw_catalog, slow_bridge_price }
 
 const example: Str = embed "../examples/catalog.json"
 
@@ -67,4 +69,27 @@ test "the cheapest way to a height is passed over if it leaves no room for the a
 test "with a limit of 0, neighbors have to match" {
   expect chain(at(900), at(900), limit: 0) == ""
   expect chain(at(901), at(900), limit: 0) is none
+}
+
+test "under any limit, the price and the length agree with trying every chain" {
+  var rng = random.new(1), dearer_count = 0
+  for _ in 0..1_000 {
+    // With more connectors, there's more often a choice between a short chain and a cheap one.
+    var given = draw_catalog(edit rng)
+    for _ in 0..2 { given.connectors.append(draw_catalog(edit rng).connectors) }
+    (from, to) = (given.models[0].outlet, given.models[0].inlet)
+
+    var prices = List<Eur?>()  // The lowest for each limit so far.
+    for limit in 0..=5 {
+      given.max_connectors_in_a_row = limit
+      prices.push(slow_bridge_price(given, from, to, 20))
+      found = cheapest(given.connectors, "jar", 20, from, to, limit)
+      expect found.map(machines => machines.sum(machine => machine.price)) == prices[limit]
+      if found is some(machines) { expect prices.find(prices[limit]) == machines.size }
+    }
+
+    if prices.any(price => price is not none and price != prices[5]) { dearer_count += 1 }
+  }
+
+  expect dearer_count > 50  // The limit often has to cost something for this to show much.
 }

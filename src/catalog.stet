@@ -58,9 +58,14 @@ pub data Connector {
   outlet_transfer: Name = default_transfer,
 }
 
-pub data Catalog { supplier: Name, models: List<Model>, connectors: List<Connector> = [] }
+pub data Catalog {
+  supplier: Name,
+  max_connectors_in_a_row: RowLimit?,
+  models: List<Model>,
+  connectors: List<Connector> = [],
+}
 
-Catalog is Json
+Catalog is Json { null_is_none = false }
 
 pub data RepeatedId { id: Text }
 

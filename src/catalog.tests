@@ -1,3 +1,5 @@
+import ./samples { catalog_with_limit }
+
 const example: Str = embed "../examples/catalog.json"
 
 test "reads the example catalog" {
@@ -47,6 +49,17 @@ test "a number is accepted up to its bound, and no further" {
   field = "\"{bound.field}\": "
   expect parse(example.replace(field + bound.now, field + bound.highest)) succeeds
   expect parse(example.replace(field + bound.now, field + bound.too_high)) fails json.Error { .. }
+}
+
+test "a limit on connectors in a row is a whole number from 0 to 100, or is left out" {
+  expect parse(example).max_connectors_in_a_row is none
+  for limit in [0, 100] {
+    expect parse(catalog_with_limit("{limit}")).max_connectors_in_a_row == limit
+  }
+
+  for wrong in ["-1", "101", "2.5", "1.000", `"3"`, "null"] {
+    expect parse(catalog_with_limit(wrong)) fails json.Error { path: "max_connectors_in_a_row", .. }
+  }
 }
 
 test "a price, air or water with up to two places is read as it's written" {

@@ -1,5 +1,5 @@
-// What it means for a machine in a line to have the catalog's figures. Only claims use this, and it
-// shares no helper with the code that copies them.
+// What it means for a machine in a line to have the catalog's figures, and for the line to keep the
+// catalog's limit. Only claims use this, and it shares no helper with the code that builds a line.
 import ./catalog { Article, Catalog, Connector, Model }
 import ./line { Machine }
 
@@ -42,5 +42,17 @@ pub spec fn are_listed(machines: [Machine], catalog: Catalog, product: Str) -> B
   every machine in machines {
     is_among_models(machine, catalog.models, product)
       or is_among_connectors(machine, catalog.connectors, product)
+  }
+}
+
+// No stretch of the line that has only connectors is longer than the catalog allows.
+pub spec fn keeps_row_limit(machines: [Machine], catalog: Catalog) -> Bool {
+  most = catalog.max_connectors_in_a_row else return true
+  every first in 0..machines.size {
+    every last in first..machines.size {
+      if (every at in first..=last { machines[at].role is :connector(_) }) {
+        last - first + 1 <= most
+      }
+    }
   }
 }

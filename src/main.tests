@@ -2,7 +2,7 @@
 import server/scenarios {
   CommandResult, check_all_or_nothing, check_concurrent, run_command, write_file,
 }
-import ./samples { catalog_json, glass_order_json, order_json }
+import ./samples { catalog_json, catalog_with_limit, glass_order_json, order_json }
 
 const example_summary: Str = embed "../examples/summary.txt"
 
@@ -93,6 +93,16 @@ test "an order that can't be met exits with 1" with scenarios {
     )
     expect run_with_order(order_json.replace("inspection", "oven"))
       == refusal(1, `with the optional oven, the catalog has no station "oven"`)
+  })
+}
+
+test "a refusal gives the catalog's limit on connectors in a row" with scenarios {
+  with_tool(() => {
+    write_file("catalog", catalog_with_limit("1"))
+    expect run_command("catalog order") == refusal(
+      1,
+      "no conveyors or adapters join the labeler to the case packer for this product and speed, with at most 1 in a row",
+    )
   })
 }
 

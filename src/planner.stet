@@ -3,25 +3,27 @@
 // Taking the cheapest model at each station wouldn't do. Its rejects can force a larger model
 // upstream, or leave none that's fast enough, and its heights can call for a costly conveyor.
 import ./bridge
-import ./catalog { Catalog, Connection, Connector, Eur }
+import ./catalog { Catalog, Connection, Connector, Eur, RowLimit }
 import ./flow { Flow, Speed, good_output, required_intake }
 import ./line { Line, Machine, station_names }
-import ./listing { are_listed, is_among_models }
+import ./listing { are_listed, is_among_models, keeps_row_limit }
 
 // Why the catalog allows no line.
 pub type NoLine =
   | unknown_station(station: Text)
   | wrong_product(station: Text, product: Text)
   | too_slow(station: Text, needed: Flow, best: Flow)
-  | no_connection(from: Text, to: Text)
+  | no_connection(from: Text, to: Text, limit: RowLimit?)
 
 pub fn NoLine.message(self) -> Text {
   match self {
     :unknown_station(station) => "the catalog has no station \"{station}\""
     :wrong_product(station, product) => "no {station} in the catalog handles \"{product}\""
     :too_slow(station, needed, best) => "the {station} has to put out {needed} good products per hour, and the best model gives {best}"
-    :no_connection(from, to) =>
-      "no conveyors or adapters join the {from} to the {to} for this product and speed"
+    :no_connection(from, to, limit) => {
+      within = limit.map(most => ", with at most {most} in a row") else ""
+      "no conveyors or adapters join the {from} to the {to} for this product and speed{within}"
+    }
   }
 }
 
@@ -68,6 +70,7 @@ data BridgePrice { price: Eur?, holds_up_to: Int }
 type BridgePrices {
   connectors: [Connector],
   product: Str,
+  limit: RowLimit?,
   known: Map<(Text, Text, Int, Int), BridgePrice> = Map(),
 }
 
@@ -77,7 +80,7 @@ fn BridgePrices.get(edit self, from: Connection, to: Connection, flow: Flow) -> 
   if @known.get(key) is some(found) { return found }
 
   var found = BridgePrice { price: none, holds_up_to: Int.max_value() }
-  if bridge.cheapest(@connectors, @product, flow, from, to, none) is some(chain) {
+  if bridge.cheapest(@connectors, @product, flow, from, to, @limit) is some(chain) {
     found.price = chain.sum(machine => machine.price)
     for machine in chain { found.holds_up_to = min(found.holds_up_to, machine.capacity) }
   }
@@ -158,7 +161,10 @@ fn stage_before(
   var tails = List<Tail>()
   for model, machine in models { tails.append(tails_with(model, machine, next, edit prices)) }
 
-  if tails.is_empty() { fail NoLine.no_connection(station, next.station) }
+  if tails.is_empty() {
+    fail NoLine.no_connection(station, next.station, prices.limit)
+  }
+
   Stage(station, models, tails)
 }
 
@@ -169,18 +175,24 @@ fn assemble(stages: [Stage], catalog: Catalog, product: Str) -> List<Machine> {
   }
 
   claim are_listed(result, catalog, product)
+  claim keeps_row_limit(result, catalog)
   claim station_names(result) == stages.map(stage => stage.station)
 
   var machines = List<Machine>()
   var chosen = stages[0].tails.find_min_by(tail => tail.price) else panic("a stage has tails")
   for at, stage in stages {
     invariant station_names(machines) == stages[..at].map(done => done.station)
+    invariant keeps_row_limit(machines, catalog)
+
+    // The next chain starts a new row.
+    invariant if machines.last() is some(previous) { previous.role is :station(_) }
 
     tail = stage.tails[chosen]
     machine = stage.models[tail.model]
     if machines.last() is some(previous) {
       chain = bridge.cheapest(
-        catalog.connectors, product, tail.intake, previous.outlet, machine.inlet, none,
+        catalog.connectors, product, tail.intake, previous.outlet, machine.inlet,
+        catalog.max_connectors_in_a_row,
       ) else panic("the search priced this bridge")
       machines.append(chain)
     }
@@ -197,9 +209,15 @@ pub fn cheapest_line(catalog: Catalog, stations: [Text], product: Str, target: S
   claim if succeeds { result.promised == target }
   claim if succeeds { station_names(result.machines) == stations }
   claim if succeeds { are_listed(result.machines, catalog, product) }
+  claim if succeeds { keeps_row_limit(result.machines, catalog) }
 
   var stages = List<Stage>()
-  var bridge_prices = BridgePrices { connectors: catalog.connectors, product }
+  var bridge_prices = BridgePrices {
+    connectors: catalog.connectors,
+    product,
+    limit: catalog.max_connectors_in_a_row,
+  }
+
   for station in reverse stations {
     models = candidates(catalog, station, product)
     stage = match stages.last() {

@@ -28,7 +28,7 @@ test "a refusal names its cause" {
   expect ids(["oven"], 1) fails NoLine.unknown_station("oven")
   expect ids(["filler"], 1, "Cans") fails NoLine.wrong_product("filler", "Cans")
   expect ids(["filler", "capper"], 20_000) fails NoLine.too_slow("filler", 20_061, 17_892)
-  expect ids(["case packer", "filler"], 1) fails NoLine.no_connection("case packer", "filler")
+  expect ids(["case packer", "filler"], 1) fails NoLine.no_connection("case packer", "filler", none)
 }
 
 test "stations and products have to be spelled exactly alike" {
@@ -42,9 +42,10 @@ test "of two lines at one price, the one that takes in less is offered" {
 }
 
 test "agrees with trying every model and every connector" {
+  limit: RowLimit? = each(none, 1, 2)
   var rng = random.new(each(1, 2)), planned_count = 0
   for _ in 0..1_000 {
-    given = draw_catalog(edit rng)
+    given = draw_catalog(edit rng, limit)
     stations: List<Text> = List.filled_by(1 + rng.below(4), _ => "S{rng.below(3)}")
     target = 5 + rng.below(20)
     expected = slow_best(given, stations, target)

@@ -1,7 +1,7 @@
 // Prices an order. An extra is priced by planning the whole line again with it.
 import ./catalog { Catalog, Eur, Price }
 import ./line { Line, Machine, station_names }
-import ./listing { are_listed }
+import ./listing { are_listed, keeps_row_limit }
 import ./order { Order, Selection, Wish, expected_stations }
 import ./planner { NoLine }
 
@@ -119,9 +119,13 @@ fn compare(base: Line, take extended: Line, selection: Selection) -> Extra {
   Extra { selection, line: extended, price, added, removed }
 }
 
+spec fn is_allowed(line: Line, catalog: Catalog, product: Str) -> Bool {
+  are_listed(line.machines, catalog, product) and keeps_row_limit(line.machines, catalog)
+}
+
 fn plan(catalog: Catalog, order: Order, selection: Selection) -> Line {
   claim if succeeds { is_ordered(result, order, selection) }
-  claim if succeeds { are_listed(result.machines, catalog, order.product) }
+  claim if succeeds { is_allowed(result, catalog, order.product) }
 
   planner.cheapest_line(
     catalog,
@@ -136,9 +140,9 @@ pub data UnknownExtra { station: Text }
 
 spec fn is_from_catalog(quote: Quote, catalog: Catalog) -> Bool {
   product = quote.order.product
-  are_listed(quote.base.machines, catalog, product)
-    and every extra in quote.extras { are_listed(extra.line.machines, catalog, product) }
-    and if quote.together is :priced(all) { are_listed(all.line.machines, catalog, product) }
+  is_allowed(quote.base, catalog, product)
+    and every extra in quote.extras { is_allowed(extra.line, catalog, product) }
+    and if quote.together is :priced(all) { is_allowed(all.line, catalog, product) }
 }
 
 pub fn Quote.new(catalog: Catalog, order: Order) -> Quote {
@@ -156,7 +160,7 @@ pub fn Quote.new(catalog: Catalog, order: Order) -> Quote {
 
     // Each line so far keeps what `plan` claimed of it.
     invariant every extra in extras { is_ordered(extra.line, order, extra.selection) }
-    invariant every extra in extras { are_listed(extra.line.machines, catalog, order.product) }
+    invariant every extra in extras { is_allowed(extra.line, catalog, order.product) }
 
     if not wish.optional { continue }
     extended = plan(catalog, order, :only(position)) catch reason {

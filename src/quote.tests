@@ -1,5 +1,5 @@
 import random
-import ./samples { catalog_json, glass_order_json, order_json, quote_for }
+import ./samples { catalog_json, catalog_with_limit, glass_order_json, order_json, quote_for }
 import ./small_catalogs { draw_catalog, draw_order, slow_best }
 
 fn ids(machines: [Machine]) -> Text { machines.map(machine => machine.id).sorted().join(" ") }
@@ -61,6 +61,16 @@ test "an extra that isn't in the catalog refuses the order, before or after an i
   expect quote_for(order_text: misspelled) fails UnknownExtra { station: "oven" }
 }
 
+test "a limit on connectors in a row can call for another model, and rule out an extra" {
+  offered = quote_for(catalog_with_limit("0"), order_json.replace("case packer", "capper"))
+  expect ids(offered.base.machines) == "CP-15 CP-15 FL-12 LB-21 RS-14"
+  expect offered.impossible.map(extra => extra.reason) == [
+    NoLine.no_connection("filler", "capper", 0),  // The checkweigher needs the taller filler.
+    :no_connection("date coder", "capper", 0),
+    :no_connection("inspection", "capper", 0),
+  ]
+}
+
 // Returns the total of a new order that has these extras as ordinary stations, and no others.
 fn firm_total(wanted: Order, chosen: [Str]) -> Eur {
   stations = wanted.stations
@@ -94,9 +104,10 @@ fn slow_total(given: Catalog, wanted: Order, chosen: [Int]) -> Eur? {
 }
 
 test "prices and refusals agree with trying every line" {
+  limit: catalog.RowLimit? = each(none, 0, 2)
   var rng = random.new(1), outcomes = Set<Text>()
   for _ in 0..400 {
-    given = draw_catalog(edit rng)
+    given = draw_catalog(edit rng, limit)
     wanted = draw_order(edit rng)
     optional =
       List.filled_by(wanted.stations.size, at => Int(at)).filter(at => wanted.stations[at].optional)

@@ -7,6 +7,10 @@ import ./quote { Quote }
 pub const catalog_json: Str = embed "../examples/catalog.json"
 pub const order_json: Str = embed "../examples/order.json"
 
+pub fn catalog_with_limit(limit: Str) -> Text {
+  catalog_json.replace(`"models"`, "\"max_connectors_in_a_row\": {limit}, \"models\"")
+}
+
 // The optional date coder doesn't handle glass.
 pub fn glass_order_json() -> Text {
   order_json.replace("PET 0.5 l", "Glass 0.7 l").replace("12000", "7000")

@@ -3,7 +3,9 @@
 import format
 import random
 import time
-import ./catalog { Article, Catalog, Connection, Connector, Eur, Model, Quantity, Utilities }
+import ./catalog {
+  Article, Catalog, Connection, Connector, Eur, Model, Quantity, RowLimit, Utilities,
+}
 import ./flow { Percent, Speed }
 import ./line { Machine }
 import ./order { Order, Wish }
@@ -34,7 +36,7 @@ fn draw_article(edit rng: random.Rng, id: Str, price_count: Int) -> format.Flat<
   format.Flat(Article { id, name: "Name of {id}", price_eur, capacity_per_hour, utilities })
 }
 
-pub fn draw_catalog(edit rng: random.Rng) -> Catalog {
+pub fn draw_catalog(edit rng: random.Rng, limit: RowLimit? = none) -> Catalog {
   // With only two prices, different lines often cost the same.
   price_count = if rng.below(2) == 0 { 2 } else { 20 }
   models = List.filled_by(9, n => Model {
@@ -54,7 +56,7 @@ pub fn draw_catalog(edit rng: random.Rng) -> Catalog {
     outlet_transfer: transfer(rng.below(2)),
   })
 
-  Catalog { supplier: "S", models, connectors }
+  Catalog { supplier: "S", max_connectors_in_a_row: limit, models, connectors }
 }
 
 pub fn draw_order(edit rng: random.Rng) -> Order {
@@ -79,10 +81,11 @@ fn can_join(connector: Connector, from: Connection, to: Connection) -> Bool {
     and -connector.max_drop_mm <= to.height_mm - from.height_mm <= connector.max_rise_mm
 }
 
-// Tries every setting of every connector, even those that lead away from the goal.
-fn slow_bridge_price(given: Catalog, from: Connection, to: Connection, needed: Int) -> Eur? {
+// Tries every setting of every connector, even those that lead away from the goal. Each round
+// adds one connector to the chains so far.
+pub fn slow_bridge_price(given: Catalog, from: Connection, to: Connection, needed: Int) -> Eur? {
   var prices = Map.of_pairs([(from, Eur(0))])
-  for _ in 0..connection_count {
+  for _ in 0..(given.max_connectors_in_a_row else connection_count) {
     for start, price in copy prices {
       for connector in given.connectors {
         article = connector.article.value

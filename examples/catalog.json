@@ -1,5 +1,6 @@
 {
   "supplier": "Müller Verpackungstechnik GmbH",
+  "max_connectors_in_a_row": 3,
   "models": [
     {
       "id": "RS-14", "name": "Rinser, 24 grippers", "station": "rinser", "price_eur": 48000,

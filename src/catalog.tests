@@ -1,4 +1,4 @@
-import ./samples { catalog_with_limit }
+import ./samples { catalog_with_limit, catalog_without_limit }
 
 const example: Str = embed "../examples/catalog.json"
 
@@ -52,7 +52,7 @@ test "a number is accepted up to its bound, and no further" {
 }
 
 test "a limit on connectors in a row is a whole number from 0 to 100, or is left out" {
-  expect parse(example).max_connectors_in_a_row is none
+  expect parse(catalog_without_limit).max_connectors_in_a_row is none
   for limit in [0, 100] {
     expect parse(catalog_with_limit("{limit}")).max_connectors_in_a_row == limit
   }

@@ -2,7 +2,9 @@
 import server/scenarios {
   CommandResult, check_all_or_nothing, check_concurrent, run_command, write_file,
 }
-import ./samples { catalog_json, catalog_with_limit, glass_order_json, order_json }
+import ./samples {
+  catalog_json, catalog_with_limit, catalog_without_limit, glass_order_json, order_json,
+}
 
 const example_summary: Str = embed "../examples/summary.txt"
 
@@ -30,6 +32,42 @@ test "prints the example's summary" with scenarios {
   })
 }
 
+test "without a limit, any number of connectors may stand in a row" with scenarios {
+  expected = """
+    Offer A-2027-014 for Schwarzwälder Quellen GmbH & Co. KG
+
+    Item  Function     Model  Supports/h           Price
+       1  rinser       RS-14      13,693   48,000.00 EUR
+       2  filler       FL-12      12,139  186,000.00 EUR
+       3  capper       CP-15      14,805   54,000.00 EUR
+       4  adapter      TP-30      19,820      850.00 EUR
+       5  adapter      TP-30      19,820      850.00 EUR
+       6  adapter      TP-30      19,820      850.00 EUR
+       7  adapter      TP-30      19,820      850.00 EUR
+       8  adapter      TP-30      19,820      850.00 EUR
+       9  labeler      LB-13      12,883   62,000.00 EUR
+      10  adapter      TP-30      19,960      850.00 EUR
+      11  adapter      TP-30      19,960      850.00 EUR
+      12  adapter      LD-3       25,948   17,200.00 EUR
+      13  case packer  PK-16      15,968  139,000.00 EUR
+          Total                           512,150.00 EUR
+
+    Promised: 12,000 per hour of PET 0.5 l.
+    Output is limited to 12,139 per hour by the filler FL-12 (item 2).
+
+    Extra                         Price   Total with it
+    checkweigher          88,300.00 EUR  600,450.00 EUR
+    date coder            14,900.00 EUR  527,050.00 EUR
+    inspection            64,350.00 EUR  576,500.00 EUR
+    all extras together  135,750.00 EUR  647,900.00 EUR
+
+    """
+  with_tool(() => {
+    write_file("catalog", catalog_without_limit)
+    expect run_command("catalog order") == CommandResult { stdout: expected }
+  })
+}
+
 test "the summary tells two stations of a kind apart, and warns of extras that clash"
     with scenarios {
   with_tool(() => {
@@ -52,6 +90,7 @@ test "an impossible extra ends the summary, and is on no page but the offer" wit
 
     """
   with_tool(() => {
+    write_file("catalog", catalog_without_limit)
     write_file("order", glass_order_json())
     outcome = run_command("catalog order -o pack")
     expect outcome.exit_code == 0 and outcome.stdout.ends_with(ending)
@@ -96,12 +135,17 @@ test "an order that can't be met exits with 1" with scenarios {
   })
 }
 
-test "a refusal gives the catalog's limit on connectors in a row" with scenarios {
+test "a refusal gives the catalog's limit on connectors in a row, if it has one" with scenarios {
   with_tool(() => {
     write_file("catalog", catalog_with_limit("1"))
     expect run_command("catalog order") == refusal(
       1,
       "no conveyors or adapters join the labeler to the case packer for this product and speed, with at most 1 in a row",
+    )
+    write_file("catalog", catalog_without_limit)
+    expect run_with_order(order_json.replace("rinser", "case packer")) == refusal(
+      1,
+      "no conveyors or adapters join the case packer to the filler for this product and speed",
     )
   })
 }
@@ -123,7 +167,7 @@ test "an unknown field or a product with a bad capacity is named" with scenarios
     write_file("catalog", catalog_json.replace(`"Glass 0.7 l": 9000`, `"Glass 0.7 l": 0`))
     expect run_command("catalog order") == refusal(
       2,
-      `catalog, line 6: "models[0].capacity_per_hour.Glass 0.7 l": must be at least 1`,
+      `catalog, line 7: "models[0].capacity_per_hour.Glass 0.7 l": must be at least 1`,
     )
   })
 }
@@ -133,8 +177,8 @@ const too_many_places =
 
 test "a price or a water use that's written the German way is refused" with scenarios {
   (plain, german, place) = each(
-    (": 48000,", ": 48.000,", `line 5: "models[0].price_eur"`),
-    (`: 1500}`, `: 1.500}`, `line 14: "models[1].utilities.water_l_per_hour"`),
+    (": 48000,", ": 48.000,", `line 6: "models[0].price_eur"`),
+    (`: 1500}`, `: 1.500}`, `line 15: "models[1].utilities.water_l_per_hour"`),
   )
   with_tool(() => {
     write_file("catalog", catalog_json.replace(plain, german))
@@ -232,7 +276,7 @@ test "an order that's refused leaves no folder behind" with scenarios {
     write_file("backward", order_json.replace("rinser", "case packer"))
     expect run_command("catalog backward -o pack") == refusal(
       1,
-      "no conveyors or adapters join the case packer to the filler for this product and speed",
+      "no conveyors or adapters join the case packer to the filler for this product and speed, with at most 3 in a row",
     )
     expect run_command("catalog order -o pack").exit_code == 0
   })

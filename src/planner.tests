@@ -1,10 +1,9 @@
 import random
+import ./samples { catalog_without_limit }
 import ./small_catalogs { Best, draw_catalog, is_in_catalog, slow_best }
 
-const example: Str = embed "../examples/catalog.json"
-
 fn ids(stations: [Text], target: Speed, product: Str = "PET 0.5 l") -> Text {
-  planned = cheapest_line(catalog.parse(example), stations, product, target)
+  planned = cheapest_line(catalog.parse(catalog_without_limit), stations, product, target)
   planned.machines.map(machine => machine.id).join(" ")
 }
 
@@ -37,7 +36,7 @@ test "stations and products have to be spelled exactly alike" {
 }
 
 test "of two lines at one price, the one that takes in less is offered" {
-  same_price = catalog.parse(example.replace("243000", "186000"))
+  same_price = catalog.parse(catalog_without_limit.replace("243000", "186000"))
   expect cheapest_line(same_price, ["filler"], "PET 0.5 l", 10_000).machines[0].id == "FL-18"
 }
 

@@ -1,5 +1,7 @@
 import random
-import ./samples { catalog_json, catalog_with_limit, glass_order_json, order_json, quote_for }
+import ./samples {
+  catalog_with_limit, catalog_without_limit, glass_order_json, order_json, quote_for,
+}
 import ./small_catalogs { draw_catalog, draw_order, slow_best }
 
 fn ids(machines: [Machine]) -> Text { machines.map(machine => machine.id).sorted().join(" ") }
@@ -23,7 +25,7 @@ test "an extra pays for the larger model and the adapters that it requires" {
 
 test "a swap of two models with one price is listed" {
   // At one price the small filler is preferred, since it needs no conveyors.
-  weigher = quote_for(catalog_json.replace("243000", "186000")).extras[0]
+  weigher = quote_for(catalog_without_limit.replace("243000", "186000")).extras[0]
   expect ids(weigher.added) == "CW-20 FL-18 IC-150 TP-30 TP-30 TP-30 TP-30"
   expect ids(weigher.removed) == "FL-12"
 }
@@ -38,7 +40,7 @@ test "extras taken together are priced as one line, and not by adding up" {
 }
 
 test "an extra that saves more than it costs has a negative price" {
-  cheap_camera = catalog_json.replace("33400", "100")
+  cheap_camera = catalog_without_limit.replace("33400", "100")
   inspection = quote_for(cheap_camera, order_json.replace("12000", "5000")).extras[2]
   expect ids(inspection.removed) == "TP-30" and inspection.price == -750
 }
@@ -76,7 +78,7 @@ fn firm_total(wanted: Order, chosen: [Str]) -> Eur {
   stations = wanted.stations
     .filter(wish => not wish.optional or chosen.has(wish.station))
     .map(wish => order.Wish { station: wish.station })
-  Quote(catalog.parse(catalog_json), Order { ..wanted, stations }).base.total()
+  Quote(catalog.parse(catalog_without_limit), Order { ..wanted, stations }).base.total()
 }
 
 test "a customer who orders an extra pays the base total plus its price" {

@@ -7,8 +7,12 @@ import ./quote { Quote }
 pub const catalog_json: Str = embed "../examples/catalog.json"
 pub const order_json: Str = embed "../examples/order.json"
 
+const limit_field = `"max_connectors_in_a_row": 3,`
+
+pub const catalog_without_limit: Text = catalog_json.replace(limit_field, "")
+
 pub fn catalog_with_limit(limit: Str) -> Text {
-  catalog_json.replace(`"models"`, "\"max_connectors_in_a_row\": {limit}, \"models\"")
+  catalog_json.replace(limit_field, limit_field.replace("3", limit))
 }
 
 // The optional date coder doesn't handle glass.
@@ -16,7 +20,8 @@ pub fn glass_order_json() -> Text {
   order_json.replace("PET 0.5 l", "Glass 0.7 l").replace("12000", "7000")
 }
 
-pub fn quote_for(catalog_text: Str = catalog_json, order_text: Str = order_json) -> Quote {
+// By default there's no limit, so that the lines have long rows of connectors to list.
+pub fn quote_for(catalog_text: Str = catalog_without_limit, order_text: Str = order_json) -> Quote {
   Quote(catalog.parse(catalog_text), order.parse(order_text))
 }
 

@@ -1,14 +1,14 @@
-import ./samples { catalog_json, order_json, quote_for }
+import ./samples { catalog_without_limit, order_json, quote_for }
 
 test "machines that tie for the limit are all named" {
   // The rinser's 12,413 leave just the 12,400 that the filler can take.
-  tied = quote_for(catalog_json.replace(`"PET 0.5 l": 14000`, `"PET 0.5 l": 12413`)).base
+  tied = quote_for(catalog_without_limit.replace(`"PET 0.5 l": 14000`, `"PET 0.5 l": 12413`)).base
   expect limit(tied)
     == "Output is limited to 12,139 per hour by the rinser RS-14 (item 1) and the filler FL-12 (item 2)."
 }
 
 test "an adapter can be the limit" {
-  slow_divider = catalog_json.replace("26000", "12100")
+  slow_divider = catalog_without_limit.replace("26000", "12100")
   expect limit(quote_for(slow_divider).base)
     == "Output is limited to 12,075 per hour by the adapter LD-3 (item 12)."
 }

@@ -31,22 +31,26 @@ def model(station, number):
     }
 
 
-def connector(number):
+def connector(number, limit):
     reach = rng.randrange(20, 400)
-    return article(f"C{number}", 500 + 20 * reach) | {
+    # A limit only costs something if several short conveyors are cheaper than a long one.
+    price = 500 + 20 * reach if limit is None else reach * reach
+    return article(f"C{number}", price) | {
         "kind": "conveyor",
         "max_rise_mm": reach,
         "max_drop_mm": reach,
     }
 
 
-def write_files(stations, models, connectors):
+def write_files(stations, models, connectors, limit):
     rng.seed(1)
     catalog = {
         "supplier": "Müller",
         "models": [model(station, n) for station in range(stations) for n in range(models)],
-        "connectors": [connector(number) for number in range(connectors)],
+        "connectors": [connector(number, limit) for number in range(connectors)],
     }
+    if limit is not None:
+        catalog["max_connectors_in_a_row"] = limit
     order = {
         "offer_number": "1",
         "date": "2027-01-07",
@@ -64,10 +68,13 @@ def write_files(stations, models, connectors):
 # The search in src/small_catalogs.tests tries everything, but only on short lines with small gaps.
 # This works out the lowest total at full size, pricing the gaps another way.
 @functools.cache
-def gap_prices(conveyors):
+def gap_prices(conveyors, limit):
+    if limit == 0:
+        return [0] + [math.inf] * 799
     prices = [0]
+    rest = prices if limit is None else gap_prices(conveyors, limit - 1)
     for gap in range(1, 800):
-        choices = (price + prices[max(gap - reach, 0)] for reach, price in conveyors)
+        choices = (price + rest[max(gap - reach, 0)] for reach, price in conveyors)
         prices.append(min(choices, default=math.inf))
     return prices
 
@@ -79,9 +86,12 @@ def conveyors_for(catalog, flow):
 
 def lowest_total(catalog, order):
     stations = [wish["station"] for wish in order["stations"] if not wish["optional"]]
+    limit = catalog.get("max_connectors_in_a_row")
     tails = [(order["target_per_hour"], 0, None)]  # Each has an intake, a price and an inlet height.
     for station in reversed(stations):
-        later = [(*tail, gap_prices(conveyors_for(catalog, tail[0]))) for tail in sorted(tails)]
+        later = [
+            (*tail, gap_prices(conveyors_for(catalog, tail[0]), limit)) for tail in sorted(tails)
+        ]
         tails = []
         for machine in (m for m in catalog["models"] if m["station"] == station):
             passing = 10_000 - round(machine["reject_percent"] * 100)
@@ -98,9 +108,9 @@ def lowest_total(catalog, order):
     return min(price for _, price, _ in tails)
 
 
-def check_quote(stations, models, connectors, seconds):
-    catalog, order = write_files(stations, models, connectors)
-    pack = f"pack-{stations}-{models}-{connectors}"
+def check_quote(stations, models, connectors, seconds, limit=None):
+    catalog, order = write_files(stations, models, connectors, limit)
+    pack = f"pack-{stations}-{models}-{connectors}-{limit}"
     command = [os.environ["PROGRAM"], "catalog.json", "order.json", "-o", pack]
     subprocess.run(command, check=True, timeout=seconds)
 
@@ -121,3 +131,8 @@ check_quote(stations=30, models=30, connectors=20, seconds=60)
 # A quote stays quick, whichever part of the input is huge.
 for sizes in [(60, 4, 20), (6, 150, 20), (3, 10, 2_000)]:
     check_quote(*sizes, seconds=20)
+
+# It does under a limit on connectors in a row too.
+check_quote(stations=3, models=4, connectors=2_000, seconds=30, limit=3)
+for limit in [3, 10, 100]:
+    check_quote(stations=9, models=10, connectors=20, seconds=30, limit=limit)

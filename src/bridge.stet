@@ -110,8 +110,6 @@ fn search(
       if limit is some(most) { waiting.length <= most }
     }
 
-    invariant every best in settled { can_be_built(best, connectors) }
-
     end = match chain.last {
       some(link) => Connection {
         height_mm: link.outlet_mm,

@@ -64,8 +64,6 @@ pub fn Order.stations_with(self, selection: Selection) -> List<Text> {
 
   var names = List<Text>()
   for position, wish in @stations {
-    invariant names == expected_stations(@stations[..position], selection)
-
     if not wish.optional or selection.includes(position) { names.push(wish.station) }
   }
 

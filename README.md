@@ -52,12 +52,14 @@ one that it was making. The next run into that name removes it.
 
 The catalog may also have `max_connectors_in_a_row` at its top level, a whole number from 0 to 100. It
 counts all the conveyors and adapters between two neighboring stations, so with 0 they have to match
-directly. Each line is the cheapest that keeps it. If it's left out, there's no limit.
+directly. Each line is the cheapest that keeps it. If it's left out, there's no limit. A limit
+slows the search wherever the cheapest row exceeds it, which shows with hundreds of models or
+connectors and a limit of about 10 or more.
 
 Write thousands without a point. A `price_eur`, `air_nl_per_min` or `water_l_per_hour` with more than
-two digits after its point is bad input, even if they're zeros, and even if the order doesn't use that
-machine. So `48.000` is refused, and `48000`, `48000.5` and `48000.50` are valid. This can't protect
-`power_kw`, which has three places: there `1.500` is 1.5 kW.
+two digits after its point is bad input, even if they're zeros, and even if the order doesn't use
+that machine. So `48.000` is refused, and `48000`, `48000.5` and `48000.50` are valid. The rule
+doesn't cover `power_kw`, which keeps three places, so there `1.500` is 1.5 kW.
 
 ## How sure it is
 

@@ -4,30 +4,45 @@
 None.
 
 ## Rules that must always hold
-1. Every machine in my line fits the next one: the same height and the same transfer.
-2. The output that I'm promised is never more than any machine can support, after its own rejects
-   and all later ones.
-3. An extra's price is exactly what it changes in my total, with every adapter and larger model.
-4. The machine that's shown as limiting the output is the one that does.
+1. Every branch of my line is connected. Neighbors match in height, transfer and number of branches,
+   which only changes at a junction that allows that many.
+2. The output that I'm promised is never more than any item can support, after its own rejects and
+   all later ones.
+3. An extra's price is exactly what it changes in my total, with every adapter, junction, larger
+   model and further machine.
+4. The item that's shown as limiting the output is the one that does.
 5. I get the stations that I asked for, in my order, as the cheapest line that the catalog allows.
    I'm only refused if it allows no base line, or if an optional station isn't in it at all.
 6. A pack is written whole or not at all, and never replaces an earlier one.
 7. A price written with a point before its last three digits never reaches an offer.
 8. No line that I'm offered has more connectors in a row than my catalog allows, and each is the
-   cheapest within that limit.
+   cheapest within that limit. Connectors side by side count once, and a junction starts a new row.
 9. Every optional station in an offer is either priced or named as impossible, never both, and is
    only called impossible if the catalog allows no line with just that extra.
+10. No station has more machines than my catalog and my order allow.
+11. Every machine on every branch counts in the totals, the utilities and the extras' prices.
 
 ## Other rules
 - The promised output is the customer's target. What the line could do at most is shown, and isn't
   promised.
-- Rates are whole products per hour, even after a case packer. Each machine's good output is rounded
-  down, so a model that would only just do in fractions may be passed over.
+- Rates are whole products per hour, even after a case packer. Each item's good output is rounded
+  down once, so a model that would only just do in fractions may be passed over.
 - At a connection, the heights have to be equal to the millimeter, and the transfers equal too.
-- A station is one machine. Two are never run side by side, and nothing is allowed for downtime.
-- A conveyor or an adapter can be what limits the output. Machines that tie are all named.
-- Of lines that cost the same, one that takes in the fewest products is offered. Of chains of
-  connectors that cost the same, one of the shortest is.
+- Nothing is allowed for downtime.
+- A station gets more machines than its speed calls for if that makes the line cheaper or possible,
+  as by saving junctions.
+- Stations with equal counts never have junctions between them, even where a merger and a splitter
+  would be cheaper than connectors on every branch, or the only way to join them.
+- A junction may have branches to spare. The technical sheet shows those in use, and an extra that
+  only uses more or fewer of them doesn't list the junction as a change.
+- A conveyor, an adapter or a junction can be what limits the output. Items that tie are all named.
+- Of lines that cost the same, one that takes in the fewest products is offered, and of those, one
+  with the fewest machines at its stations. Of chains of connectors that cost the same, one of the
+  shortest is.
+- If a station is too slow, the reason gives the most that any model puts out at its highest allowed
+  count, whether or not junctions exist. If that takes several machines, it names the fewest that do.
+- The reason that two stations can't be joined mentions junctions if the catalog and the order allow
+  either one several machines for this product, even if the catalog has no junctions.
 - If the catalog limits the connectors in a row, the reason that two stations can't be joined gives
   that limit, even where a longer row wouldn't help.
 - An extra is a station that the order marks as optional. Spare parts and services aren't quoted.
@@ -43,6 +58,7 @@ None.
 - Stations, products and transfers match only if they're spelled exactly alike.
 - An unknown field, a null or a repeated id is an error. So is a number that no machine has: a rate
   above 1,000,000,000, a height above 20,000 mm, a price above 100,000,000 EUR, a utility above
-  1,000,000, or rejects of 100 %. A reject rate is a whole number of hundredths of a percent.
+  1,000,000, or rejects of 100 %. A reject rate is a whole number of hundredths of a percent. These
+  bounds are for one machine, and an item of several may exceed them.
 - The limit of two digits after the point also holds for a figure in quotes, and for one with an
   exponent, whose own digits don't count. So `4.85e4` is valid, and `4.850e4` isn't.

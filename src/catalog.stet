@@ -16,6 +16,9 @@ pub type Consumption = Quantity where 0 <= it <= 1_000_000
 // The most conveyors and adapters that may stand between two neighboring stations.
 pub type RowLimit = Int where 0 <= it <= 100
 
+// A number of machines side by side, or of the branches that they stand on.
+pub type Count = Int where 1 <= it <= 8
+
 const default_transfer = "single-lane"
 
 // A machine's inlet or outlet. `transfer` says how products cross it, as in "multi-lane".

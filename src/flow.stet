@@ -1,11 +1,14 @@
 // How rejects thin out a flow of products. Only whole products count, and rounding never favors
 // the promise: what comes out is rounded down, and what has to go in is rounded up.
 
-// Products per hour.
-pub type Flow = Int where 0 <= it <= 1_000_000_000
+// Products per hour, up to what eight of the fastest machines take in side by side.
+pub type Flow = Int where 0 <= it <= 8_000_000_000
 
-// A capacity or a target, which is never zero.
-pub type Speed = Flow where it >= 1
+// Products per hour, as the catalog or the order may give them.
+type Rate = Int where 0 <= it <= 1_000_000_000
+
+// One machine's capacity or a target, which is never zero.
+pub type Speed = Rate where it >= 1
 
 pub type Percent = Decimal(2)
 pub type RejectRate = Percent where 0 <= it < 100

@@ -1,5 +1,5 @@
 // A production line. Only `Line.of` makes one, so every line that's offered keeps the claims below.
-import ./catalog { Connection, ConnectorKind, Eur, Price, Utilities }
+import ./catalog { Connection, ConnectorKind, Count, Eur, Price, Utilities }
 import ./flow { Flow, RejectRate, Speed, good_output, passing_share, whole }
 
 pub type Role = station(Text) | connector(ConnectorKind)
@@ -17,112 +17,121 @@ pub data Machine {
   utilities: Utilities,
 }
 
-// The stations among these machines, in their order.
-pub spec fn station_names(machines: [Machine]) -> [Text] {
-  machines.flat_map(machine => if machine.role is :station(name) { [name] } else { [] })
+// One machine, or several alike that stand side by side, each on its own branch.
+pub data Item { machine: Machine, count: Count }
+
+pub fn Item.capacity(self) -> Flow { @count * @machine.capacity }
+
+pub fn Item.price(self) -> Eur { @machine.price * @count }
+
+// The stations among these items, in their order.
+pub spec fn station_names(items: [Item]) -> [Text] {
+  items.flat_map(item => if item.machine.role is :station(name) { [name] } else { [] })
 }
 
-pub type Line { pub readonly machines: List<Machine>, pub readonly promised: Speed }
-  claim @machines.size > 0
+pub type Line { pub readonly items: List<Item>, pub readonly promised: Speed }
+  claim @items.size > 0
   // Every neighboring pair has matching connections.
-  claim every at in 1..@machines.size { @machines[at - 1].outlet == @machines[at].inlet }
-  // Every machine supports the promised output, after its own rejects and all later ones.
-  claim every at, machine in @machines { can_yield(machine.capacity, @machines[at..], @promised) }
+  claim every at in 1..@items.size { @items[at - 1].machine.outlet == @items[at].machine.inlet }
+  claim every at in 1..@items.size { @items[at - 1].count == @items[at].count }
+  // Every item supports the promised output, after its own rejects and all later ones.
+  claim every at, item in @items {
+    can_yield(item.count * item.machine.capacity, @items[at..], @promised)
+  }
   // It does so in whole products too.
-  claim is_fast_enough(@machines, @promised)
+  claim is_fast_enough(@items, @promised)
 
-// Whether `intake` products leave at least `output` good ones after these machines. It works in
+// Whether `intake` products leave at least `output` good ones after these items. It works in
 // exact fractions, so it shares none of the code's rounding.
-spec fn can_yield(intake: Int, machines: [Machine], output: Int) -> Bool {
-  output * yield_denominator(machines) <= intake * yield_numerator(machines)
+spec fn can_yield(intake: Int, items: [Item], output: Int) -> Bool {
+  output * yield_denominator(items) <= intake * yield_numerator(items)
 }
 
-spec fn yield_numerator(machines: [Machine]) -> Int {
-  last = machines.last() else return 1
-  yield_numerator(machines[..machines.size - 1]) * passing_share(last.rejects)
+spec fn yield_numerator(items: [Item]) -> Int {
+  last = items.last() else return 1
+  yield_numerator(items[..items.size - 1]) * passing_share(last.machine.rejects)
 }
 
-spec fn yield_denominator(machines: [Machine]) -> Int {
+spec fn yield_denominator(items: [Item]) -> Int {
   claim result >= 1
 
-  if machines.size == 0 { 1 } else { yield_denominator(machines[..machines.size - 1]) * whole }
+  if items.size == 0 { 1 } else { yield_denominator(items[..items.size - 1]) * whole }
 }
 
-// What these machines leave of `intake`, if each one passes on only whole products.
-spec fn whole_yield(intake: Int, machines: [Machine]) -> Int {
-  first = machines.first() else return intake
-  whole_yield(intake * passing_share(first.rejects) / whole, machines[1..])
+// What these items leave of `intake`, if each one passes on only whole products.
+spec fn whole_yield(intake: Int, items: [Item]) -> Int {
+  first = items.first() else return intake
+  whole_yield(intake * passing_share(first.machine.rejects) / whole, items[1..])
 }
 
-spec fn is_fast_enough(machines: [Machine], output: Int) -> Bool {
-  every at, machine in machines { whole_yield(machine.capacity, machines[at..]) >= output }
+spec fn is_fast_enough(items: [Item], output: Int) -> Bool {
+  every at, item in items { whole_yield(item.capacity(), items[at..]) >= output }
 }
 
 // Whether `needed` products, or any more, leave `output` good ones, and no fewer do.
-spec fn is_least_intake(needed: Int, machines: [Machine], output: Int) -> Bool {
-  every intake: Flow {
-    (intake >= needed) == (whole_yield(intake, machines) >= output)
-  }
+spec fn is_least_intake(needed: Int, items: [Item], output: Int) -> Bool {
+  every intake: Flow { (intake >= needed) == (whole_yield(intake, items) >= output) }
 }
 
-// Returns how many of `intake` products are still good after these machines.
-fn after_rejects(intake: Flow, machines: [Machine]) -> Flow {
-  claim result == whole_yield(intake, machines)
-  claim can_yield(intake, machines, result)
-  claim not can_yield(intake, machines, result + machines.size + 1)
+// Returns how many of `intake` products are still good after these items.
+fn after_rejects(intake: Flow, items: [Item]) -> Flow {
+  claim result == whole_yield(intake, items)
+  claim can_yield(intake, items, result)
+  claim not can_yield(intake, items, result + items.size + 1)
 
   var good: Flow = intake
-  for at, machine in machines {
-    // What's left still has the remaining machines to pass.
-    invariant whole_yield(good, machines[at..]) == whole_yield(intake, machines)
-    invariant can_yield(intake, machines[..at], good)
-    invariant not can_yield(intake, machines[..at], good + at + 1)
+  for at, item in items {
+    // What's left still has the remaining items to pass.
+    invariant whole_yield(good, items[at..]) == whole_yield(intake, items)
+    invariant can_yield(intake, items[..at], good)
+    invariant not can_yield(intake, items[..at], good + at + 1)
 
-    good = good_output(good, machine.rejects)
+    good = good_output(good, item.machine.rejects)
   }
 
   good
 }
 
-// Returns none unless the machines fit together and can keep the promise.
-pub fn Line.of(take machines: List<Machine>, promised: Speed) -> Line? {
-  claim if result is some(line) { line.machines == old machines and line.promised == promised }
+// Returns none unless the items fit together and can keep the promise.
+pub fn Line.of(take items: List<Item>, promised: Speed) -> Line? {
+  claim if result is some(line) { line.items == old items and line.promised == promised }
 
-  if machines.is_empty() { return none }
-  for at, machine in machines {
-    if at > 0 and machines[at - 1].outlet != machine.inlet { return none }
-    if after_rejects(machine.capacity, machines[at..]) < promised { return none }
+  if items.is_empty() { return none }
+  for at, item in items {
+    if at > 0 and items[at - 1].machine.outlet != item.machine.inlet { return none }
+    if at > 0 and items[at - 1].count != item.count { return none }
+    if after_rejects(item.capacity(), items[at..]) < promised { return none }
   }
 
-  Line { machines, promised }
+  Line { items, promised }
 }
 
-// Returns the good output at the end of the line that one machine can support at full capacity.
+// Returns the good output at the end of the line that one item can support at full capacity.
 pub fn Line.supported_by(self, at: Size) -> Flow {
-  require at < @machines.size
-  claim result == whole_yield(@machines[at].capacity, @machines[at..])
-  claim can_yield(@machines[at].capacity, @machines[at..], result)
+  require at < @items.size
+  claim result == whole_yield(@items[at].count * @items[at].machine.capacity, @items[at..])
+  claim can_yield(@items[at].capacity(), @items[at..], result)
 
-  // Rounding loses at most one product for each machine.
-  claim not can_yield(@machines[at].capacity, @machines[at..], result + @machines.size - at + 1)
+  // Rounding loses at most one product for each item.
+  claim not can_yield(@items[at].capacity(), @items[at..], result + @items.size - at + 1)
 
-  after_rejects(@machines[at].capacity, @machines[at..])
+  after_rejects(@items[at].capacity(), @items[at..])
 }
 
-// The most that a line can put out, and the positions of all the machines that hold it to that.
+// The most that a line can put out, and the positions of all the items that hold it to that.
 pub data Limit { output: Flow, positions: List<Size> }
 
 pub fn Line.limit(self) -> Limit {
   claim result.output >= @promised
-  claim every at in 0..@machines.size { result.output <= @supported_by(at) }
-  claim every at in 0..@machines.size {
+  claim every at in 0..@items.size { result.output <= @supported_by(at) }
+  claim every at in 0..@items.size {
     result.positions.has(at) == (@supported_by(at) == result.output)
   }
 
-  claim result.positions.size > 0 and every at in result.positions { at < @machines.size }
+  claim result.positions.size > 0 and every at in result.positions { at < @items.size }
 
   var limit = Limit { output: @supported_by(0), positions: [0] }
-  for at in 1..@machines.size {
+  for at in 1..@items.size {
     output = @supported_by(at)
     if output < limit.output {
       limit = Limit { output, positions: [at] }
@@ -135,25 +144,54 @@ pub fn Line.limit(self) -> Limit {
 }
 
 pub fn Line.total(self) -> Eur {
-  claim result.units == @machines.sum(machine => machine.price.units)
+  claim result.units == cents_on_all_branches(@items)
 
-  @machines.sum(machine => machine.price)
+  @items.sum(item => item.price())
 }
 
-// Returns what each machine has to take in for the line to reach its promised output.
+pub spec fn cents(machines: [Machine]) -> Int { machines.sum(machine => machine.price.units) }
+
+// Machines are the same article wherever they stand, and however they're set up.
+pub spec fn quantity(machines: [Machine], article: (Text, Price)) -> Int {
+  machines.count(machine => (machine.id, machine.price) == article)
+}
+
+pub spec fn cents_on_all_branches(items: [Item]) -> Int {
+  items.sum(item => item.count * item.machine.price.units)
+}
+
+pub spec fn quantity_on_all_branches(items: [Item], article: (Text, Price)) -> Int {
+  items.sum(item => if (item.machine.id, item.machine.price) == article {
+    Int(item.count)
+  } else {
+    0
+  })
+}
+
+// Returns every machine on every branch.
+pub fn Line.machines(self) -> List<Machine> {
+  claim cents(result) == cents_on_all_branches(@items)
+  claim every article: (Text, Price) {
+    quantity(result, article) == quantity_on_all_branches(@items, article)
+  }
+
+  @items.flat_map(item => List.filled(item.count, item.machine))
+}
+
+// Returns what each item has to take in for the line to reach its promised output.
 pub fn Line.required_intakes(self) -> List<Flow> {
-  claim result.size == @machines.size
-  claim every at, needed in result { is_least_intake(needed, @machines[at..], @promised) }
+  claim result.size == @items.size
+  claim every at, needed in result { is_least_intake(needed, @items[at..], @promised) }
 
-  // No machine is asked for more than it can take in.
-  claim every at, needed in result { needed <= @machines[at].capacity }
+  // No item is asked for more than it can take in.
+  claim every at, needed in result { needed <= @items[at].capacity() }
 
-  var intakes: List<Flow> = List.filled(@machines.size, 0), needed: Flow = @promised
-  for at, machine in reverse @machines {
-    invariant is_least_intake(needed, @machines[at..], @promised)
+  var intakes: List<Flow> = List.filled(@items.size, 0), needed: Flow = @promised
+  for at, item in reverse @items {
+    invariant is_least_intake(needed, @items[at..], @promised)
 
-    needed = Flow.of(flow.required_intake(needed, machine.rejects))
-      else panic("no machine has to take in more than its capacity")
+    needed = Flow.of(flow.required_intake(needed, item.machine.rejects))
+      else panic("no item has to take in more than its capacity")
     intakes[at] = needed
   }
 

@@ -1,7 +1,7 @@
 // What it means for a machine in a line to have the catalog's figures, and for the line to keep the
 // catalog's limit. Only claims use this, and it shares no helper with the code that builds a line.
 import ./catalog { Article, Catalog, Connector, Model }
-import ./line { Machine }
+import ./line { Item, Machine }
 
 spec fn is_article(machine: Machine, article: Article, product: Str) -> Bool {
   machine.id == article.id
@@ -38,19 +38,19 @@ pub spec fn is_among_connectors(machine: Machine, connectors: [Connector], produ
   any connector in connectors { is_connector(machine, connector, product) }
 }
 
-pub spec fn are_listed(machines: [Machine], catalog: Catalog, product: Str) -> Bool {
-  every machine in machines {
-    is_among_models(machine, catalog.models, product)
-      or is_among_connectors(machine, catalog.connectors, product)
+pub spec fn are_listed(items: [Item], catalog: Catalog, product: Str) -> Bool {
+  every item in items {
+    is_among_models(item.machine, catalog.models, product)
+      or is_among_connectors(item.machine, catalog.connectors, product)
   }
 }
 
 // No stretch of the line that has only connectors is longer than the catalog allows.
-pub spec fn keeps_row_limit(machines: [Machine], catalog: Catalog) -> Bool {
+pub spec fn keeps_row_limit(items: [Item], catalog: Catalog) -> Bool {
   most = catalog.max_connectors_in_a_row else return true
-  every first in 0..machines.size {
-    every last in first..machines.size {
-      if (every at in first..=last { machines[at].role is :connector(_) }) {
+  every first in 0..items.size {
+    every last in first..items.size {
+      if (every at in first..=last { items[at].machine.role is :connector(_) }) {
         last - first + 1 <= most
       }
     }

@@ -5,7 +5,7 @@
 import ./bridge
 import ./catalog { Catalog, Connection, Connector, Eur, RowLimit }
 import ./flow { Flow, Speed, good_output, required_intake }
-import ./line { Line, Machine, station_names }
+import ./line { Item, Line, Machine, station_names }
 import ./listing { are_listed, is_among_models, keeps_row_limit }
 
 // Why the catalog allows no line.
@@ -169,7 +169,7 @@ fn stage_before(
 }
 
 // Follows the first stage's cheapest tail to the end of the line.
-fn assemble(stages: [Stage], catalog: Catalog, product: Str) -> List<Machine> {
+fn assemble(stages: [Stage], catalog: Catalog, product: Str) -> List<Item> {
   proved require every stage in stages {
     are_candidates(stage.models, catalog, stage.station, product)
   }
@@ -178,38 +178,38 @@ fn assemble(stages: [Stage], catalog: Catalog, product: Str) -> List<Machine> {
   claim keeps_row_limit(result, catalog)
   claim station_names(result) == stages.map(stage => stage.station)
 
-  var machines = List<Machine>()
+  var items = List<Item>()
   var chosen = stages[0].tails.find_min_by(tail => tail.price) else panic("a stage has tails")
   for at, stage in stages {
-    invariant station_names(machines) == stages[..at].map(done => done.station)
-    invariant keeps_row_limit(machines, catalog)
+    invariant station_names(items) == stages[..at].map(done => done.station)
+    invariant keeps_row_limit(items, catalog)
 
     // The next chain starts a new row.
-    invariant if machines.last() is some(previous) { previous.role is :station(_) }
+    invariant if items.last() is some(previous) { previous.machine.role is :station(_) }
 
     tail = stage.tails[chosen]
     machine = stage.models[tail.model]
-    if machines.last() is some(previous) {
+    if items.last() is some(previous) {
       chain = bridge.cheapest(
-        catalog.connectors, product, tail.intake, previous.outlet, machine.inlet,
+        catalog.connectors, product, tail.intake, previous.machine.outlet, machine.inlet,
         catalog.max_connectors_in_a_row,
       ) else panic("the search priced this bridge")
-      machines.append(chain)
+      items.append(chain.map(link => Item { machine: link, count: 1 }))
     }
 
-    machines.push(machine)
+    items.push(Item { machine, count: 1 })
     chosen = tail.rest
   }
 
-  machines
+  items
 }
 
 pub fn cheapest_line(catalog: Catalog, stations: [Text], product: Str, target: Speed) -> Line {
   require stations.size > 0
   claim if succeeds { result.promised == target }
-  claim if succeeds { station_names(result.machines) == stations }
-  claim if succeeds { are_listed(result.machines, catalog, product) }
-  claim if succeeds { keeps_row_limit(result.machines, catalog) }
+  claim if succeeds { station_names(result.items) == stations }
+  claim if succeeds { are_listed(result.items, catalog, product) }
+  claim if succeeds { keeps_row_limit(result.items, catalog) }
 
   var stages = List<Stage>()
   var bridge_prices = BridgePrices {

@@ -4,7 +4,7 @@ import ./small_catalogs { Best, draw_catalog, is_in_catalog, slow_best }
 
 fn ids(stations: [Text], target: Speed, product: Str = "PET 0.5 l") -> Text {
   planned = cheapest_line(catalog.parse(catalog_without_limit), stations, product, target)
-  planned.machines.map(machine => machine.id).join(" ")
+  planned.machines().map(machine => machine.id).join(" ")
 }
 
 test "a model is used up to its last good product" {
@@ -37,7 +37,7 @@ test "stations and products have to be spelled exactly alike" {
 
 test "of two lines at one price, the one that takes in less is offered" {
   same_price = catalog.parse(catalog_without_limit.replace("243000", "186000"))
-  expect cheapest_line(same_price, ["filler"], "PET 0.5 l", 10_000).machines[0].id == "FL-18"
+  expect cheapest_line(same_price, ["filler"], "PET 0.5 l", 10_000).machines()[0].id == "FL-18"
 }
 
 test "agrees with trying every model and every connector" {
@@ -55,8 +55,8 @@ test "agrees with trying every model and every connector" {
 
     planned_count += 1
     expect expected == Best { price: planned.total(), intake: planned.required_intakes()[0] }
-    expect planned.machines.all(machine => is_in_catalog(given, machine))
-    expect planned.machines.map(machine => machine.role).filter(role => role is :station(_))
+    expect planned.machines().all(machine => is_in_catalog(given, machine))
+    expect planned.machines().map(machine => machine.role).filter(role => role is :station(_))
       == stations.map(station => line.Role.station(station))
   }
 

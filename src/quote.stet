@@ -1,6 +1,8 @@
 // Prices an order. An extra is priced by planning the whole line again with it.
 import ./catalog { Catalog, Eur, Price }
-import ./line { Line, Machine, station_names }
+import ./line {
+  Line, Machine, cents, cents_on_all_branches, quantity, quantity_on_all_branches, station_names,
+}
 import ./listing { are_listed, keeps_row_limit }
 import ./order { Order, Selection, Wish, expected_stations }
 import ./planner { NoLine }
@@ -45,7 +47,7 @@ pub type Quote {
   claim (@together is :fewer_than_two) == (@extras.size < 2)
 
 spec fn is_ordered(line: Line, order: Order, selection: Selection) -> Bool {
-  station_names(line.machines) == expected_stations(order.stations, selection)
+  station_names(line.items) == expected_stations(order.stations, selection)
 }
 
 // Between them, the two lists have each optional station once and nothing else.
@@ -66,19 +68,13 @@ spec fn are_in_sequence(positions: [Int], station_count: Int) -> Bool {
   }
 }
 
-spec fn cents(machines: [Machine]) -> Int { machines.sum(machine => machine.price.units) }
-
-// Machines are the same article wherever they stand, and whatever heights they're set to.
-spec fn quantity(machines: [Machine], article: (Text, Price)) -> Int {
-  machines.count(machine => (machine.id, machine.price) == article)
-}
-
 // Making the listed changes to the base line gives the extra's line, and none undoes another.
 spec fn lists_the_changes(extra: Extra, base: Line) -> Bool {
   every article: (Text, Price) {
     added = quantity(extra.added, article)
     removed = quantity(extra.removed, article)
-    quantity(base.machines, article) + added - removed == quantity(extra.line.machines, article)
+    quantity_on_all_branches(base.items, article) + added - removed
+        == quantity_on_all_branches(extra.line.items, article)
       and (added == 0 or removed == 0)
   }
 }
@@ -86,7 +82,7 @@ spec fn lists_the_changes(extra: Extra, base: Line) -> Bool {
 // The price is the difference in the totals, the listed changes add up to it, and the customer is
 // promised the same output.
 spec fn is_fair(extra: Extra, base: Line) -> Bool {
-  cents(base.machines) + extra.price.units == cents(extra.line.machines)
+  cents_on_all_branches(base.items) + extra.price.units == cents_on_all_branches(extra.line.items)
     and extra.price.units == cents(extra.added) - cents(extra.removed)
     and lists_the_changes(extra, base)
     and extra.line.promised == base.promised
@@ -97,12 +93,13 @@ fn compare(base: Line, take extended: Line, selection: Selection) -> Extra {
   claim is_fair(result, base)
   claim result.line == old extended and result.selection == selection
 
-  var added = List<Machine>(), removed = copy base.machines
-  for at, machine in extended.machines {
-    invariant cents(added) - cents(removed) == cents(extended.machines[..at]) - cents(base.machines)
+  (before, after) = (base.machines(), extended.machines())
+  var added = List<Machine>(), removed = copy before
+  for at, machine in after {
+    invariant cents(added) - cents(removed) == cents(after[..at]) - cents(before)
     invariant every article: (Text, Price) {
       quantity(added, article) - quantity(removed, article)
-        == quantity(extended.machines[..at], article) - quantity(base.machines, article)
+        == quantity(after[..at], article) - quantity(before, article)
     }
 
     invariant every article: (Text, Price) {
@@ -120,7 +117,7 @@ fn compare(base: Line, take extended: Line, selection: Selection) -> Extra {
 }
 
 spec fn is_allowed(line: Line, catalog: Catalog, product: Str) -> Bool {
-  are_listed(line.machines, catalog, product) and keeps_row_limit(line.machines, catalog)
+  are_listed(line.items, catalog, product) and keeps_row_limit(line.items, catalog)
 }
 
 fn plan(catalog: Catalog, order: Order, selection: Selection) -> Line {

@@ -65,7 +65,7 @@ test "an extra that isn't in the catalog refuses the order, before or after an i
 
 test "a limit on connectors in a row can call for another model, and rule out an extra" {
   offered = quote_for(catalog_with_limit("0"), order_json.replace("case packer", "capper"))
-  expect ids(offered.base.machines) == "CP-15 CP-15 FL-12 LB-21 RS-14"
+  expect ids(offered.base.machines()) == "CP-15 CP-15 FL-12 LB-21 RS-14"
   expect offered.impossible.map(extra => extra.reason) == [
     NoLine.no_connection("filler", "capper", 0),  // The checkweigher needs the taller filler.
     :no_connection("date coder", "capper", 0),

@@ -1,6 +1,7 @@
 // The files in examples/, for tests to read and vary.
 import markup
 import ./catalog
+import ./line { Item, Line }
 import ./order
 import ./quote { Quote }
 
@@ -23,6 +24,12 @@ pub fn glass_order_json() -> Text {
 // By default there's no limit, so that the lines have long rows of connectors to list.
 pub fn quote_for(catalog_text: Str = catalog_without_limit, order_text: Str = order_json) -> Quote {
   Quote(catalog.parse(catalog_text), order.parse(order_text))
+}
+
+// A line of just two of the example's small fillers.
+pub fn twin_fillers() -> Line {
+  twins = Item { ..quote_for().base.items[1], count: 2 }
+  Line.of([twins], 19_000) else panic("two fillers are fast enough")
 }
 
 // Returns a page without its tags, and with a bar after each cell.

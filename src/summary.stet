@@ -7,9 +7,9 @@ import ./wording { euros }
 
 fn line_table(base: Line) -> Text {
   var rows: List<List<Text>> = [["Item", "Function", "Model", "Supports/h", "Price"]]
-  for at, machine in base.machines {
+  for at, item in base.items {
     supported = base.supported_by(at).with_commas()
-    rows.push(["{at + 1}", wording.role(machine), machine.id, supported, euros(machine.price)])
+    rows.push(["{at + 1}", wording.role(item), wording.model(item), supported, euros(item.price())])
   }
 
   rows.push(["", "Total", "", "", euros(base.total())])

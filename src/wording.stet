@@ -1,19 +1,23 @@
 // Phrases that the summary and the documents share.
 import ./catalog { Eur }
-import ./line { Line, Machine }
+import ./line { Item, Line }
 import ./order { Order }
 import ./quote { Extra, Quote }
 
 pub fn euros(amount: Eur) -> Text { "{amount.text().with_commas()} EUR" }
 
-pub fn role(machine: Machine) -> Text {
-  match machine.role {
+pub fn role(item: Item) -> Text {
+  match item.machine.role {
     :station(station) => station
     :connector(kind) => kind.name
   }
 }
 
-pub fn machine_name(machine: Machine) -> Text { "{role(machine)} {machine.id}" }
+pub fn model(item: Item) -> Text {
+  if item.count == 1 { item.machine.id } else { "{item.count} × {item.machine.id}" }
+}
+
+pub fn item_name(item: Item) -> Text { "{role(item)} {model(item)}" }
 
 pub fn extra_name(extra: Extra, order: Order) -> Text {
   match extra.selection {
@@ -41,7 +45,7 @@ fn station_name(order: Order, position: Size) -> Text {
 
 pub fn limit(line: Line) -> Text {
   found = line.limit()
-  names = found.positions.map(at => "the {machine_name(line.machines[at])} (item {at + 1})")
+  names = found.positions.map(at => "the {item_name(line.items[at])} (item {at + 1})")
   "Output is limited to {found.output.with_commas()} per hour by {names.join(" and ")}."
 }
 

@@ -1,9 +1,14 @@
 // The offer: what the line costs, and what each extra changes.
 import markup
-import /src/line { Line, Machine }
+import /src/line { Item, Line, Machine }
 import /src/quote { Extra, Quote }
 import /src/wording { euros }
 import ./layout { Column, Row }
+
+fn description(item: Item) -> Text {
+  machine = item.machine
+  if item.count == 1 { machine.name } else { "{machine.name}, {euros(machine.price)} each" }
+}
 
 fn line_prices(base: Line) -> Html {
   columns: List<Column> = [
@@ -14,9 +19,15 @@ fn line_prices(base: Line) -> Html {
     :numbers("Price"),
   ]
   var rows = List<Row>()
-  for at, machine in base.machines {
+  for at, item in base.items {
     rows.push(Row {
-      cells: ["{at + 1}", wording.role(machine), machine.id, machine.name, euros(machine.price)],
+      cells: [
+        "{at + 1}",
+        wording.role(item),
+        wording.model(item),
+        description(item),
+        euros(item.price()),
+      ],
     })
   }
 

@@ -1,4 +1,4 @@
-import /src/samples { glass_order_json, order_json, quote_for, readable }
+import /src/samples { glass_order_json, order_json, quote_for, readable, twin_fillers }
 
 fn offer_for(order_text: Str) -> Text { readable(page(quote_for(order_text: order_text))) }
 
@@ -56,4 +56,9 @@ test "an order with no extras has no section for them" {
 test "a name can't add markup" {
   html = page(quote_for(order_text: order_json.replace("Quellen", "<b>"))).text()
   expect html.contains("Schwarzwälder &lt;b&gt; GmbH &amp; Co. KG")
+}
+
+test "an item of several machines has their count, the price of each and the price of all" {
+  expect readable(line_prices(twin_fillers()))
+    .contains("\n1|filler|2 × FL-12|Filler, 24 valves, 186,000.00 EUR each|372,000.00 EUR|\n")
 }

@@ -1,6 +1,6 @@
 // The technical sheet: how the machines connect, how they were sized, and which limits the output.
 import markup
-import /src/catalog { Connection }
+import /src/catalog { Connection, Count }
 import /src/line { Line }
 import /src/quote { Quote }
 import /src/wording
@@ -24,21 +24,24 @@ const legend: Html = """
 
   """
 
-fn connection(end: Connection) -> Text { "{end.height_mm} mm\n{end.transfer}" }
+fn connection(end: Connection, branches: Count) -> Text {
+  third_line = if branches == 1 { "" } else { "\n{branches} branches" }
+  "{end.height_mm} mm\n{end.transfer}{third_line}"
+}
 
 fn sheet(sized: Line) -> Html {
   limiting = sized.limit().positions
   intakes = sized.required_intakes()
   var rows = List<Row>()
-  for at, machine in sized.machines {
+  for at, item in sized.items {
     cells: List<Text> = [
       "{at + 1}",
-      wording.machine_name(machine),
-      connection(machine.inlet),
-      connection(machine.outlet),
-      "{machine.rejects} %",
+      wording.item_name(item),
+      connection(item.machine.inlet, item.count),
+      connection(item.machine.outlet, item.count),
+      "{item.machine.rejects} %",
       intakes[at].with_commas(),
-      machine.capacity.with_commas(),
+      item.capacity().with_commas(),
       sized.supported_by(at).with_commas(),
     ]
     rows.push(Row { cells, is_marked: limiting.has(at) })

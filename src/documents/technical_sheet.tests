@@ -1,4 +1,4 @@
-import /src/samples { quote_for, readable }
+import /src/samples { quote_for, readable, twin_fillers }
 
 test "shows each machine's connections and rates" {
   text = readable(page(quote_for()))
@@ -23,4 +23,11 @@ test "names the limit of each line, which an extra can move" {
 test "marks only the limiting machine's row" {
   html = sheet(quote_for().base).text()
   expect html.count("marked") == 1 and html.contains("<tr class='marked'><td class='number'>2<")
+}
+
+test "an item of several machines has their branches, and the rates of them all" {
+  text = readable(sheet(twin_fillers()))
+  end = "1100 mm\nsingle-lane\n2 branches"
+  expect text.contains("\n1|filler 2 × FL-12|{end}|{end}|0.80 %|19,154|24,800|24,601|")
+  expect text.contains("limited to 24,601 per hour by the filler 2 × FL-12 (item 1).")
 }

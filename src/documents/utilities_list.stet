@@ -1,7 +1,7 @@
 // The utilities list: what the customer's site has to supply to each machine, and in all.
 import markup
 import /src/catalog { Quantity }
-import /src/line { Line, Machine }
+import /src/line { Item, Line }
 import /src/quote { Quote }
 import /src/wording
 import ./layout { Column, Row }
@@ -18,21 +18,21 @@ const legend: Html = "<p>Totals are for all machines running at once, at their r
 
 fn amount(quantity: Quantity) -> Text { quantity.text().without_trailing_zeros().with_commas() }
 
-fn amounts(machines: [Machine]) -> List<Text> {
+fn amounts(items: [Item]) -> List<Text> {
   [
-    amount(machines.sum(machine => machine.utilities.power_kw)),
-    amount(machines.sum(machine => machine.utilities.air_nl_per_min)),
-    amount(machines.sum(machine => machine.utilities.water_l_per_hour)),
+    amount(items.sum(item => item.machine.utilities.power_kw * item.count)),
+    amount(items.sum(item => item.machine.utilities.air_nl_per_min * item.count)),
+    amount(items.sum(item => item.machine.utilities.water_l_per_hour * item.count)),
   ]
 }
 
 fn list(supplied: Line) -> Html {
   var rows = List<Row>()
-  for at, machine in supplied.machines {
-    rows.push(Row { cells: ["{at + 1}", wording.machine_name(machine)] + amounts([machine]) })
+  for at, item in supplied.items {
+    rows.push(Row { cells: ["{at + 1}", wording.item_name(item)] + amounts([item]) })
   }
 
-  rows.push(Row { cells: ["", "Total"] + amounts(supplied.machines), is_marked: true })
+  rows.push(Row { cells: ["", "Total"] + amounts(supplied.items), is_marked: true })
   layout.grid(columns, rows)
 }
 

@@ -1,4 +1,4 @@
-import /src/samples { quote_for, readable }
+import /src/samples { quote_for, readable, twin_fillers }
 
 test "lists what each machine uses, and adds up the stations and the connectors" {
   text = readable(list(quote_for().base))
@@ -11,4 +11,9 @@ test "an extra's list has the larger model and the conveyor that it requires" {
   (_, some(section)) =
     readable(page(quote_for())).cut_text("With checkweigher") else panic("each extra has a section")
   expect section.lines().first_where(row => row.starts_with("|Total")) == "|Total|31.1|1,740|1,350|"
+}
+
+test "counts the machine on each branch" {
+  expect readable(list(twin_fillers()))
+    .contains("\n1|filler 2 × FL-12|15|840|600|\n|Total|15|840|600|\n")
 }

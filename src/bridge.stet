@@ -4,7 +4,7 @@ import ./flow { Flow }
 import ./line { Machine }
 import ./listing { is_among_connectors, is_connector }
 
-pub fn can_carry(connector: Connector, product: Str, flow: Flow) -> Bool {
+fn can_carry(connector: Connector, product: Str, flow: Flow) -> Bool {
   connector.article.value.capacity(product) is some(capacity) and capacity >= flow
 }
 

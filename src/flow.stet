@@ -1,8 +1,11 @@
 // How rejects thin out a flow of products. Only whole products count, and rounding never favors
 // the promise: what comes out is rounded down, and what has to go in is rounded up.
 
-// Products per hour, up to what eight of the fastest machines take in side by side.
-pub type Flow = Int where 0 <= it <= 8_000_000_000
+// What eight of the fastest machines take in side by side.
+pub const max_flow = 8_000_000_000
+
+// Products per hour.
+pub type Flow = Int where 0 <= it <= max_flow
 
 // Products per hour, as the catalog or the order may give them.
 type Rate = Int where 0 <= it <= 1_000_000_000

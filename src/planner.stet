@@ -3,10 +3,11 @@
 // Taking the cheapest model at each station wouldn't do. Its rejects can force a larger model
 // upstream, or leave none that's fast enough, and its heights can call for a costly conveyor.
 import ./bridge
-import ./catalog { Catalog, Connection, Connector, Eur, RowLimit }
+import ./catalog { Catalog, Eur, RowLimit }
 import ./flow { Flow, Speed, good_output, required_intake }
 import ./line { Item, Line, Machine, station_names }
 import ./listing { are_listed, is_among_models, keeps_row_limit }
+import ./row_prices { RowPrices }
 
 // Why the catalog allows no line.
 pub type NoLine =
@@ -61,34 +62,6 @@ fn candidates(catalog: Catalog, station: Str, product: Str) -> List<Machine> {
   machines
 }
 
-// What the cheapest bridge for some flow costs, or none if there's no bridge. A higher flow only
-// rules out more connectors, so the answer stays the same as far as `holds_up_to`.
-data BridgePrice { price: Eur?, holds_up_to: Int }
-
-// Remembers each gap's price, by its two transfers, its rise and how many connectors can carry the
-// flow. That count says which connectors they are.
-type BridgePrices {
-  connectors: [Connector],
-  product: Str,
-  limit: RowLimit?,
-  known: Map<(Text, Text, Int, Int), BridgePrice> = Map(),
-}
-
-fn BridgePrices.get(edit self, from: Connection, to: Connection, flow: Flow) -> BridgePrice {
-  usable = @connectors.count(connector => bridge.can_carry(connector, @product, flow))
-  key = (from.transfer, to.transfer, to.height_mm - from.height_mm, usable)
-  if @known.get(key) is some(found) { return found }
-
-  var found = BridgePrice { price: none, holds_up_to: Int.max_value() }
-  if bridge.cheapest(@connectors, @product, flow, from, to, @limit) is some(chain) {
-    found.price = chain.sum(machine => machine.price)
-    for machine in chain { found.holds_up_to = min(found.holds_up_to, machine.capacity) }
-  }
-
-  @known[key] = found
-  found
-}
-
 // One way to build the line from some station to its end.
 data Tail {
   model: Size,   // Which of that station's candidates it starts with.
@@ -132,7 +105,7 @@ fn last_stage(station: Str, take models: List<Machine>, target: Speed) -> Stage 
 
 // Puts one model in front of each of the next stage's tails. A tail that needs more intake than an
 // earlier one is only kept if it's cheaper, since otherwise no choice upstream could favor it.
-fn tails_with(model: Size, machine: Machine, next: Stage, edit prices: BridgePrices) -> List<Tail> {
+fn tails_with(model: Size, machine: Machine, next: Stage, edit prices: RowPrices) -> List<Tail> {
   var tails = List<Tail>()
   var bridges =
     next.models.map(other => prices.get(machine.outlet, other.inlet, next.tails[0].intake))
@@ -155,7 +128,7 @@ fn stage_before(
   next: Stage,
   station: Str,
   take models: List<Machine>,
-  edit prices: BridgePrices,
+  edit prices: RowPrices,
 ) -> Stage {
   check_speed(station, models, next.tails[0].intake)
   var tails = List<Tail>()
@@ -212,16 +185,11 @@ pub fn cheapest_line(catalog: Catalog, stations: [Text], product: Str, target: S
   claim if succeeds { keeps_row_limit(result.items, catalog) }
 
   var stages = List<Stage>()
-  var bridge_prices = BridgePrices {
-    connectors: catalog.connectors,
-    product,
-    limit: catalog.max_connectors_in_a_row,
-  }
-
+  var prices = RowPrices(catalog.connectors, product, catalog.max_connectors_in_a_row)
   for station in reverse stations {
     models = candidates(catalog, station, product)
     stage = match stages.last() {
-      some(next) => stage_before(next, station, models, edit bridge_prices)
+      some(next) => stage_before(next, station, models, edit prices)
       none => last_stage(station, models, target)
     }
 

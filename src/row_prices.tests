@@ -1,0 +1,40 @@
+import random
+import ./bridge
+import ./catalog
+import ./samples { catalog_json }
+import ./small_catalogs { draw_catalog, slow_bridge_price }
+
+test "whatever was asked before, a price agrees with trying every chain, as far as it holds" {
+  limit: RowLimit? = each(none, 0, 1, 2, 3)
+  var rng = random.new(1)
+  for _ in 0..100 {
+    var given = draw_catalog(edit rng, limit)
+    for _ in 0..2 { given.connectors.append(draw_catalog(edit rng).connectors) }
+
+    var prices = RowPrices(given.connectors, "jar", limit)
+    for model in given.models {
+      flow = 10 + rng.below(40)
+      found = prices.get(model.outlet, model.inlet, flow)
+      expect found.holds_up_to >= flow
+      expect found.price == slow_bridge_price(given, model.outlet, model.inlet, flow)
+      expect found.price == slow_bridge_price(given, model.outlet, model.inlet, found.holds_up_to)
+    }
+  }
+}
+
+test "over real distances, a price is that of the row that gets built" {
+  limit: RowLimit? = each(none, 1, 3, 10)
+  connectors = catalog.parse(catalog_json).connectors
+  var rng = random.new(1), prices = RowPrices(connectors, "PET 0.5 l", limit)
+  for _ in 0..300 {
+    from = Connection { height_mm: rng.below(1_500) }
+    to = Connection {
+      height_mm: rng.below(1_500),
+      transfer: if rng.below(2) == 0 { "single-lane" } else { "multi-lane" },
+    }
+
+    flow = 1_000 * (15 + rng.below(15))
+    built = bridge.cheapest(connectors, "PET 0.5 l", flow, from, to, limit)
+    expect prices.get(from, to, flow).price == built.map(row => row.sum(machine => machine.price))
+  }
+}

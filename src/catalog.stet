@@ -16,8 +16,10 @@ pub type Consumption = Quantity where 0 <= it <= 1_000_000
 // The most conveyors and adapters that may stand between two neighboring stations.
 pub type RowLimit = Int where 0 <= it <= 100
 
+pub const max_count = 8
+
 // A number of machines side by side, or of the branches that they stand on.
-pub type Count = Int where 1 <= it <= 8
+pub type Count = Int where 1 <= it <= max_count
 
 const default_transfer = "single-lane"
 
@@ -46,6 +48,7 @@ pub data Model {
   reject_percent: RejectRate,
   inlet: Connection,
   outlet: Connection,
+  max_side_by_side: Count = 1,
 }
 
 pub type ConnectorKind = conveyor | adapter

@@ -89,3 +89,18 @@ test "power, a reject rate and a name may have three digits after a point" {
 
 // Otherwise one of two capacities would silently win.
 expect parse(example.replace("Glass 0.7 l", "PET 0.5 l")) fails json.Error { .. }
+
+test "a model may stand 1 to 8 times side by side, and once if that's left out" {
+  several = example.replace(`"RS-14"`, `"RS-14", "max_side_by_side": MOST`)
+  expect parse(example).models[0].max_side_by_side == 1
+  for most in [1, 8] {
+    expect parse(several.replace("MOST", "{most}")).models[0].max_side_by_side == most
+  }
+
+  for wrong in ["0", "9", "1.5", "null"] {
+    expect parse(several.replace("MOST", wrong)) fails json.Error {
+      path: "models[0].max_side_by_side",
+      ..,
+    }
+  }
+}

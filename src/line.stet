@@ -1,6 +1,7 @@
 // A production line. Only `Line.of` makes one, so every line that's offered keeps the claims below.
 import ./catalog { Connection, ConnectorKind, Count, Eur, Price, Utilities }
 import ./flow { Flow, RejectRate, Speed, good_output, passing_share, whole }
+import ./order { Wish }
 
 pub type Role = station(Text) | connector(ConnectorKind)
 
@@ -24,9 +25,16 @@ pub fn Item.capacity(self) -> Flow { @count * @machine.capacity }
 
 pub fn Item.price(self) -> Eur { @machine.price * @count }
 
-// The stations among these items, in their order.
-pub spec fn station_names(items: [Item]) -> [Text] {
-  items.flat_map(item => if item.machine.role is :station(name) { [name] } else { [] })
+pub spec fn is_station_for(item: Item, wish: Wish) -> Bool {
+  item.machine.role is :station(name)
+    and name == wish.station
+    and item.count <= wish.max_side_by_side
+}
+
+// The stations among these items are just the ones that were asked for, in their order.
+pub spec fn has_stations(items: [Item], wishes: [Wish]) -> Bool {
+  stations = items.filter(item => item.machine.role is :station(_))
+  stations.size == wishes.size and every at, wish in wishes { is_station_for(stations[at], wish) }
 }
 
 pub type Line { pub readonly items: List<Item>, pub readonly promised: Speed }

@@ -30,8 +30,10 @@ pub spec fn is_connector(machine: Machine, connector: Connector, product: Str) -
     and -connector.max_drop_mm <= rise_mm <= connector.max_rise_mm
 }
 
-pub spec fn is_among_models(machine: Machine, models: [Model], product: Str) -> Bool {
-  any model in models { is_model(machine, model, product) }
+pub spec fn is_among_models(item: Item, models: [Model], product: Str) -> Bool {
+  any model in models {
+    is_model(item.machine, model, product) and item.count <= model.max_side_by_side
+  }
 }
 
 pub spec fn is_among_connectors(machine: Machine, connectors: [Connector], product: Str) -> Bool {
@@ -40,7 +42,7 @@ pub spec fn is_among_connectors(machine: Machine, connectors: [Connector], produ
 
 pub spec fn are_listed(items: [Item], catalog: Catalog, product: Str) -> Bool {
   every item in items {
-    is_among_models(item.machine, catalog.models, product)
+    is_among_models(item, catalog.models, product)
       or is_among_connectors(item.machine, catalog.connectors, product)
   }
 }

@@ -1,10 +1,10 @@
 // What the customer wants. These types are also the format of the order's JSON file.
 import json { Json }
 import time
-import ./catalog { Name }
+import ./catalog { Count, Name, max_count }
 import ./flow { Speed }
 
-pub data Wish { station: Name, optional: Bool = false }
+pub data Wish { station: Name, optional: Bool = false, max_side_by_side: Count = max_count }
 
 pub type Wishes = List<Wish>
   where it.any(wish => not wish.optional), "needs a station that isn't optional"
@@ -34,38 +34,34 @@ fn Selection.includes(self, position: Size) -> Bool {
   }
 }
 
-spec fn all_stations(wishes: [Wish]) -> [Text] { wishes.map(wish => wish.station) }
+spec fn ordinary_stations(wishes: [Wish]) -> [Wish] { wishes.filter(wish => not wish.optional) }
 
-spec fn ordinary_stations(wishes: [Wish]) -> [Text] {
-  all_stations(wishes.filter(wish => not wish.optional))
-}
-
-spec fn stations_except(wishes: [Wish], left_out: [Size]) -> [Text] {
-  claim if left_out.size == 0 { result == all_stations(wishes) }
+spec fn stations_except(wishes: [Wish], left_out: [Size]) -> [Wish] {
+  claim if left_out.size == 0 { result == wishes }
 
   last = wishes.last() else return []
   earlier = stations_except(wishes[..wishes.size - 1], left_out)
   is_left_out = last.optional and any position in left_out { position == wishes.size - 1 }
-  if is_left_out { earlier } else { earlier + [last.station] }
+  if is_left_out { earlier } else { earlier + [last] }
 }
 
 // The stations that a customer who makes this selection expects, from first to last.
-pub spec fn expected_stations(wishes: [Wish], selection: Selection) -> [Text] {
+pub spec fn expected_stations(wishes: [Wish], selection: Selection) -> [Wish] {
   match selection {
     :all_except(left_out) => stations_except(wishes, left_out)
     :only(at) if at < wishes.size =>
-      ordinary_stations(wishes[..at]) + [wishes[at].station] + ordinary_stations(wishes[at + 1..])
+      ordinary_stations(wishes[..at]) + [wishes[at]] + ordinary_stations(wishes[at + 1..])
     else => ordinary_stations(wishes)
   }
 }
 
-pub fn Order.stations_with(self, selection: Selection) -> List<Text> {
+pub fn Order.stations_with(self, selection: Selection) -> List<Wish> {
   claim result == expected_stations(@stations, selection)
 
-  var names = List<Text>()
+  var wishes = List<Wish>()
   for position, wish in @stations {
-    if not wish.optional or selection.includes(position) { names.push(wish.station) }
+    if not wish.optional or selection.includes(position) { wishes.push(wish) }
   }
 
-  names
+  wishes
 }

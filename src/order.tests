@@ -1,12 +1,14 @@
 const example: Str = embed "../examples/order.json"
 
+fn names(wishes: [Wish]) -> Text { wishes.map(wish => wish.station).join(",") }
+
 test "an extra takes its listed place in the line" {
   wanted = parse(example)
-  expect wanted.stations_with(:no_extras).join(",") == "rinser,filler,capper,labeler,case packer"
-  expect wanted.stations_with(:only(3)).join(",")
+  expect names(wanted.stations_with(:no_extras)) == "rinser,filler,capper,labeler,case packer"
+  expect names(wanted.stations_with(:only(3)))
     == "rinser,filler,capper,checkweigher,labeler,case packer"
   expect wanted.stations_with(:all_except([])).size == 8
-  expect wanted.stations_with(:all_except([3, 6])).join(",")
+  expect names(wanted.stations_with(:all_except([3, 6])))
     == "rinser,filler,capper,labeler,date coder,case packer"
 }
 
@@ -25,3 +27,18 @@ test "the target is a whole number above zero" {
 
 // Otherwise a misspelling would put an extra into the base price.
 expect parse(example.replace("optional", "optinal")) fails json.Error { .. }
+
+test "a station may be limited to 1 to 8 machines side by side" {
+  limited = example.replace(`"filler"`, `"filler", "max_side_by_side": MOST`)
+  expect parse(example).stations[1].max_side_by_side == 8
+  for most in [1, 8] {
+    expect parse(limited.replace("MOST", "{most}")).stations[1].max_side_by_side == most
+  }
+
+  for wrong in ["0", "9", "1.5", "null"] {
+    expect parse(limited.replace("MOST", wrong)) fails json.Error {
+      path: "stations[1].max_side_by_side",
+      ..,
+    }
+  }
+}

@@ -1,196 +1,266 @@
 // Sizes a line backward from the required output, and picks the cheapest line as a whole.
 //
 // Taking the cheapest model at each station wouldn't do. Its rejects can force a larger model
-// upstream, or leave none that's fast enough, and its heights can call for a costly conveyor.
+// upstream, or leave none that's fast enough, and its heights can call for a costly conveyor. Nor
+// would taking the fewest machines that are fast enough, since one more can match a neighbor.
 import ./bridge
-import ./catalog { Catalog, Eur, RowLimit }
+import ./catalog { Catalog, Count, Eur, RowLimit, max_count }
 import ./flow { Flow, Speed, good_output, required_intake }
-import ./line { Item, Line, Machine, station_names }
+import ./line { Item, Line, Machine, has_stations, is_station_for }
 import ./listing { are_listed, is_among_models, keeps_row_limit }
-import ./row_prices { RowPrices }
+import ./order { Wish }
+import ./row_prices { RowPrice, RowPrices }
 
 // Why the catalog allows no line.
 pub type NoLine =
   | unknown_station(station: Text)
   | wrong_product(station: Text, product: Text)
-  | too_slow(station: Text, needed: Flow, best: Flow)
-  | no_connection(from: Text, to: Text, limit: RowLimit?)
+  | too_slow(station: Text, needed: Flow, best: Flow, count: Count)
+  | no_connection(from: Text, to: Text, limit: RowLimit?, can_branch: Bool)
 
 pub fn NoLine.message(self) -> Text {
   match self {
     :unknown_station(station) => "the catalog has no station \"{station}\""
     :wrong_product(station, product) => "no {station} in the catalog handles \"{product}\""
-    :too_slow(station, needed, best) => "the {station} has to put out {needed} good products per hour, and the best model gives {best}"
-    :no_connection(from, to, limit) => {
+    :too_slow(station, needed, best, count) => {
+      several = if count == 1 { "" } else { ", with {count} side by side" }
+      "the {station} has to put out {needed} good products per hour, and the best model gives {best}{several}"
+    }
+    :no_connection(from, to, limit, can_branch) => {
+      equipment = if can_branch {
+        "conveyors, adapters or junctions"
+      } else {
+        "conveyors or adapters"
+      }
+
       within = limit.map(most => ", with at most {most} in a row") else ""
-      "no conveyors or adapters join the {from} to the {to} for this product and speed{within}"
+      "no {equipment} join the {from} to the {to} for this product and speed{within}"
     }
   }
 }
 
-spec fn are_candidates(machines: [Machine], catalog: Catalog, station: Str, product: Str) -> Bool {
-  every machine in machines {
-    machine.role is :station(name)
-      and name == station
-      and is_among_models(machine, catalog.models, product)
+spec fn are_candidates(items: [Item], catalog: Catalog, wish: Wish, product: Str) -> Bool {
+  every item in items {
+    is_station_for(item, wish) and is_among_models(item, catalog.models, product)
   }
 }
 
-// Returns the models of a station that handle the product.
-fn candidates(catalog: Catalog, station: Str, product: Str) -> List<Machine> {
-  claim if succeeds { are_candidates(result, catalog, station, product) }
+// Returns the models of a station that handle the product, each in every count that's allowed.
+fn candidates(catalog: Catalog, wish: Wish, product: Str) -> List<Item> {
+  claim if succeeds { are_candidates(result, catalog, wish, product) }
 
-  models = catalog.models.filter(model => model.station == station)
-  if models.is_empty() { fail NoLine.unknown_station(station) }
+  station = wish.station
+  if not catalog.models.any(model => model.station == station) {
+    fail NoLine.unknown_station(station)
+  }
 
-  machines = models.filter_map(model => {
+  var items = List<Item>()
+  for model in catalog.models {
+    if model.station != station { continue }
     article = model.article.value
-    some(Machine {
+    machine = Machine {
       role: :station(station),
       id: article.id,
       name: article.name,
       price: article.price_eur,
-      capacity: try article.capacity(product),
+      capacity: article.capacity(product) else continue,
       rejects: model.reject_percent,
       inlet: model.inlet,
       outlet: model.outlet,
       utilities: article.utilities,
-    })
-  })
-
-  if machines.is_empty() { fail NoLine.wrong_product(station, product) }
-  machines
-}
-
-// One way to build the line from some station to its end.
-data Tail {
-  model: Size,   // Which of that station's candidates it starts with.
-  intake: Flow,  // What that model has to take in.
-  price: Eur,
-  rest: Size,  // Which of the next stage's tails it goes on with, if there's a next stage.
-}
-
-// The tails are sorted by intake.
-data Stage { station: Text, models: List<Machine>, tails: List<Tail> }
-
-fn Stage.new(station: Str, take models: List<Machine>, take tails: List<Tail>) -> Stage {
-  tails.sort_by_int(tail => tail.intake)
-  Stage { station, models, tails }
-}
-
-// Returns what a machine has to take in to put out `output`, or none if it's too small for that.
-fn intake_for(machine: Machine, output: Flow) -> Flow? {
-  claim (result is not none) == (good_output(machine.capacity, machine.rejects) >= output)
-
-  intake = required_intake(output, machine.rejects)
-  if intake <= machine.capacity { intake } else { none }
-}
-
-fn check_speed(station: Str, models: [Machine], needed: Flow) {
-  best = models.map(model => good_output(model.capacity, model.rejects)).max()
-    else panic("a station has candidates")
-  if best < needed { fail NoLine.too_slow(station, needed, best) }
-}
-
-fn last_stage(station: Str, take models: List<Machine>, target: Speed) -> Stage {
-  check_speed(station, models, target)
-  var tails = List<Tail>()
-  for model, machine in models {
-    intake = intake_for(machine, target) else continue
-    tails.push(Tail { model, intake, price: machine.price, rest: 0 })
-  }
-
-  Stage(station, models, tails)
-}
-
-// Puts one model in front of each of the next stage's tails. A tail that needs more intake than an
-// earlier one is only kept if it's cheaper, since otherwise no choice upstream could favor it.
-fn tails_with(model: Size, machine: Machine, next: Stage, edit prices: RowPrices) -> List<Tail> {
-  var tails = List<Tail>()
-  var bridges =
-    next.models.map(other => prices.get(machine.outlet, other.inlet, next.tails[0].intake))
-  for rest, tail in next.tails {
-    edit to_tail = bridges[tail.model]
-    if tail.intake > to_tail.holds_up_to {
-      to_tail = prices.get(machine.outlet, next.models[tail.model].inlet, tail.intake)
     }
 
-    price = machine.price + (to_tail.price else continue) + tail.price
-    if tails.last() is some(cheapest) and cheapest.price <= price { continue }
-    intake = intake_for(machine, tail.intake) else break
-    tails.push(Tail { model, intake, price, rest })
+    for count in 1..=min(model.max_side_by_side, wish.max_side_by_side) {
+      items.push(Item { machine, count })
+    }
+  }
+
+  if items.is_empty() { fail NoLine.wrong_product(station, product) }
+  items
+}
+
+// One way to build the line from some item to its end.
+data Tail {
+  item: Size,    // Which of its stage's items it starts with.
+  intake: Flow,  // What that item has to take in.
+  price: Eur,
+  machine_count: Int,  // At its stations.
+  rest: Size,          // Which of the next stage's tails it goes on with, if there's a next stage.
+}
+
+// The line that's offered is the one with the lowest rank.
+fn Tail.rank(self) -> (Eur, Flow, Int) { (@price, @intake, @machine_count) }
+
+// A station's candidates, and the tails that start with them.
+data Stage { wish: Wish, items: List<Item>, tails: List<Tail> }
+
+// Returns what an item has to take in to put out `output`, or none if it's too small for that.
+fn intake_for(item: Item, output: Flow) -> Flow? {
+  claim (result is not none) == (good_output(item.capacity(), item.machine.rejects) >= output)
+
+  intake = required_intake(output, item.machine.rejects)
+  if intake <= item.capacity() { intake } else { none }
+}
+
+// The capacity that each of these connectors side by side needs, for them to carry `flow`.
+fn flow_per_branch(flow: Flow, branches: Count) -> Flow {
+  claim every capacity: Speed { (capacity >= result) == (capacity * branches >= flow) }
+
+  flow.ceil_div(branches)
+}
+
+fn most_output(item: Item) -> Flow { good_output(item.capacity(), item.machine.rejects) }
+
+fn check_speed(station: Str, items: [Item], needed: Flow) {
+  best =
+    items.min_by(item => (-most_output(item), item.count)) else panic("a station has candidates")
+  if most_output(best) < needed {
+    fail NoLine.too_slow(station, needed, most_output(best), best.count)
+  }
+}
+
+fn last_stage(wish: Wish, take items: List<Item>, target: Speed) -> Stage {
+  check_speed(wish.station, items, target)
+  var tails = List<Tail>()
+  for at, item in items {
+    intake = intake_for(item, target) else continue
+    tails.push(Tail { item: at, intake, price: item.price(), machine_count: item.count, rest: 0 })
+  }
+
+  Stage { wish, items, tails }
+}
+
+// Returns the tails that start on this many branches, with their positions, sorted by intake.
+fn Stage.tails_on(self, branches: Int) -> List<(Size, Tail)> {
+  var found = List<(Size, Tail)>()
+  for at, tail in @tails {
+    if @items[tail.item].count == branches { found.push((at, tail)) }
+  }
+
+  found.sort_by_int(((_, tail)) => tail.intake)
+  found
+}
+
+// Puts one item in front of each of these tails of `next`. A tail that needs more intake than an
+// earlier one is only kept if it's cheaper, since otherwise no choice upstream could favor it.
+fn tails_with(
+  at: Size,
+  item: Item,
+  next: Stage,
+  rests: [(Size, Tail)],
+  edit prices: RowPrices,
+) -> List<Tail> {
+  var tails = List<Tail>()
+
+  // A row is priced when a tail first needs it, and again when the flow outgrows it.
+  var rows = List.filled(next.items.size, RowPrice { price: none, holds_up_to: 0 })
+  for (rest, tail) in rests {
+    edit row = rows[tail.item]
+    if tail.intake > row.holds_up_to {
+      row = row_between(item, next.items[tail.item], tail.intake, edit prices)
+    }
+
+    price = item.price() + (row.price else continue) + tail.price
+    if tails.last() is some(best) and best.price < price { continue }
+    intake = intake_for(item, tail.intake) else break
+    longer = Tail { item: at, intake, price, machine_count: item.count + tail.machine_count, rest }
+    if tails.last() is some(best) {
+      if best.rank() <= longer.rank() { continue }
+      if best.intake == intake { _ = tails.pop() }
+    }
+
+    tails.push(longer)
   }
 
   tails
 }
 
-fn stage_before(
-  next: Stage,
-  station: Str,
-  take models: List<Machine>,
-  edit prices: RowPrices,
-) -> Stage {
-  check_speed(station, models, next.tails[0].intake)
-  var tails = List<Tail>()
-  for model, machine in models { tails.append(tails_with(model, machine, next, edit prices)) }
+// Prices the connectors between two items, on all their branches together.
+fn row_between(item: Item, next: Item, flow: Flow, edit prices: RowPrices) -> RowPrice {
+  branches = item.count
+  row = prices.get(item.machine.outlet, next.machine.inlet, flow_per_branch(flow, branches))
+  RowPrice {
+    price: row.price.map(price => price * branches),
+    holds_up_to: row.holds_up_to * branches,
+  }
+}
 
-  if tails.is_empty() {
-    fail NoLine.no_connection(station, next.station, prices.limit)
+// Puts each item in front of the stage's tails that start on as many branches as it ends on.
+fn tails_before(next: Stage, items: [Item], edit prices: RowPrices) -> List<Tail> {
+  rests = List.filled_by(max_count, at => next.tails_on(at + 1))
+  var tails = List<Tail>()
+  for at, item in items {
+    tails.append(tails_with(at, item, next, rests[item.count - 1], edit prices))
   }
 
-  Stage(station, models, tails)
+  tails
+}
+
+fn stage_before(next: Stage, wish: Wish, take items: List<Item>, edit prices: RowPrices) -> Stage {
+  least = next.tails.min_by(tail => tail.intake) else panic("a stage has tails")
+  check_speed(wish.station, items, least.intake)
+
+  tails = tails_before(next, items, edit prices)
+  if tails.is_empty() {
+    can_branch = items.any(item => item.count > 1) or next.items.any(item => item.count > 1)
+    fail NoLine.no_connection(wish.station, next.wish.station, prices.limit, can_branch)
+  }
+
+  Stage { wish, items, tails }
 }
 
 // Follows the first stage's cheapest tail to the end of the line.
 fn assemble(stages: [Stage], catalog: Catalog, product: Str) -> List<Item> {
-  proved require every stage in stages {
-    are_candidates(stage.models, catalog, stage.station, product)
-  }
+  proved require every stage in stages { are_candidates(stage.items, catalog, stage.wish, product) }
 
   claim are_listed(result, catalog, product)
   claim keeps_row_limit(result, catalog)
-  claim station_names(result) == stages.map(stage => stage.station)
+  claim has_stations(result, stages.map(stage => stage.wish))
 
   var items = List<Item>()
-  var chosen = stages[0].tails.find_min_by(tail => tail.price) else panic("a stage has tails")
+  var chosen = stages[0].tails.find_min_by(tail => tail.rank()) else panic("a stage has tails")
   for at, stage in stages {
-    invariant station_names(items) == stages[..at].map(done => done.station)
+    invariant has_stations(items, stages[..at].map(done => done.wish))
     invariant keeps_row_limit(items, catalog)
 
     // The next chain starts a new row.
     invariant if items.last() is some(previous) { previous.machine.role is :station(_) }
 
     tail = stage.tails[chosen]
-    machine = stage.models[tail.model]
+    item = stage.items[tail.item]
     if items.last() is some(previous) {
       chain = bridge.cheapest(
-        catalog.connectors, product, tail.intake, previous.machine.outlet, machine.inlet,
+        catalog.connectors,
+        product,
+        flow_per_branch(tail.intake, item.count),
+        previous.machine.outlet,
+        item.machine.inlet,
         catalog.max_connectors_in_a_row,
       ) else panic("the search priced this bridge")
-      items.append(chain.map(link => Item { machine: link, count: 1 }))
+      items.append(chain.map(link => Item { machine: link, count: item.count }))
     }
 
-    items.push(Item { machine, count: 1 })
+    items.push(item)
     chosen = tail.rest
   }
 
   items
 }
 
-pub fn cheapest_line(catalog: Catalog, stations: [Text], product: Str, target: Speed) -> Line {
+pub fn cheapest_line(catalog: Catalog, stations: [Wish], product: Str, target: Speed) -> Line {
   require stations.size > 0
   claim if succeeds { result.promised == target }
-  claim if succeeds { station_names(result.items) == stations }
+  claim if succeeds { has_stations(result.items, stations) }
   claim if succeeds { are_listed(result.items, catalog, product) }
   claim if succeeds { keeps_row_limit(result.items, catalog) }
 
   var stages = List<Stage>()
   var prices = RowPrices(catalog.connectors, product, catalog.max_connectors_in_a_row)
-  for station in reverse stations {
-    models = candidates(catalog, station, product)
+  for wish in reverse stations {
+    items = candidates(catalog, wish, product)
     stage = match stages.last() {
-      some(next) => stage_before(next, station, models, edit prices)
-      none => last_stage(station, models, target)
+      some(next) => stage_before(next, wish, items, edit prices)
+      none => last_stage(wish, items, target)
     }
 
     stages.push(stage)

@@ -1,9 +1,12 @@
 import random
 import ./samples { catalog_without_limit }
-import ./small_catalogs { Best, draw_catalog, is_in_catalog, slow_best }
+import ./small_catalogs {
+  Best, draw_branching_catalog, draw_catalog, draw_wish, is_in_catalog, slow_best,
+}
 
 fn ids(stations: [Text], target: Speed, product: Str = "PET 0.5 l") -> Text {
-  planned = cheapest_line(catalog.parse(catalog_without_limit), stations, product, target)
+  wishes = stations.map(station => Wish { station })
+  planned = cheapest_line(catalog.parse(catalog_without_limit), wishes, product, target)
   planned.machines().map(machine => machine.id).join(" ")
 }
 
@@ -26,8 +29,13 @@ test "capacity depends on the product" { expect ids(["filler"], 9_000, "Glass 0.
 test "a refusal names its cause" {
   expect ids(["oven"], 1) fails NoLine.unknown_station("oven")
   expect ids(["filler"], 1, "Cans") fails NoLine.wrong_product("filler", "Cans")
-  expect ids(["filler", "capper"], 20_000) fails NoLine.too_slow("filler", 20_061, 17_892)
-  expect ids(["case packer", "filler"], 1) fails NoLine.no_connection("case packer", "filler", none)
+  expect ids(["filler", "capper"], 20_000) fails NoLine.too_slow("filler", 20_061, 17_892, 1)
+  expect ids(["case packer", "filler"], 1) fails NoLine.no_connection(
+    "case packer",
+    "filler",
+    none,
+    false,
+  )
 }
 
 test "stations and products have to be spelled exactly alike" {
@@ -37,15 +45,23 @@ test "stations and products have to be spelled exactly alike" {
 
 test "of two lines at one price, the one that takes in less is offered" {
   same_price = catalog.parse(catalog_without_limit.replace("243000", "186000"))
-  expect cheapest_line(same_price, ["filler"], "PET 0.5 l", 10_000).machines()[0].id == "FL-18"
+  expect cheapest_line(same_price, [Wish { station: "filler" }], "PET 0.5 l", 10_000)
+      .machines()[0].id
+    == "FL-18"
 }
 
-test "agrees with trying every model and every connector" {
+test "agrees with trying every model, count and connector" {
   limit: RowLimit? = each(none, 1, 2)
+  can_branch = each(false, true)
   var rng = random.new(each(1, 2)), planned_count = 0
   for _ in 0..1_000 {
-    given = draw_catalog(edit rng, limit)
-    stations: List<Text> = List.filled_by(1 + rng.below(4), _ => "S{rng.below(3)}")
+    given = if can_branch {
+      draw_branching_catalog(edit rng, limit)
+    } else {
+      draw_catalog(edit rng, limit)
+    }
+
+    stations = List.filled_by(1 + rng.below(4), _ => draw_wish(edit rng))
     target = 5 + rng.below(20)
     expected = slow_best(given, stations, target)
     planned = cheapest_line(given, stations, "jar", target) catch _ {
@@ -54,10 +70,12 @@ test "agrees with trying every model and every connector" {
     }
 
     planned_count += 1
-    expect expected == Best { price: planned.total(), intake: planned.required_intakes()[0] }
+    machine_count = planned.machines().count(machine => machine.role is :station(_))
+    expect expected
+      == Best { price: planned.total(), intake: planned.required_intakes()[0], machine_count }
     expect planned.machines().all(machine => is_in_catalog(given, machine))
-    expect planned.machines().map(machine => machine.role).filter(role => role is :station(_))
-      == stations.map(station => line.Role.station(station))
+    expect planned.items.map(item => item.machine.role).filter(role => role is :station(_))
+      == stations.map(wish => line.Role.station(wish.station))
   }
 
   expect 300 < planned_count < 900  // Both outcomes have to be common for this to show much.

@@ -1,7 +1,7 @@
 // Prices an order. An extra is priced by planning the whole line again with it.
 import ./catalog { Catalog, Eur, Price }
 import ./line {
-  Line, Machine, cents, cents_on_all_branches, quantity, quantity_on_all_branches, station_names,
+  Line, Machine, cents, cents_on_all_branches, has_stations, quantity, quantity_on_all_branches,
 }
 import ./listing { are_listed, keeps_row_limit }
 import ./order { Order, Selection, Wish, expected_stations }
@@ -47,7 +47,7 @@ pub type Quote {
   claim (@together is :fewer_than_two) == (@extras.size < 2)
 
 spec fn is_ordered(line: Line, order: Order, selection: Selection) -> Bool {
-  station_names(line.items) == expected_stations(order.stations, selection)
+  has_stations(line.items, expected_stations(order.stations, selection))
 }
 
 // Between them, the two lists have each optional station once and nothing else.

@@ -2,7 +2,7 @@ import random
 import ./samples {
   catalog_with_limit, catalog_without_limit, glass_order_json, order_json, quote_for,
 }
-import ./small_catalogs { draw_catalog, draw_order, slow_best }
+import ./small_catalogs { draw_branching_catalog, draw_catalog, draw_order, slow_best }
 
 fn ids(machines: [Machine]) -> Text { machines.map(machine => machine.id).sorted().join(" ") }
 
@@ -48,7 +48,7 @@ test "an extra that saves more than it costs has a negative price" {
 test "extras can be possible alone and impossible together" {
   offered = quote_for(order_text: order_json.replace("12000", "17400"))
   expect offered.extras.size == 3
-  expect offered.together is :impossible(:too_slow("filler", _, 17_892))
+  expect offered.together is :impossible(:too_slow("filler", _, 17_892, 1))
 }
 
 test "an extra that's impossible alone is left out, and the others are priced" {
@@ -67,9 +67,10 @@ test "a limit on connectors in a row can call for another model, and rule out an
   offered = quote_for(catalog_with_limit("0"), order_json.replace("case packer", "capper"))
   expect ids(offered.base.machines()) == "CP-15 CP-15 FL-12 LB-21 RS-14"
   expect offered.impossible.map(extra => extra.reason) == [
-    NoLine.no_connection("filler", "capper", 0),  // The checkweigher needs the taller filler.
-    :no_connection("date coder", "capper", 0),
-    :no_connection("inspection", "capper", 0),
+    // The checkweigher needs the taller filler.
+    NoLine.no_connection("filler", "capper", 0, false),
+    :no_connection("date coder", "capper", 0, false),
+    :no_connection("inspection", "capper", 0, false),
   ]
 }
 
@@ -97,9 +98,9 @@ test "a customer who orders an extra pays the base total plus its price" {
 
 // The lowest total for the ordinary stations and those at the chosen positions.
 fn slow_total(given: Catalog, wanted: Order, chosen: [Int]) -> Eur? {
-  var stations = List<Text>()
+  var stations = List<Wish>()
   for at, wish in wanted.stations {
-    if chosen.has(at) or not wish.optional { stations.push(wish.station) }
+    if chosen.has(at) or not wish.optional { stations.push(wish) }
   }
 
   slow_best(given, stations, wanted.target_per_hour)?.price
@@ -107,9 +108,15 @@ fn slow_total(given: Catalog, wanted: Order, chosen: [Int]) -> Eur? {
 
 test "prices and refusals agree with trying every line" {
   limit: catalog.RowLimit? = each(none, 0, 2)
+  can_branch = each(false, true)
   var rng = random.new(1), outcomes = Set<Text>()
   for _ in 0..400 {
-    given = draw_catalog(edit rng, limit)
+    given = if can_branch {
+      draw_branching_catalog(edit rng, limit)
+    } else {
+      draw_catalog(edit rng, limit)
+    }
+
     wanted = draw_order(edit rng)
     optional =
       List.filled_by(wanted.stations.size, at => Int(at)).filter(at => wanted.stations[at].optional)

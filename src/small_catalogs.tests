@@ -59,6 +59,29 @@ pub fn draw_catalog(edit rng: random.Rng, limit: RowLimit? = none) -> Catalog {
   Catalog { supplier: "S", max_connectors_in_a_row: limit, models, connectors }
 }
 
+// Its machines are slower, so that it often takes several.
+pub fn draw_branching_catalog(edit rng: random.Rng, limit: RowLimit? = none) -> Catalog {
+  var given = draw_catalog(edit rng, limit)
+  for edit model in given.models {
+    model.max_side_by_side = 1 + rng.below(3)
+    slow_down(edit model.article.value, model.max_side_by_side)
+  }
+
+  for edit connector in given.connectors {
+    slow_down(edit connector.article.value, 1 + rng.below(2))
+  }
+
+  given
+}
+
+fn slow_down(edit article: Article, factor: Int) {
+  if edit article.capacity_per_hour.get("jar") is some(capacity) { capacity /= factor }
+}
+
+pub fn draw_wish(edit rng: random.Rng) -> Wish {
+  Wish { station: "S{rng.below(3)}", max_side_by_side: 1 + rng.below(5) }
+}
+
 pub fn draw_order(edit rng: random.Rng) -> Order {
   count = 1 + rng.below(4)
   ordinary = rng.below(count)
@@ -69,7 +92,7 @@ pub fn draw_order(edit rng: random.Rng) -> Order {
     product: "jar",
     target_per_hour: 5 + rng.below(20),
     stations: List.filled_by(count, at => Wish {
-      station: "S{rng.below(3)}",
+      ..draw_wish(edit rng),
       optional: at != ordinary and rng.below(4) > 0,
     }),
   }
@@ -102,28 +125,52 @@ pub fn slow_bridge_price(given: Catalog, from: Connection, to: Connection, neede
   prices.get(to)
 }
 
-pub data Best { price: Eur, intake: Int }
+pub data Best { price: Eur, intake: Int, machine_count: Int }
 
-// The lowest price at which these stations deliver `needed` good products to `next`, and the least
-// that they take in at that price.
-pub fn slow_best(given: Catalog, stations: [Text], needed: Int, next: Connection? = none) -> Best? {
-  station = stations.last() else return Best { price: 0, intake: needed }
-  given.models
-    .filter(model => model.station == station)
-    .filter_map(model => {
-      var intake = 0
-      while intake * (10_000 - model.reject_percent.units) < needed * 10_000 { intake += 1 }
-      if intake > try model.article.value.capacity_per_hour.get("jar") { return none }
+// Where the rest of a line begins.
+pub data Entrance { inlet: Connection, branches: Int }
 
-      var price: Eur = model.article.value.price_eur
-      if next is some(inlet) {
-        price += try slow_bridge_price(given, model.outlet, inlet, needed)
+// Every branch gets the same connectors.
+fn slow_row_price(given: Catalog, from: Connection, to: Entrance, needed: Int) -> Eur? {
+  var share = 0
+  while share * to.branches < needed { share += 1 }
+  (try slow_bridge_price(given, from, to.inlet, share)) * to.branches
+}
+
+fn slow_gap_price(given: Catalog, from: Connection, count: Int, to: Entrance, needed: Int) -> Eur? {
+  if count == to.branches { slow_row_price(given, from, to, needed) } else { none }
+}
+
+// The lowest price at which these stations deliver `needed` good products to `next`, the least that
+// they take in at that price, and the fewest machines with which they do.
+pub fn slow_best(given: Catalog, wishes: [Wish], needed: Int, next: Entrance? = none) -> Best? {
+  wish = wishes.last() else return Best { price: 0, intake: needed, machine_count: 0 }
+  var lines = List<Best>()
+  for model in given.models {
+    if model.station != wish.station { continue }
+    var intake = 0
+    while intake * (10_000 - model.reject_percent.units) < needed * 10_000 { intake += 1 }
+
+    for count in 1..=model.max_side_by_side {
+      capacity = model.article.value.capacity_per_hour.get("jar") else continue
+      if count > wish.max_side_by_side or intake > count * capacity { continue }
+
+      var price: Eur = model.article.value.price_eur * count
+      if next is some(entrance) {
+        price += slow_gap_price(given, model.outlet, count, entrance, needed) else continue
       }
 
-      upstream = try slow_best(given, stations[..stations.size - 1], intake, model.inlet)
-      some(Best { price: price + upstream.price, intake: upstream.intake })
-    })
-    .min_by(best => (best.price, best.intake))
+      entrance = Entrance { inlet: model.inlet, branches: count }
+      upstream = slow_best(given, wishes[..wishes.size - 1], intake, entrance) else continue
+      lines.push(Best {
+        price: price + upstream.price,
+        intake: upstream.intake,
+        machine_count: count + upstream.machine_count,
+      })
+    }
+  }
+
+  lines.min_by(best => (best.price, best.intake, best.machine_count))
 }
 
 fn has_article(machine: Machine, article: Article) -> Bool {

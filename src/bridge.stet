@@ -1,4 +1,4 @@
-// Finds the conveyors and adapters that lead from one station's outlet to the next one's inlet.
+// Finds the conveyors and adapters that lead from one station or junction to the next.
 import ./catalog { Connection, Connector, Eur, Millimeters, RowLimit }
 import ./flow { Flow }
 import ./line { Machine }

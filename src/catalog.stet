@@ -13,13 +13,15 @@ pub type Millimeters = Int where 0 <= it <= 20_000
 pub type Quantity = Decimal(3)
 pub type Consumption = Quantity where 0 <= it <= 1_000_000
 
-// The most conveyors and adapters that may stand between two neighboring stations.
+// The most conveyors and adapters that may stand in a row. Those side by side count once.
 pub type RowLimit = Int where 0 <= it <= 100
 
 pub const max_count = 8
 
 // A number of machines side by side, or of the branches that they stand on.
 pub type Count = Int where 1 <= it <= max_count
+
+pub type Branches = Int where 2 <= it <= max_count
 
 const default_transfer = "single-lane"
 
@@ -32,7 +34,7 @@ pub data Utilities {
   water_l_per_hour: Consumption = 0,
 }
 
-// What models and connectors have in common.
+// What models, connectors and junctions have in common.
 pub data Article {
   id: Name,
   name: Name,
@@ -64,11 +66,24 @@ pub data Connector {
   outlet_transfer: Name = default_transfer,
 }
 
+pub type JunctionKind = splitter | merger
+
+// Equipment that leads from one branch to several, or from several to one. It rejects nothing, and
+// its capacity is for all its branches together.
+pub data Junction {
+  article: format.Flat<Article>,
+  kind: JunctionKind,
+  max_branches: Branches,
+  inlet: Connection,
+  outlet: Connection,
+}
+
 pub data Catalog {
   supplier: Name,
   max_connectors_in_a_row: RowLimit?,
   models: List<Model>,
   connectors: List<Connector> = [],
+  junctions: List<Junction> = [],
 }
 
 Catalog is Json { null_is_none = false }
@@ -84,6 +99,7 @@ pub fn parse(source: [u8]) -> Catalog {
   catalog = json.decode_strict<Catalog>(source)
   ids = catalog.models.map(model => model.article.value.id)
     + catalog.connectors.map(connector => connector.article.value.id)
+    + catalog.junctions.map(junction => junction.article.value.id)
 
   var seen = Set<Text>()
   for id in ids {

@@ -104,3 +104,37 @@ test "a model may stand 1 to 8 times side by side, and once if that's left out" 
     }
   }
 }
+
+const one_junction = """
+  \{"supplier": "S", "models": [], "junctions": [\{
+    "id": "J", "name": "Junction", "kind": "merger", "max_branches": 2, "price_eur": 8000,
+    "capacity_per_hour": \{"jar": 9}, "inlet": \{"height_mm": 900}, "outlet": \{"height_mm": 950},
+    "utilities": \{"power_kw": 1, "air_nl_per_min": 3000, "water_l_per_hour": 4000}
+  }], "connectors": [\{
+    "id": "C", "name": "Conveyor", "kind": "conveyor", "price_eur": 1,
+    "capacity_per_hour": \{}, "utilities": \{"power_kw": 1}
+  }]}
+  """
+
+expect parse(one_junction).junctions[0].max_branches == 2
+expect parse(one_junction.replace(": 2", ": 8")).junctions[0].max_branches == 8
+expect parse(one_junction.replace(`"J"`, `"C"`)) fails RepeatedId { id: "C" }
+
+test "a mistake in a junction is refused with its place" {
+  (right, wrong, field) = each(
+    (": 2", ": 1", "max_branches"),
+    (": 2", ": 9", "max_branches"),
+    ("merger", "conveyor", "kind"),
+    ("8000", "8.000", "price_eur"),
+    ("3000", "3.000", "utilities.air_nl_per_min"),
+    ("4000", "4.000", "utilities.water_l_per_hour"),
+    (`"J"`, `"J", "reject_percent": 0`, "reject_percent"),
+    (`"J"`, `"J", "max_side_by_side": 2`, "max_side_by_side"),
+  )
+  _ = parse(one_junction.replace(right, wrong)) catch json.Error(e) {
+    expect e.path == "junctions[0].{field}"
+    return
+  }
+
+  expect false
+}

@@ -21,7 +21,7 @@ type Figure = Tree
 // Whether a field is needed, and whether it's a number at all, is left to the catalog's own types.
 data Utilities { air_nl_per_min: Figure = :null, water_l_per_hour: Figure = :null }
 data Article { price_eur: Figure = :null, utilities: Utilities? }
-data Catalog { models: List<Article>?, connectors: List<Article>? }
+data Catalog { models: List<Article>?, connectors: List<Article>?, junctions: List<Article>? }
 
 Catalog is Json
 

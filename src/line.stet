@@ -1,11 +1,11 @@
 // A production line. Only `Line.of` makes one, so every line that's offered keeps the claims below.
-import ./catalog { Connection, ConnectorKind, Count, Eur, Price, Utilities }
+import ./catalog { Branches, Connection, ConnectorKind, Count, Eur, JunctionKind, Price, Utilities }
 import ./flow { Flow, RejectRate, Speed, good_output, passing_share, whole }
 import ./order { Wish }
 
-pub type Role = station(Text) | connector(ConnectorKind)
+pub type Role = station(Text) | connector(ConnectorKind) | junction(JunctionKind, in_use: Branches)
 
-// A model or a connector as it stands in a line, set up for the line's product.
+// A model, a connector or a junction as it stands in a line, set up for the line's product.
 pub data Machine {
   role: Role,
   id: Text,
@@ -25,6 +25,14 @@ pub fn Item.capacity(self) -> Flow { @count * @machine.capacity }
 
 pub fn Item.price(self) -> Eur { @machine.price * @count }
 
+pub fn Item.inlet_branches(self) -> Count {
+  if @machine.role is :junction(:merger, in_use) { in_use } else { @count }
+}
+
+pub fn Item.outlet_branches(self) -> Count {
+  if @machine.role is :junction(:splitter, in_use) { in_use } else { @count }
+}
+
 pub spec fn is_station_for(item: Item, wish: Wish) -> Bool {
   item.machine.role is :station(name)
     and name == wish.station
@@ -41,7 +49,9 @@ pub type Line { pub readonly items: List<Item>, pub readonly promised: Speed }
   claim @items.size > 0
   // Every neighboring pair has matching connections.
   claim every at in 1..@items.size { @items[at - 1].machine.outlet == @items[at].machine.inlet }
-  claim every at in 1..@items.size { @items[at - 1].count == @items[at].count }
+  claim every at in 1..@items.size {
+    @items[at - 1].outlet_branches() == @items[at].inlet_branches()
+  }
   // Every item supports the promised output, after its own rejects and all later ones.
   claim every at, item in @items {
     can_yield(item.count * item.machine.capacity, @items[at..], @promised)
@@ -107,7 +117,7 @@ pub fn Line.of(take items: List<Item>, promised: Speed) -> Line? {
   if items.is_empty() { return none }
   for at, item in items {
     if at > 0 and items[at - 1].machine.outlet != item.machine.inlet { return none }
-    if at > 0 and items[at - 1].count != item.count { return none }
+    if at > 0 and items[at - 1].outlet_branches() != item.inlet_branches() { return none }
     if after_rejects(item.capacity(), items[at..]) < promised { return none }
   }
 

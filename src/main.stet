@@ -27,7 +27,7 @@ claim before file_trees.save_tree_with(_, options, _) {
 
 // Expands a customer's order into a priced production line.
 data Options {
-  catalog: cli.File,  // the models and connectors on sale, as JSON
+  catalog: cli.File,  // the models, connectors and junctions on sale, as JSON
   order: cli.File,    // the customer's stations, product and target speed, as JSON
   out: cli.File?,     // write the offer, technical sheet and utilities list to this new folder
 }

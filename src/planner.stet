@@ -4,10 +4,10 @@
 // upstream, or leave none that's fast enough, and its heights can call for a costly conveyor. Nor
 // would taking the fewest machines that are fast enough, since one more can match a neighbor.
 import ./bridge
-import ./catalog { Catalog, Count, Eur, RowLimit, max_count }
-import ./flow { Flow, Speed, good_output, required_intake }
+import ./catalog { Catalog, Count, Eur, JunctionKind, RowLimit, max_count }
+import ./flow { Flow, Speed, good_output, max_flow, required_intake }
 import ./line { Item, Line, Machine, has_stations, is_station_for }
-import ./listing { are_listed, is_among_models, keeps_row_limit }
+import ./listing { are_listed, is_among_junctions, is_among_models, keeps_row_limit }
 import ./order { Wish }
 import ./row_prices { RowPrice, RowPrices }
 
@@ -79,19 +79,53 @@ fn candidates(catalog: Catalog, wish: Wish, product: Str) -> List<Item> {
   items
 }
 
+spec fn are_junctions(items: [Item], catalog: Catalog, product: Str) -> Bool {
+  every item in items { is_among_junctions(item, catalog.junctions, product) }
+}
+
+// Returns the junctions of a kind that handle the product, each with every number of branches that
+// it allows.
+fn junctions(catalog: Catalog, kind: JunctionKind, product: Str) -> List<Item> {
+  claim are_junctions(result, catalog, product)
+
+  var items = List<Item>()
+  for junction in catalog.junctions {
+    if junction.kind != kind { continue }
+    article = junction.article.value
+    capacity = article.capacity(product) else continue
+    for in_use in 2..=junction.max_branches {
+      machine = Machine {
+        role: :junction(kind, in_use),
+        id: article.id,
+        name: article.name,
+        price: article.price_eur,
+        capacity,
+        rejects: 0,
+        inlet: junction.inlet,
+        outlet: junction.outlet,
+        utilities: article.utilities,
+      }
+
+      items.push(Item { machine, count: 1 })
+    }
+  }
+
+  items
+}
+
 // One way to build the line from some item to its end.
 data Tail {
   item: Size,    // Which of its stage's items it starts with.
   intake: Flow,  // What that item has to take in.
   price: Eur,
   machine_count: Int,  // At its stations.
-  rest: Size,          // Which of the next stage's tails it goes on with, if there's a next stage.
+  rest: Size,          // The tail that follows: in this stage after a junction, else in the next.
 }
 
 // The line that's offered is the one with the lowest rank.
 fn Tail.rank(self) -> (Eur, Flow, Int) { (@price, @intake, @machine_count) }
 
-// A station's candidates, and the tails that start with them.
+// A station's candidates, the junctions that may stand before them, and the tails of both.
 data Stage { wish: Wish, items: List<Item>, tails: List<Tail> }
 
 // Returns what an item has to take in to put out `output`, or none if it's too small for that.
@@ -134,11 +168,15 @@ fn last_stage(wish: Wish, take items: List<Item>, target: Speed) -> Stage {
 fn Stage.tails_on(self, branches: Int) -> List<(Size, Tail)> {
   var found = List<(Size, Tail)>()
   for at, tail in @tails {
-    if @items[tail.item].count == branches { found.push((at, tail)) }
+    if @items[tail.item].inlet_branches() == branches { found.push((at, tail)) }
   }
 
   found.sort_by_int(((_, tail)) => tail.intake)
   found
+}
+
+fn station_machines(item: Item) -> Int {
+  if item.machine.role is :station(_) { item.count } else { 0 }
 }
 
 // Puts one item in front of each of these tails of `next`. A tail that needs more intake than an
@@ -163,7 +201,14 @@ fn tails_with(
     price = item.price() + (row.price else continue) + tail.price
     if tails.last() is some(best) and best.price < price { continue }
     intake = intake_for(item, tail.intake) else break
-    longer = Tail { item: at, intake, price, machine_count: item.count + tail.machine_count, rest }
+    longer = Tail {
+      item: at,
+      intake,
+      price,
+      machine_count: station_machines(item) + tail.machine_count,
+      rest,
+    }
+
     if tails.last() is some(best) {
       if best.rank() <= longer.rank() { continue }
       if best.intake == intake { _ = tails.pop() }
@@ -175,9 +220,17 @@ fn tails_with(
   tails
 }
 
+// Stations with equal counts are joined branch to branch, so they're never merged and split again.
+fn undo_each_other(item: Item, next: Item) -> Bool {
+  item.machine.role is :junction(:merger, in_use)
+    and next.machine.role == :junction(:splitter, in_use)
+}
+
 // Prices the connectors between two items, on all their branches together.
 fn row_between(item: Item, next: Item, flow: Flow, edit prices: RowPrices) -> RowPrice {
-  branches = item.count
+  if undo_each_other(item, next) { return RowPrice { price: none, holds_up_to: max_flow } }
+
+  branches = item.outlet_branches()
   row = prices.get(item.machine.outlet, next.machine.inlet, flow_per_branch(flow, branches))
   RowPrice {
     price: row.price.map(price => price * branches),
@@ -190,10 +243,16 @@ fn tails_before(next: Stage, items: [Item], edit prices: RowPrices) -> List<Tail
   rests = List.filled_by(max_count, at => next.tails_on(at + 1))
   var tails = List<Tail>()
   for at, item in items {
-    tails.append(tails_with(at, item, next, rests[item.count - 1], edit prices))
+    tails.append(tails_with(at, item, next, rests[item.outlet_branches() - 1], edit prices))
   }
 
   tails
+}
+
+fn Stage.put_in_front(edit self, added: [Item], edit prices: RowPrices) {
+  tails = tails_before(self, added, edit prices)
+  for tail in tails { @tails.push(Tail { ..tail, item: @items.size + tail.item }) }
+  @items.extend(added)
 }
 
 fn stage_before(next: Stage, wish: Wish, take items: List<Item>, edit prices: RowPrices) -> Stage {
@@ -209,10 +268,33 @@ fn stage_before(next: Stage, wish: Wish, take items: List<Item>, edit prices: Ro
   Stage { wish, items, tails }
 }
 
-// Follows the first stage's cheapest tail to the end of the line.
-fn assemble(stages: [Stage], catalog: Catalog, product: Str) -> List<Item> {
-  proved require every stage in stages { are_candidates(stage.items, catalog, stage.wish, product) }
+// Adds an item to the end of a line, after the connectors that lead to it.
+fn connect(edit items: List<Item>, item: Item, intake: Flow, catalog: Catalog, product: Str) {
+  if items.last() is some(previous) {
+    count = item.inlet_branches()
+    chain = bridge.cheapest(
+      catalog.connectors,
+      product,
+      flow_per_branch(intake, count),
+      previous.machine.outlet,
+      item.machine.inlet,
+      catalog.max_connectors_in_a_row,
+    ) else panic("the search priced this bridge")
+    items.append(chain.map(machine => Item { machine, count }))
+  }
 
+  items.push(item)
+}
+
+spec fn is_from_catalog(stage: Stage, catalog: Catalog, product: Str) -> Bool {
+  are_listed(stage.items, catalog, product) and every item in stage.items {
+    item.machine.role is :junction(_, _) or is_station_for(item, stage.wish)
+  }
+}
+
+// Follows the first stage's best tail to the end of the line.
+fn assemble(stages: [Stage], catalog: Catalog, product: Str) -> List<Item> {
+  proved require every stage in stages { is_from_catalog(stage, catalog, product) }
   claim are_listed(result, catalog, product)
   claim keeps_row_limit(result, catalog)
   claim has_stations(result, stages.map(stage => stage.wish))
@@ -224,24 +306,15 @@ fn assemble(stages: [Stage], catalog: Catalog, product: Str) -> List<Item> {
     invariant keeps_row_limit(items, catalog)
 
     // The next chain starts a new row.
-    invariant if items.last() is some(previous) { previous.machine.role is :station(_) }
+    invariant if items.last() is some(previous) { previous.machine.role is not :connector(_) }
 
-    tail = stage.tails[chosen]
-    item = stage.items[tail.item]
-    if items.last() is some(previous) {
-      chain = bridge.cheapest(
-        catalog.connectors,
-        product,
-        flow_per_branch(tail.intake, item.count),
-        previous.machine.outlet,
-        item.machine.inlet,
-        catalog.max_connectors_in_a_row,
-      ) else panic("the search priced this bridge")
-      items.append(chain.map(link => Item { machine: link, count: item.count }))
+    loop {
+      tail = stage.tails[chosen]
+      item = stage.items[tail.item]
+      connect(edit items, item, tail.intake, catalog, product)
+      chosen = tail.rest
+      if item.machine.role is :station(_) { break }
     }
-
-    items.push(item)
-    chosen = tail.rest
   }
 
   items
@@ -254,10 +327,19 @@ pub fn cheapest_line(catalog: Catalog, stations: [Wish], product: Str, target: S
   claim if succeeds { are_listed(result.items, catalog, product) }
   claim if succeeds { keeps_row_limit(result.items, catalog) }
 
+  splitters = junctions(catalog, :splitter, product)
+  mergers = junctions(catalog, :merger, product)
+
   var stages = List<Stage>()
   var prices = RowPrices(catalog.connectors, product, catalog.max_connectors_in_a_row)
   for wish in reverse stations {
     items = candidates(catalog, wish, product)
+    if edit stages.last() is some(next) {
+      // The splitters go first, so that a merger can lead to one, and not the other way around.
+      next.put_in_front(splitters, edit prices)
+      next.put_in_front(mergers, edit prices)
+    }
+
     stage = match stages.last() {
       some(next) => stage_before(next, wish, items, edit prices)
       none => last_stage(wish, items, target)

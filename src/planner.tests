@@ -50,10 +50,29 @@ test "of two lines at one price, the one that takes in less is offered" {
     == "FL-18"
 }
 
-test "agrees with trying every model, count and connector" {
+// The kinds of junction between each two stations follow from their counts alone.
+fn expect_junctions_in_place(items: [Item]) {
+  var expected = List<line.Role>(), earlier: Count? = none
+  for item in items.filter(item => item.machine.role is :station(_)) {
+    if earlier is some(count) and count != item.count {
+      if count > 1 { expected.push(:junction(:merger, count)) }
+      if item.count > 1 { expected.push(:junction(:splitter, item.count)) }
+    }
+
+    expected.push(item.machine.role)
+    earlier = item.count
+  }
+
+  roles = items.map(item => item.machine.role)
+  expect roles.filter(role => role is not :connector(_)) == expected
+  expect roles.first() is some(:station(_)) and roles.last() is some(:station(_))
+}
+
+test "agrees with trying every model, count, junction and connector" {
+  set_time_limit(120s)
   limit: RowLimit? = each(none, 1, 2)
   can_branch = each(false, true)
-  var rng = random.new(each(1, 2)), planned_count = 0
+  var rng = random.new(each(1, 2)), planned_count = 0, branched_count = 0
   for _ in 0..1_000 {
     given = if can_branch {
       draw_branching_catalog(edit rng, limit)
@@ -70,6 +89,11 @@ test "agrees with trying every model, count and connector" {
     }
 
     planned_count += 1
+    expect_junctions_in_place(planned.items)
+    if planned.items.count(item => item.machine.role is :junction(_, _)) >= 2 {
+      branched_count += 1
+    }
+
     machine_count = planned.machines().count(machine => machine.role is :station(_))
     expect expected
       == Best { price: planned.total(), intake: planned.required_intakes()[0], machine_count }
@@ -79,4 +103,5 @@ test "agrees with trying every model, count and connector" {
   }
 
   expect 300 < planned_count < 900  // Both outcomes have to be common for this to show much.
+  expect (branched_count > 20) == can_branch
 }

@@ -107,6 +107,7 @@ fn slow_total(given: Catalog, wanted: Order, chosen: [Int]) -> Eur? {
 }
 
 test "prices and refusals agree with trying every line" {
+  set_time_limit(120s)
   limit: catalog.RowLimit? = each(none, 0, 2)
   can_branch = each(false, true)
   var rng = random.new(1), outcomes = Set<Text>()

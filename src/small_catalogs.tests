@@ -4,7 +4,8 @@ import format
 import random
 import time
 import ./catalog {
-  Article, Catalog, Connection, Connector, Eur, Model, Quantity, RowLimit, Utilities,
+  Article, Catalog, Connection, Connector, Eur, Junction, JunctionKind, Model, Quantity, RowLimit,
+  Utilities,
 }
 import ./flow { Percent, Speed }
 import ./line { Machine }
@@ -59,17 +60,28 @@ pub fn draw_catalog(edit rng: random.Rng, limit: RowLimit? = none) -> Catalog {
   Catalog { supplier: "S", max_connectors_in_a_row: limit, models, connectors }
 }
 
-// Its machines are slower, so that it often takes several.
+// Its machines are slower, by more at each station, so that neighbors often differ in count.
 pub fn draw_branching_catalog(edit rng: random.Rng, limit: RowLimit? = none) -> Catalog {
   var given = draw_catalog(edit rng, limit)
   for edit model in given.models {
-    model.max_side_by_side = 1 + rng.below(3)
-    slow_down(edit model.article.value, model.max_side_by_side)
+    slowness = if model.station == "S0" { 1 } else if model.station == "S1" { 2 } else { 3 }
+    model.max_side_by_side = slowness + rng.below(2)
+    slow_down(edit model.article.value, slowness)
   }
 
   for edit connector in given.connectors {
     slow_down(edit connector.article.value, 1 + rng.below(2))
   }
+
+  // Junctions that cost nothing make for ties between lines with different counts.
+  price_count = 1 + rng.below(2) * 9
+  given.junctions = List.filled_by(rng.below(16), n => Junction {
+    article: draw_article(edit rng, "J{n}", price_count),
+    kind: if rng.below(2) == 0 { :splitter } else { :merger },
+    max_branches: 2 + rng.below(3),
+    inlet: connection(rng.below(connection_count)),
+    outlet: connection(rng.below(connection_count)),
+  })
 
   given
 }
@@ -109,7 +121,8 @@ fn can_join(connector: Connector, from: Connection, to: Connection) -> Bool {
 pub fn slow_bridge_price(given: Catalog, from: Connection, to: Connection, needed: Int) -> Eur? {
   var prices = Map.of_pairs([(from, Eur(0))])
   for _ in 0..(given.max_connectors_in_a_row else connection_count) {
-    for start, price in copy prices {
+    before = copy prices
+    for start, price in before {
       for connector in given.connectors {
         article = connector.article.value
         if (article.capacity_per_hour.get("jar") else 0) < needed { continue }
@@ -120,6 +133,8 @@ pub fn slow_bridge_price(given: Catalog, from: Connection, to: Connection, neede
         }
       }
     }
+
+    if prices == before { break }
   }
 
   prices.get(to)
@@ -137,8 +152,33 @@ fn slow_row_price(given: Catalog, from: Connection, to: Entrance, needed: Int) -
   (try slow_bridge_price(given, from, to.inlet, share)) * to.branches
 }
 
+fn usable(given: Catalog, kind: JunctionKind, branches: Int, needed: Int) -> List<Junction> {
+  given.junctions.filter(junction => {
+    junction.kind == kind
+      and junction.max_branches >= branches
+      and (junction.article.value.capacity_per_hour.get("jar") else 0) >= needed
+  })
+}
+
+// The lowest price of what can stand between a station of `count` machines and the next station.
 fn slow_gap_price(given: Catalog, from: Connection, count: Int, to: Entrance, needed: Int) -> Eur? {
-  if count == to.branches { slow_row_price(given, from, to, needed) } else { none }
+  if count == to.branches { return slow_row_price(given, from, to, needed) }
+
+  choices = if count > 1 {
+    usable(given, :merger, count, needed)
+  } else {
+    usable(given, :splitter, to.branches, needed)
+  }
+
+  choices
+    .filter_map(junction => {
+      before =
+        try slow_row_price(given, from, Entrance { inlet: junction.inlet, branches: count }, needed)
+      branches_after = if junction.kind == :merger { 1 } else { to.branches }
+      after = try slow_gap_price(given, junction.outlet, branches_after, to, needed)
+      some(before + junction.article.value.price_eur + after)
+    })
+    .min()
 }
 
 // The lowest price at which these stations deliver `needed` good products to `next`, the least that
@@ -193,6 +233,13 @@ pub fn is_in_catalog(given: Catalog, machine: Machine) -> Bool {
         and connector.kind == kind
         and machine.rejects == 0
         and can_join(connector, machine.inlet, machine.outlet)
+    })
+    :junction(kind, in_use) => given.junctions.any(junction => {
+      has_article(machine, junction.article.value)
+        and junction.kind == kind
+        and in_use <= junction.max_branches
+        and machine.rejects == 0
+        and (junction.inlet, junction.outlet) == (machine.inlet, machine.outlet)
     })
   }
 }

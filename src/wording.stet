@@ -10,6 +10,7 @@ pub fn role(item: Item) -> Text {
   match item.machine.role {
     :station(station) => station
     :connector(kind) => kind.name
+    :junction(kind, _) => kind.name
   }
 }
 

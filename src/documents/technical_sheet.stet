@@ -37,8 +37,8 @@ fn sheet(sized: Line) -> Html {
     cells: List<Text> = [
       "{at + 1}",
       wording.item_name(item),
-      connection(item.machine.inlet, item.count),
-      connection(item.machine.outlet, item.count),
+      connection(item.machine.inlet, item.inlet_branches()),
+      connection(item.machine.outlet, item.outlet_branches()),
       "{item.machine.rejects} %",
       intakes[at].with_commas(),
       item.capacity().with_commas(),

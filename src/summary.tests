@@ -1,7 +1,10 @@
 // Worked examples of machines side by side, from a catalog to the summary or the refusal.
 import format
 import time
-import ./catalog { Article, Catalog, Connection, Count, Millimeters, Model, Price, Utilities }
+import ./catalog {
+  Article, Branches, Catalog, Connection, Connector, Count, Junction, JunctionKind, Millimeters,
+  Model, Price, Utilities,
+}
 import ./flow { RejectRate, Speed }
 import ./order { Order, Wish }
 import ./planner { NoLine }
@@ -37,12 +40,35 @@ fn model(
   }
 }
 
+fn junction(
+  kind: JunctionKind,
+  id: Str,
+  price: Price,
+  capacity: Speed,
+  max_branches: Branches = 2,
+) -> Junction {
+  end = Connection { height_mm: 1_000 }
+  Junction { article: article(id, price, capacity), kind, max_branches, inlet: end, outlet: end }
+}
+
+fn conveyor(id: Str, price: Price, capacity: Speed) -> Connector {
+  Connector {
+    article: article(id, price, capacity),
+    kind: :conveyor,
+    max_rise_mm: 100,
+    max_drop_mm: 100,
+  }
+}
+
+const splitter = junction(:splitter, "SP-2", 8_000, 40_000)
+const merger = junction(:merger, "MG-2", 6_000, 40_000)
 const rinser = model("rinser", "R-30", 20_000, 30_000)
 const filler = model("filler", "F-10", 100_000, 10_000, rejects: 1, most: 3)
+const checkweigher = model("checkweigher", "W-30", 15_000, 30_000, rejects: 2)
 const packer = model("packer", "P-30", 50_000, 30_000)
 
-fn catalog_of(take models: List<Model>) -> Catalog {
-  Catalog { supplier: "Müller", max_connectors_in_a_row: none, models }
+fn catalog_of(take models: List<Model>, take junctions: List<Junction> = []) -> Catalog {
+  Catalog { supplier: "Müller", max_connectors_in_a_row: none, models, junctions }
 }
 
 // A station that ends in "?" is optional. The hall has room for `most` of each side by side.
@@ -119,4 +145,162 @@ test "eight of the fastest and dearest machines can be offered" {
   largest = model("filler", "F", 100_000_000, 1_000_000_000, rejects: 87.5, most: 8)
   printed = text(Quote(catalog_of([largest]), order_of(1_000_000_000, "filler")))
   expect printed.contains("8 × F  1,000,000,000  800,000,000.00 EUR")
+}
+
+test "two fillers stand between a splitter and a merger, and their output is rounded once" {
+  just_enough = model("filler", "F-10", 100_000, 10_050, rejects: 1, most: 3)
+  given = catalog_of([rinser, just_enough, packer], [splitter, merger])
+  wanted = order_of(19_899, "rinser filler packer")
+  expect text(Quote(given, wanted)) == """
+    Offer A-1 for Quellen GmbH
+
+    Item  Function  Model     Supports/h           Price
+       1  rinser    R-30          29,700   20,000.00 EUR
+       2  splitter  SP-2          39,600    8,000.00 EUR
+       3  filler    2 × F-10      19,899  200,000.00 EUR
+       4  merger    MG-2          40,000    6,000.00 EUR
+       5  packer    P-30          30,000   50,000.00 EUR
+          Total                           284,000.00 EUR
+
+    Promised: 19,899 per hour of jar.
+    Output is limited to 19,899 per hour by the filler 2 × F-10 (item 3).
+
+    """
+}
+
+test "connectors stand on either side of a junction, which starts a new row" {
+  low = model("rinser", "R-30", 20_000, 30_000, height_mm: 900)
+  tall = model("filler", "F-10", 100_000, 10_000, rejects: 1, most: 2, height_mm: 1_100)
+  var given = catalog_of([low, tall, packer], [splitter, merger])
+  given.connectors = [conveyor("C-11", 2_000, 11_000), conveyor("C-25", 5_000, 25_000)]
+  given.max_connectors_in_a_row = 1
+  wanted = order_of(19_000, "rinser filler packer")
+  expect text(Quote(given, wanted)) == """
+    Offer A-1 for Quellen GmbH
+
+    Item  Function  Model     Supports/h           Price
+       1  rinser    R-30          29,700   20,000.00 EUR
+       2  conveyor  C-25          24,750    5,000.00 EUR
+       3  splitter  SP-2          39,600    8,000.00 EUR
+       4  conveyor  2 × C-11      21,780    4,000.00 EUR
+       5  filler    2 × F-10      19,800  200,000.00 EUR
+       6  conveyor  2 × C-11      22,000    4,000.00 EUR
+       7  merger    MG-2          40,000    6,000.00 EUR
+       8  packer    P-30          30,000   50,000.00 EUR
+          Total                           297,000.00 EUR
+
+    Promised: 19,000 per hour of jar.
+    Output is limited to 19,800 per hour by the filler 2 × F-10 (item 5).
+
+    """
+}
+
+test "an extra pays for a second filler and its junctions" {
+  large = model("filler", "F-20", 230_000, 20_000, rejects: 1)
+  given = catalog_of([rinser, filler, large, checkweigher, packer], [splitter, merger])
+  wanted = order_of(9_900, "rinser filler checkweigher? packer")
+  expect text(Quote(given, wanted)) == """
+    Offer A-1 for Quellen GmbH
+
+    Item  Function  Model  Supports/h           Price
+       1  rinser    R-30       29,700   20,000.00 EUR
+       2  filler    F-10        9,900  100,000.00 EUR
+       3  packer    P-30       30,000   50,000.00 EUR
+          Total                        170,000.00 EUR
+
+    Promised: 9,900 per hour of jar.
+    Output is limited to 9,900 per hour by the filler F-10 (item 2).
+
+    Extra                  Price   Total with it
+    checkweigher  129,000.00 EUR  299,000.00 EUR
+
+    """
+}
+
+test "equal counts are joined branch to branch, and nothing stands at either end" {
+  capper = model("capper", "K-12", 30_000, 12_000, most: 2, height_mm: 950)
+  var given = catalog_of([rinser, filler, capper, packer], [splitter, merger])
+  given.connectors = [conveyor("C-11", 2_000, 11_000)]
+  wanted = order_of(19_000, "rinser? filler capper packer?")
+  expect text(Quote(given, wanted)) == """
+    Offer A-1 for Quellen GmbH
+
+    Item  Function  Model     Supports/h           Price
+       1  filler    2 × F-10      19,800  200,000.00 EUR
+       2  conveyor  2 × C-11      22,000    4,000.00 EUR
+       3  capper    2 × K-12      24,000   60,000.00 EUR
+          Total                           264,000.00 EUR
+
+    Promised: 19,000 per hour of jar.
+    Output is limited to 19,800 per hour by the filler 2 × F-10 (item 1).
+
+    Extra                        Price   Total with it
+    rinser               28,000.00 EUR  292,000.00 EUR
+    packer               60,000.00 EUR  324,000.00 EUR
+    all extras together  88,000.00 EUR  352,000.00 EUR
+
+    """
+}
+
+test "two branches are merged and split into three, and a junction can limit the output" {
+  labeler = model("labeler", "L-7", 25_000, 7_000, most: 4)
+  wide = junction(:splitter, "SP-4", 11_000, 19_500, max_branches: 4)
+  slow = junction(:merger, "MG-S", 1_000, 18_999)
+  given = catalog_of([filler, labeler], [splitter, merger, wide, slow])
+  wanted = order_of(19_000, "filler labeler")
+  expect text(Quote(given, wanted)) == """
+    Offer A-1 for Quellen GmbH
+
+    Item  Function  Model     Supports/h           Price
+       1  filler    2 × F-10      19,800  200,000.00 EUR
+       2  merger    MG-2          40,000    6,000.00 EUR
+       3  splitter  SP-4          19,500   11,000.00 EUR
+       4  labeler   3 × L-7       21,000   75,000.00 EUR
+          Total                           292,000.00 EUR
+
+    Promised: 19,000 per hour of jar.
+    Output is limited to 19,500 per hour by the splitter SP-4 (item 3).
+
+    """
+}
+
+test "an extra can be impossible for want of a splitter, or of room in the hall" {
+  given = catalog_of([rinser, filler, checkweigher, packer], [merger])
+  var wanted = order_of(19_800, "rinser? filler checkweigher? packer")
+  wanted.stations[1].max_side_by_side = 2
+  expect text(Quote(given, wanted)) == """
+    Offer A-1 for Quellen GmbH
+
+    Item  Function  Model     Supports/h           Price
+       1  filler    2 × F-10      19,800  200,000.00 EUR
+       2  merger    MG-2          40,000    6,000.00 EUR
+       3  packer    P-30          30,000   50,000.00 EUR
+          Total                           256,000.00 EUR
+
+    Promised: 19,800 per hour of jar.
+    Output is limited to 19,800 per hour by the filler 2 × F-10 (item 1).
+
+    The optional rinser can't be added to the base line: no conveyors, adapters or junctions join the rinser to the filler for this product and speed.
+    The optional checkweigher can't be added to the base line: the filler has to put out 20205 good products per hour, and the best model gives 19800, with 2 side by side.
+
+    """
+}
+
+test "at one price and intake, the fewest machines are offered" {
+  large = model("filler", "F-20", 214_000, 20_000, rejects: 1)
+  given = catalog_of([rinser, filler, large, packer], [splitter, merger])
+  wanted = order_of(19_000, "rinser filler packer")
+  expect text(Quote(given, wanted)) == """
+    Offer A-1 for Quellen GmbH
+
+    Item  Function  Model  Supports/h           Price
+       1  rinser    R-30       29,700   20,000.00 EUR
+       2  filler    F-20       19,800  214,000.00 EUR
+       3  packer    P-30       30,000   50,000.00 EUR
+          Total                        284,000.00 EUR
+
+    Promised: 19,000 per hour of jar.
+    Output is limited to 19,800 per hour by the filler F-20 (item 2).
+
+    """
 }

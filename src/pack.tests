@@ -4,7 +4,7 @@ import markup
 import random
 import ./catalog { Article, Catalog }
 import ./order { Order }
-import ./small_catalogs { draw_catalog, draw_order }
+import ./small_catalogs { draw_branching_catalog, draw_catalog, draw_order }
 
 data Row { cells: List<Text>, is_marked: Bool }
 data Section { title: Text, html: Text, rows: List<Row> }
@@ -38,14 +38,21 @@ fn number(cell: Str, places: Size = 0) -> Int {
 fn find_article(given: Catalog, id: Str) -> Article {
   articles = given.models.map(model => model.article.value)
     + given.connectors.map(connector => connector.article.value)
+    + given.junctions.map(junction => junction.article.value)
   articles.first_where(article => article.id == id) else panic("the id is in the catalog")
 }
 
-// On the technical sheet and the utilities list, a machine is named by its function and its id.
-fn Row.id(self) -> Text { @cells[1].cut(' ').1 else panic("a machine has an id") }
+// On the technical sheet and the utilities list, an item is named like "S1 M4" or "S1 2 × M4".
+fn Row.id(self) -> Text { @cells[1].cut_last(' ').1 else panic("an item has an id") }
+
+fn Row.count(self) -> Int {
+  if @cells[1].words().list() is [_, count, "×", _] { number(count) } else { 1 }
+}
+
+fn Section.ids(self) -> List<Text> { @rows.flat_map(row => List.filled(row.count(), row.id())) }
 
 fn Section.cents(self, given: Catalog) -> Int {
-  @rows.sum(row => find_article(given, row.id()).price_eur.units)
+  @ids().sum(id => find_article(given, id).price_eur.units)
 }
 
 data Pack {
@@ -58,8 +65,8 @@ data Pack {
 
 fn draw_packs() -> List<Pack> {
   var rng = random.new(1), packs = List<Pack>()
-  while packs.size < 200 {
-    given = draw_catalog(edit rng)
+  while packs.size < 400 {
+    given = if packs.size < 200 { draw_catalog(edit rng) } else { draw_branching_catalog(edit rng) }
     wanted = draw_order(edit rng)
     offered = Quote(given, wanted) catch _ { continue }
     packs.push(Pack {
@@ -86,7 +93,8 @@ test "on the sheet, neighbors fit, the promise holds, and just the slowest machi
         [item, name, inlet, _, _, intake, capacity, supported] = row.cells else panic("8 columns")
         expect number(item) == at + 1
         expect at == 0 or inlet == sheet.rows[at - 1].cells[3]
-        expect find_article(pack.given, row.id()).capacity_per_hour["jar"] == number(capacity)
+        expect find_article(pack.given, row.id()).capacity_per_hour["jar"] * row.count()
+          == number(capacity)
         expect number(supported) == survivors(number(capacity), sheet.rows[at..])
         expect survivors(number(intake) - 1, sheet.rows[at..]) < pack.wanted.target_per_hour
         expect survivors(number(intake), sheet.rows[at..]) >= pack.wanted.target_per_hour
@@ -97,6 +105,47 @@ test "on the sheet, neighbors fit, the promise holds, and just the slowest machi
   }
 
   expect tie_count > 0
+}
+
+// Reads an inlet or an outlet, which only has a third line if it's on several branches.
+fn branches(cell: Str) -> Int {
+  [_, _, third] = cell.lines() else return 1
+  expect number(third) > 1 and third.ends_with(" branches")
+  number(third)
+}
+
+test "on the sheet, branches only change at a junction, and every count is allowed" {
+  var junction_count = 0
+  for pack in draw_packs() {
+    for row in pack.sheets.flat_map(sheet => sheet.rows) {
+      (inlets, outlets) = (branches(row.cells[2]), branches(row.cells[3]))
+      if pack.given.junctions.first_where(other => other.article.value.id == row.id())
+          is some(junction) {
+        junction_count += 1
+        (trunk, several) = if junction.kind == :splitter {
+          (inlets, outlets)
+        } else {
+          (outlets, inlets)
+        }
+
+        expect row.cells[1] == "{junction.kind.name} {row.id()}"
+        expect trunk == 1 and 2 <= several <= junction.max_branches
+      } else {
+        expect inlets == row.count() and outlets == row.count()
+      }
+
+      for model in pack.given.models {
+        if model.article.value.id == row.id() { expect row.count() <= model.max_side_by_side }
+      }
+    }
+
+    stations = pack.sheets[0].rows.filter(row => row.id().starts_with("M"))
+    for at, wish in pack.wanted.stations.filter(wish => not wish.optional) {
+      expect stations[at].count() <= wish.max_side_by_side
+    }
+  }
+
+  expect junction_count > 50
 }
 
 fn survivors(intake: Int, rows: [Row]) -> Int {
@@ -157,10 +206,12 @@ test "the offer's prices and changes are those of the lines on the sheet" {
     expect items.size == base.rows.size + 1
     expect number(items[base.rows.size].cells[4], 2) == base.cents(pack.given)
     for at, row in base.rows {
-      [item, function, id, name, price] = items[at].cells else panic("5 columns")
-      article = find_article(pack.given, id)
-      expect item == row.cells[0] and "{function} {id}" == row.cells[1]
-      expect name == article.name and number(price, 2) == article.price_eur.units
+      [item, function, model, description, price] = items[at].cells else panic("5 columns")
+      article = find_article(pack.given, row.id())
+      expect item == row.cells[0] and "{function} {model}" == row.cells[1]
+      expect description
+        == article.name + if row.count() == 1 { "" } else { ", {article.price_eur} EUR each" }
+      expect number(price, 2) == article.price_eur.units * row.count()
     }
 
     priced_count = pack.wanted.stations.count(wish => wish.optional) - pack.impossible_names().size
@@ -175,8 +226,7 @@ test "the offer's prices and changes are those of the lines on the sheet" {
       expect sheet.title == "With {name}"
       expect number(total, 2) == sheet.cents(pack.given)
       expect number(price, 2) == sheet.cents(pack.given) - base.cents(pack.given)
-      expect with_changes(base.rows.map(row => row.id()), changes, pack.given)
-        == sheet.rows.map(row => row.id()).sorted()
+      expect with_changes(base.ids(), changes, pack.given) == sheet.ids().sorted()
     }
   }
 }
@@ -191,7 +241,9 @@ test "the utilities list has each line on the sheet, with the catalog's figures 
       var totals = [0, 0, 0]
       for row in rows[..sheet.rows.size] {
         use = find_article(pack.given, row.id()).utilities
-        amounts = [use.power_kw.units, use.air_nl_per_min.units, use.water_l_per_hour.units]
+        amounts = [use.power_kw.units, use.air_nl_per_min.units, use.water_l_per_hour.units].map(
+          amount => amount * row.count()
+        )
         expect row.cells[2..].map(cell => number(cell, 3)) == amounts
         for at, amount in amounts { totals[at] += amount }
       }

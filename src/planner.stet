@@ -320,7 +320,15 @@ fn assemble(stages: [Stage], catalog: Catalog, product: Str) -> List<Item> {
   items
 }
 
-pub fn cheapest_line(catalog: Catalog, stations: [Wish], product: Str, target: Speed) -> Line {
+// `prices` is for the same catalog and product. A quote's lines share it, since their gaps are
+// alike.
+pub fn cheapest_line(
+  catalog: Catalog,
+  stations: [Wish],
+  product: Str,
+  target: Speed,
+  edit prices: RowPrices,
+) -> Line {
   require stations.size > 0
   claim if succeeds { result.promised == target }
   claim if succeeds { has_stations(result.items, stations) }
@@ -331,7 +339,6 @@ pub fn cheapest_line(catalog: Catalog, stations: [Wish], product: Str, target: S
   mergers = junctions(catalog, :merger, product)
 
   var stages = List<Stage>()
-  var prices = RowPrices(catalog.connectors, product, catalog.max_connectors_in_a_row)
   for wish in reverse stations {
     items = candidates(catalog, wish, product)
     if edit stages.last() is some(next) {

@@ -4,9 +4,14 @@ import ./small_catalogs {
   Best, draw_branching_catalog, draw_catalog, draw_wish, is_in_catalog, slow_best,
 }
 
+fn plan(given: Catalog, stations: [Wish], product: Str, target: Speed) -> Line {
+  var prices = RowPrices(given, product)
+  cheapest_line(given, stations, product, target, edit prices)
+}
+
 fn ids(stations: [Text], target: Speed, product: Str = "PET 0.5 l") -> Text {
   wishes = stations.map(station => Wish { station })
-  planned = cheapest_line(catalog.parse(catalog_without_limit), wishes, product, target)
+  planned = plan(catalog.parse(catalog_without_limit), wishes, product, target)
   planned.machines().map(machine => machine.id).join(" ")
 }
 
@@ -45,8 +50,7 @@ test "stations and products have to be spelled exactly alike" {
 
 test "of two lines at one price, the one that takes in less is offered" {
   same_price = catalog.parse(catalog_without_limit.replace("243000", "186000"))
-  expect cheapest_line(same_price, [Wish { station: "filler" }], "PET 0.5 l", 10_000)
-      .machines()[0].id
+  expect plan(same_price, [Wish { station: "filler" }], "PET 0.5 l", 10_000).machines()[0].id
     == "FL-18"
 }
 
@@ -83,7 +87,7 @@ test "agrees with trying every model, count, junction and connector" {
     stations = List.filled_by(1 + rng.below(4), _ => draw_wish(edit rng))
     target = 5 + rng.below(20)
     expected = slow_best(given, stations, target)
-    planned = cheapest_line(given, stations, "jar", target) catch _ {
+    planned = plan(given, stations, "jar", target) catch _ {
       expect expected is none
       continue
     }

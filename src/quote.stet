@@ -6,6 +6,7 @@ import ./line {
 import ./listing { are_listed, keeps_row_limit }
 import ./order { Order, Selection, Wish, expected_stations }
 import ./planner { NoLine }
+import ./row_prices { RowPrices }
 
 // The line with one or more extras, and how it differs from the base line.
 pub data Extra {
@@ -120,7 +121,7 @@ spec fn is_allowed(line: Line, catalog: Catalog, product: Str) -> Bool {
   are_listed(line.items, catalog, product) and keeps_row_limit(line.items, catalog)
 }
 
-fn plan(catalog: Catalog, order: Order, selection: Selection) -> Line {
+fn plan(catalog: Catalog, order: Order, selection: Selection, edit prices: RowPrices) -> Line {
   claim if succeeds { is_ordered(result, order, selection) }
   claim if succeeds { is_allowed(result, catalog, order.product) }
 
@@ -129,6 +130,7 @@ fn plan(catalog: Catalog, order: Order, selection: Selection) -> Line {
     order.stations_with(selection),
     order.product,
     order.target_per_hour,
+    edit prices,
   )
 }
 
@@ -149,7 +151,8 @@ pub fn Quote.new(catalog: Catalog, order: Order) -> Quote {
 
   claim if succeeds { is_from_catalog(result, catalog) }
 
-  base = plan(catalog, order, :no_extras)
+  var prices = RowPrices(catalog, order.product)
+  base = plan(catalog, order, :no_extras, edit prices)
 
   var extras = List<Extra>(), impossible = List<ImpossibleExtra>()
   for position, wish in order.stations {
@@ -160,7 +163,7 @@ pub fn Quote.new(catalog: Catalog, order: Order) -> Quote {
     invariant every extra in extras { is_allowed(extra.line, catalog, order.product) }
 
     if not wish.optional { continue }
-    extended = plan(catalog, order, :only(position)) catch reason {
+    extended = plan(catalog, order, :only(position), edit prices) catch reason {
       if reason is :unknown_station(station) { fail UnknownExtra { station } }
       impossible.push(ImpossibleExtra { position, reason })
       continue
@@ -173,7 +176,7 @@ pub fn Quote.new(catalog: Catalog, order: Order) -> Quote {
   if extras.size >= 2 {
     selection = Selection.all_except(impossible.map(extra => extra.position))
     together = Together.priced(
-      compare(base, plan(catalog, order, selection), selection)
+      compare(base, plan(catalog, order, selection, edit prices), selection)
     ) catch reason {
       Together.impossible(reason)
     }

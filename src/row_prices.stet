@@ -1,6 +1,6 @@
 // Prices the rows of connectors that `bridge` builds. The planner asks about far too many gaps to
 // search each one, so one search here answers for every distance and every transfer to end in.
-import ./catalog { Connection, Connector, Eur, RowLimit }
+import ./catalog { Catalog, Connection, Connector, Eur, RowLimit }
 import ./flow { Flow, max_flow }
 
 // Connectors in a row. Each can also be set level, so they span any distance up to their reach.
@@ -110,13 +110,18 @@ pub type RowPrices {
   known: Map<Search, PriceList> = Map(),
 }
 
-pub fn RowPrices.new(connectors: [Connector], product: Str, limit: RowLimit?) -> RowPrices {
+pub fn RowPrices.new(catalog: Catalog, product: Str) -> RowPrices {
   var capacities: List<Flow> = [max_flow]
-  for connector in connectors {
+  for connector in catalog.connectors {
     if connector.article.value.capacity(product) is some(capacity) { capacities.push(capacity) }
   }
 
-  RowPrices { connectors, product, limit, capacities: capacities.sorted() }
+  RowPrices {
+    connectors: catalog.connectors,
+    product,
+    limit: catalog.max_connectors_in_a_row,
+    capacities: capacities.sorted(),
+  }
 }
 
 fn RowPrices.cheapest(

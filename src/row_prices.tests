@@ -11,7 +11,7 @@ test "whatever was asked before, a price agrees with trying every chain, as far 
     var given = draw_catalog(edit rng, limit)
     for _ in 0..2 { given.connectors.append(draw_catalog(edit rng).connectors) }
 
-    var prices = RowPrices(given.connectors, "jar", limit)
+    var prices = RowPrices(given, "jar")
     for model in given.models {
       flow = 10 + rng.below(40)
       found = prices.get(model.outlet, model.inlet, flow)
@@ -24,8 +24,8 @@ test "whatever was asked before, a price agrees with trying every chain, as far 
 
 test "over real distances, a price is that of the row that gets built" {
   limit: RowLimit? = each(none, 1, 3, 10)
-  connectors = catalog.parse(catalog_json).connectors
-  var rng = random.new(1), prices = RowPrices(connectors, "PET 0.5 l", limit)
+  given = Catalog { ..catalog.parse(catalog_json), max_connectors_in_a_row: limit }
+  var rng = random.new(1), prices = RowPrices(given, "PET 0.5 l")
   for _ in 0..300 {
     from = Connection { height_mm: rng.below(1_500) }
     to = Connection {
@@ -34,7 +34,7 @@ test "over real distances, a price is that of the row that gets built" {
     }
 
     flow = 1_000 * (15 + rng.below(15))
-    built = bridge.cheapest(connectors, "PET 0.5 l", flow, from, to, limit)
+    built = bridge.cheapest(given.connectors, "PET 0.5 l", flow, from, to, limit)
     expect prices.get(from, to, flow).price == built.map(row => row.sum(machine => machine.price))
   }
 }

@@ -16,12 +16,14 @@
     },
     {
       "id": "FL-12", "name": "Filler, 24 valves", "station": "filler", "price_eur": 186000,
+      "max_side_by_side": 2,
       "capacity_per_hour": {"PET 0.5 l": 12400, "Glass 0.7 l": 8000}, "reject_percent": 0.8,
       "inlet": {"height_mm": 1100}, "outlet": {"height_mm": 1100},
       "utilities": {"power_kw": 7.5, "air_nl_per_min": 420, "water_l_per_hour": 300}
     },
     {
       "id": "FL-18", "name": "Filler, 36 valves", "station": "filler", "price_eur": 243000,
+      "max_side_by_side": 2,
       "capacity_per_hour": {"PET 0.5 l": 18000, "Glass 0.7 l": 12000}, "reject_percent": 0.6,
       "inlet": {"height_mm": 1200}, "outlet": {"height_mm": 1200},
       "utilities": {"power_kw": 11, "air_nl_per_min": 600, "water_l_per_hour": 450}
@@ -105,6 +107,20 @@
       "capacity_per_hour": {"PET 0.5 l": 26000, "Glass 0.7 l": 18000},
       "max_rise_mm": 0, "max_drop_mm": 0, "outlet_transfer": "multi-lane",
       "utilities": {"power_kw": 0.75}
+    }
+  ],
+  "junctions": [
+    {
+      "id": "SP-2", "name": "Two-way splitter", "kind": "splitter", "price_eur": 12600,
+      "capacity_per_hour": {"PET 0.5 l": 36000, "Glass 0.7 l": 24000}, "max_branches": 2,
+      "inlet": {"height_mm": 1100}, "outlet": {"height_mm": 1100},
+      "utilities": {"power_kw": 0.75, "air_nl_per_min": 30}
+    },
+    {
+      "id": "MG-2", "name": "Two-way merger", "kind": "merger", "price_eur": 9800,
+      "capacity_per_hour": {"PET 0.5 l": 36000, "Glass 0.7 l": 24000}, "max_branches": 2,
+      "inlet": {"height_mm": 1100}, "outlet": {"height_mm": 1100},
+      "utilities": {"power_kw": 0.55}
     }
   ]
 }

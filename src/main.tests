@@ -3,7 +3,8 @@ import server/scenarios {
   CommandResult, check_all_or_nothing, check_concurrent, run_command, write_file,
 }
 import ./samples {
-  catalog_json, catalog_with_limit, catalog_without_limit, glass_order_json, order_json,
+  catalog_json, catalog_with_limit, catalog_without_limit, glass_order_json, one_filler_catalog,
+  order_json,
 }
 
 const example_summary: Str = embed "../examples/summary.txt"
@@ -29,6 +30,18 @@ fn refusal(exit_code: u8, message: Str) -> CommandResult {
 test "prints the example's summary" with scenarios {
   with_tool(() => {
     expect run_command("catalog order") == CommandResult { stdout: example_summary }
+  })
+}
+
+test "the example is offered at 19,000, unless the hall only has room for one filler"
+    with scenarios {
+  faster = order_json.replace("12000", "19000")
+  with_tool(() => {
+    expect run_with_order(faster).stdout.contains("2 × FL-12      24,355  372,000.00 EUR")
+    expect run_with_order(faster.replace(`"filler"`, `"filler", "max_side_by_side": 1`)) == refusal(
+      1,
+      "the filler has to put out 19193 good products per hour, and the best model gives 17892",
+    )
   })
 }
 
@@ -71,6 +84,7 @@ test "without a limit, any number of connectors may stand in a row" with scenari
 test "the summary tells two stations of a kind apart, and warns of extras that clash"
     with scenarios {
   with_tool(() => {
+    write_file("catalog", one_filler_catalog)
     expect run_with_order(order_json.replace("date coder", "labeler")).stdout
       .contains("labeler no. 2")
     expect run_with_order(order_json.replace("12000", "17400")).stdout
@@ -110,6 +124,7 @@ test "if no extra has a price, the sentences stand in place of the table" with s
 
     """
   with_tool(() => {
+    write_file("catalog", one_filler_catalog)
     outcome = run_with_order(order_json.replace("date coder", "labeler").replace("12000", "17700"))
     expect outcome.exit_code == 0 and outcome.stdout.ends_with(ending)
   })
@@ -117,6 +132,7 @@ test "if no extra has a price, the sentences stand in place of the table" with s
 
 test "a warning of extras that clash comes before an impossible one" with scenarios {
   with_tool(() => {
+    write_file("catalog", one_filler_catalog)
     printed = run_with_order(glass_order_json().replace("7000", "11600")).stdout
     [.., clash, impossible] = printed.lines() else panic("there's a summary")
     expect clash.starts_with("The extras can't all be combined: the filler")
@@ -273,6 +289,7 @@ test "an earlier pack is never replaced" with scenarios {
 
 test "an order that's refused leaves no folder behind" with scenarios {
   with_tool(() => {
+    write_file("catalog", one_filler_catalog)
     write_file("backward", order_json.replace("rinser", "case packer"))
     expect run_command("catalog backward -o pack") == refusal(
       1,

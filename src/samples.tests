@@ -8,12 +8,15 @@ import ./quote { Quote }
 pub const catalog_json: Str = embed "../examples/catalog.json"
 pub const order_json: Str = embed "../examples/order.json"
 
+// No station of this one, or of the two below, may have several machines.
+pub const one_filler_catalog: Text = catalog_json.replace(`"max_side_by_side": 2,`, "")
+
 const limit_field = `"max_connectors_in_a_row": 3,`
 
-pub const catalog_without_limit: Text = catalog_json.replace(limit_field, "")
+pub const catalog_without_limit: Text = one_filler_catalog.replace(limit_field, "")
 
 pub fn catalog_with_limit(limit: Str) -> Text {
-  catalog_json.replace(limit_field, limit_field.replace("3", limit))
+  one_filler_catalog.replace(limit_field, limit_field.replace("3", limit))
 }
 
 // The optional date coder doesn't handle glass.

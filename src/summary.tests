@@ -304,3 +304,10 @@ test "at one price and intake, the fewest machines are offered" {
 
     """
 }
+
+test "an extra that takes a junction's spare branch doesn't replace the junction" {
+  wide = Junction { ..merger, max_branches: 3 }
+  given = catalog_of([filler, checkweigher, packer], [wide])
+  extra = Quote(given, order_of(19_800, "filler checkweigher? packer")).extras[0]
+  expect extra.added.map(machine => machine.id) == ["F-10", "W-30"] and extra.removed.is_empty()
+}

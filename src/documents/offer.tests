@@ -1,4 +1,6 @@
-import /src/samples { glass_order_json, order_json, quote_for, readable, twin_fillers }
+import /src/samples {
+  catalog_json, glass_order_json, order_json, quote_for, readable, twin_fillers,
+}
 
 fn offer_for(order_text: Str) -> Text { readable(page(quote_for(order_text: order_text))) }
 
@@ -61,4 +63,15 @@ test "a name can't add markup" {
 test "an item of several machines has their count, the price of each and the price of all" {
   expect readable(line_prices(twin_fillers()))
     .contains("\n1|filler|2 × FL-12|Filler, 24 valves, 186,000.00 EUR each|372,000.00 EUR|\n")
+}
+
+test "an extra that calls for a second filler adds one, and the junctions" {
+  text = readable(page(quote_for(catalog_json.replace("243000", "900000"))))
+  expected = """
+    checkweigher|Adds 1 × SP-2 Two-way splitter: 12,600.00 EUR
+    Adds 1 × FL-12 Filler, 24 valves: 186,000.00 EUR
+    Adds 1 × MG-2 Two-way merger: 9,800.00 EUR
+    Adds 1 × CW-20 Checkweigher with pusher: 21,500.00 EUR|229,900.00 EUR|744,200.00 EUR|
+    """
+  expect text.contains(expected)
 }

@@ -1,0 +1,134 @@
+#!/usr/bin/env python3
+# Quotes 12 stations (4 optional) of 15 models, up to 8 side by side, with 60 connectors and 12
+# junctions. That should take a few seconds at most. A second search checks the base total.
+import functools
+import json
+import math
+import os
+import random
+import subprocess
+
+rng = random.Random()
+TARGET = 30_000
+
+
+def article(id, price, capacity):
+    return {
+        "id": id,
+        "name": id,
+        "price_eur": price,
+        "capacity_per_hour": {"jar": capacity},
+        "utilities": {"power_kw": 1},
+    }
+
+
+def ends():
+    return {end: {"height_mm": rng.randrange(700, 1_500)} for end in ["inlet", "outlet"]}
+
+
+def model(station, number, max_rejects):
+    rejects, capacity = rng.randint(0, max_rejects), rng.randrange(4_000, 35_000)
+    # Dearer models reject less, which leaves the search many trade-offs.
+    price = 300 * (max_rejects - rejects) + capacity * rng.randrange(3, 9)
+    return article(f"M{station}-{number}", price, capacity) | ends() | {
+        "station": f"S{station}",
+        "reject_percent": rejects / 100,
+        "max_side_by_side": 8,
+    }
+
+
+def connector(number):
+    # Several short conveyors are cheaper than a long one, so that a limit costs something.
+    reach = rng.randrange(20, 400)
+    return article(f"C{number}", reach * reach // 10, rng.randrange(4_000, 50_000)) | {
+        "kind": "conveyor",
+        "max_rise_mm": reach,
+        "max_drop_mm": reach,
+    }
+
+
+def junction(number):
+    price, capacity = rng.randrange(3_000, 9_000), rng.randrange(28_000, 60_000)
+    return article(f"J{number}", price, capacity) | ends() | {
+        "kind": ["splitter", "merger"][number % 2],
+        "max_branches": rng.randint(4, 8),
+    }
+
+
+def quote(limit, max_rejects):
+    rng.seed(1)
+    catalog = {
+        "supplier": "Müller",
+        "models": [model(station, n, max_rejects) for station in range(12) for n in range(15)],
+        "connectors": [connector(number) for number in range(60)],
+        "junctions": [junction(number) for number in range(12)],
+    }
+    if limit is not None:
+        catalog["max_connectors_in_a_row"] = limit
+    order = {
+        "offer_number": "1",
+        "date": "2027-01-08",
+        "customer": "Ann",
+        "product": "jar",
+        "target_per_hour": TARGET,
+        "stations": [{"station": f"S{n}", "optional": n % 3 == 1} for n in range(12)],
+    }
+    for name, contents in [("catalog.json", catalog), ("order.json", order)]:
+        with open(name, "w") as file:
+            json.dump(contents, file)
+
+    # The time limit leaves room for a machine that is several times slower.
+    command = [os.environ["PROGRAM"], "catalog.json", "order.json"]
+    summary = subprocess.check_output(command, encoding="utf-8", timeout=10)
+    assert "splitter" in summary and "all extras together" in summary, summary
+    return catalog, order, summary
+
+
+# This works forward, for a catalog without rejects, in which the flow is the same everywhere.
+def lowest_total(catalog, order):
+    def carries(machine, count):
+        return machine["capacity_per_hour"]["jar"] * count >= TARGET
+
+    @functools.cache
+    def row(gap, count, room):
+        if gap <= 0:
+            return 0
+        if room == 0:
+            return math.inf
+        usable = (c for c in catalog["connectors"] if carries(c, count))
+        return min(c["price_eur"] * count + row(gap - c["max_rise_mm"], count, room - 1) for c in usable)
+
+    # A head is the start of a line, as its price and its outlet's height.
+    def extend(heads, branches, machine, count):
+        room, inlet = catalog.get("max_connectors_in_a_row", math.inf), machine["inlet"]["height_mm"]
+        prices = (price + row(abs(inlet - (height or inlet)), branches, room) for price, height in heads)
+        price = min(prices, default=math.inf) if carries(machine, count) else math.inf
+        return price + machine["price_eur"] * count, machine["outlet"]["height_mm"]
+
+    def junctions(kind, count):
+        return [j for j in catalog["junctions"] if j["kind"] == kind and j["max_branches"] >= count]
+
+    def rebranch(heads, before, after):
+        if before not in (1, after):
+            heads = [extend(heads, before, merger, 1) for merger in junctions("merger", before)]
+        if after not in (1, before):
+            heads = [extend(heads, 1, splitter, 1) for splitter in junctions("splitter", after)]
+        return heads
+
+    counts = range(1, 9)
+    heads = {count: [(0, None)] for count in counts}
+    for station in (wish["station"] for wish in order["stations"] if not wish["optional"]):
+        models = [m for m in catalog["models"] if m["station"] == station]
+        ready = {n: [head for old in counts for head in rebranch(heads[old], old, n)] for n in counts}
+        heads = {n: [extend(ready[n], n, machine, n) for machine in models] for n in counts}
+    return min(price for count in counts for price, _ in heads[count])
+
+
+for limit in [None, 3, 10, 100]:
+    quote(limit, max_rejects=300)
+
+for limit in [None, 3]:
+    catalog, order, summary = quote(limit, max_rejects=0)
+    total_row = next(row for row in summary.splitlines() if "Total" in row)
+    total = lowest_total(catalog, order)
+    assert total_row.endswith(f" {total:,}.00 EUR"), (total, total_row)

@@ -39,9 +39,13 @@ pub spec fn is_station_for(item: Item, wish: Wish) -> Bool {
     and item.count <= wish.max_side_by_side
 }
 
+pub spec fn stations_among(items: [Item]) -> [Item] {
+  items.filter(item => item.machine.role is :station(_))
+}
+
 // The stations among these items are just the ones that were asked for, in their order.
 pub spec fn has_stations(items: [Item], wishes: [Wish]) -> Bool {
-  stations = items.filter(item => item.machine.role is :station(_))
+  stations = stations_among(items)
   stations.size == wishes.size and every at, wish in wishes { is_station_for(stations[at], wish) }
 }
 
@@ -53,9 +57,7 @@ pub type Line { pub readonly items: List<Item>, pub readonly promised: Speed }
     @items[at - 1].outlet_branches() == @items[at].inlet_branches()
   }
   // Every item supports the promised output, after its own rejects and all later ones.
-  claim every at, item in @items {
-    can_yield(item.count * item.machine.capacity, @items[at..], @promised)
-  }
+  claim every at, item in @items { can_yield(item.capacity(), @items[at..], @promised) }
   // It does so in whole products too.
   claim is_fast_enough(@items, @promised)
 
@@ -116,6 +118,8 @@ pub fn Line.of(take items: List<Item>, promised: Speed) -> Line? {
 
   if items.is_empty() { return none }
   for at, item in items {
+    invariant every done in 0..at { can_yield(items[done].capacity(), items[done..], promised) }
+
     if at > 0 and items[at - 1].machine.outlet != item.machine.inlet { return none }
     if at > 0 and items[at - 1].outlet_branches() != item.inlet_branches() { return none }
     if after_rejects(item.capacity(), items[at..]) < promised { return none }

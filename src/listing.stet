@@ -64,7 +64,7 @@ pub spec fn is_among_connectors(machine: Machine, connectors: [Connector], produ
 }
 
 // Every item but a junction has one machine on each branch, from its inlet to its outlet.
-spec fn is_listed(item: Item, catalog: Catalog, product: Str) -> Bool {
+pub spec fn is_listed(item: Item, catalog: Catalog, product: Str) -> Bool {
   is_one_per_branch = item.inlet_branches() == item.count and item.outlet_branches() == item.count
   match item.machine.role {
     :station(_) => is_one_per_branch and is_among_models(item, catalog.models, product)

@@ -6,8 +6,8 @@
 import ./bridge
 import ./catalog { Catalog, Count, Eur, JunctionKind, RowLimit, max_count }
 import ./flow { Flow, Speed, good_output, max_flow, required_intake }
-import ./line { Item, Line, Machine, has_stations, is_station_for }
-import ./listing { are_listed, is_among_junctions, is_among_models, keeps_row_limit }
+import ./line { Item, Line, Machine, has_stations, is_station_for, stations_among }
+import ./listing { are_listed, is_among_junctions, is_among_models, is_listed, keeps_row_limit }
 import ./order { Wish }
 import ./row_prices { RowPrice, RowPrices }
 
@@ -180,7 +180,8 @@ fn station_machines(item: Item) -> Int {
 }
 
 // Puts one item in front of each of these tails of `next`. A tail that needs more intake than an
-// earlier one is only kept if it's cheaper, since otherwise no choice upstream could favor it.
+// earlier one is only kept if it's cheaper, since otherwise no choice upstream could favor it. Of
+// those with one intake, the first of the best is kept.
 fn tails_with(
   at: Size,
   item: Item,
@@ -268,8 +269,20 @@ fn stage_before(next: Stage, wish: Wish, take items: List<Item>, edit prices: Ro
   Stage { wish, items, tails }
 }
 
+// The start of a line keeps the catalog's rules, and any connectors after it begin a new row.
+spec fn can_go_on(items: [Item], catalog: Catalog, product: Str) -> Bool {
+  are_listed(items, catalog, product)
+    and keeps_row_limit(items, catalog)
+    and if items.last() is some(last) { last.machine.role is not :connector(_) }
+}
+
 // Adds an item to the end of a line, after the connectors that lead to it.
 fn connect(edit items: List<Item>, item: Item, intake: Flow, catalog: Catalog, product: Str) {
+  proved require can_go_on(items, catalog, product)
+  proved require is_listed(item, catalog, product) and item.machine.role is not :connector(_)
+  claim can_go_on(items, catalog, product)
+  claim stations_among(items) == stations_among(old items) + stations_among([item])
+
   if items.last() is some(previous) {
     count = item.inlet_branches()
     chain = bridge.cheapest(
@@ -303,12 +316,12 @@ fn assemble(stages: [Stage], catalog: Catalog, product: Str) -> List<Item> {
   var chosen = stages[0].tails.find_min_by(tail => tail.rank()) else panic("a stage has tails")
   for at, stage in stages {
     invariant has_stations(items, stages[..at].map(done => done.wish))
-    invariant keeps_row_limit(items, catalog)
-
-    // The next chain starts a new row.
-    invariant if items.last() is some(previous) { previous.machine.role is not :connector(_) }
+    invariant can_go_on(items, catalog, product)
 
     loop {
+      invariant has_stations(items, stages[..at].map(done => done.wish))
+      invariant can_go_on(items, catalog, product)
+
       tail = stage.tails[chosen]
       item = stage.items[tail.item]
       connect(edit items, item, tail.intake, catalog, product)
@@ -339,7 +352,11 @@ pub fn cheapest_line(
   mergers = junctions(catalog, :merger, product)
 
   var stages = List<Stage>()
-  for wish in reverse stations {
+  for at, wish in reverse stations {
+    invariant stages.size == stations.size - at
+    invariant every done, stage in stages { stage.wish == stations[stations.size - 1 - done] }
+    invariant every stage in stages { is_from_catalog(stage, catalog, product) }
+
     items = candidates(catalog, wish, product)
     if edit stages.last() is some(next) {
       // The splitters go first, so that a merger can lead to one, and not the other way around.

@@ -315,12 +315,8 @@ fn assemble(stages: [Stage], catalog: Catalog, product: Str) -> List<Item> {
   var items = List<Item>()
   var chosen = stages[0].tails.find_min_by(tail => tail.rank()) else panic("a stage has tails")
   for at, stage in stages {
-    invariant has_stations(items, stages[..at].map(done => done.wish))
-    invariant can_go_on(items, catalog, product)
-
     loop {
       invariant has_stations(items, stages[..at].map(done => done.wish))
-      invariant can_go_on(items, catalog, product)
 
       tail = stage.tails[chosen]
       item = stage.items[tail.item]

@@ -1,8 +1,9 @@
 # quotepack
 
 Expands a customer's desired production line into a priced offer. It sizes the stations backward
-from the target output, puts conveyors and adapters wherever neighbors don't match, picks the
-cheapest such line, and shows which machine limits it.
+from the target output, with several machines side by side where that's allowed, puts conveyors,
+adapters and junctions wherever neighbors don't match, picks the cheapest such line, and shows which
+item limits it.
 
 ## Running it
 
@@ -36,38 +37,67 @@ one that it was making. The next run into that name removes it.
 `target_per_hour` of good products, and the `stations` from first to last. One with
 `"optional": true` is an extra.
 
-[The catalog](examples/catalog.json) has the `supplier`'s name, its `models` and its `connectors`.
+[The catalog](examples/catalog.json) has the `supplier`'s name, its `models`, and any `connectors`
+and `junctions`.
 
 | In | Field | Meaning |
 |-|-|-|
-| both | `id`, `name`, `price_eur` | The price is net. |
-| both | `capacity_per_hour` | The most that it takes in, for each product that it handles. |
-| both | `utilities` | `power_kw`, and optionally `air_nl_per_min` and `water_l_per_hour`. |
+| all | `id`, `name`, `price_eur` | The price is net. |
+| all | `capacity_per_hour` | The most that it takes in, for each product that it handles. |
+| all | `utilities` | `power_kw`, and optionally `air_nl_per_min` and `water_l_per_hour`. |
 | models | `station` | What an order calls this kind of machine. |
 | models | `reject_percent` | The share of its intake that it rejects. |
-| models | `inlet`, `outlet` | A `height_mm`, and a `transfer`, which is "single-lane" if left out. |
+| models, junctions | `inlet`, `outlet` | A `height_mm`, and a `transfer`, which is "single-lane" if left out. |
+| models | `max_side_by_side` | The most of it at one station, from 1 to 8. 1 if left out. |
 | connectors | `kind` | `conveyor` or `adapter`. Neither rejects anything. |
 | connectors | `max_rise_mm`, `max_drop_mm` | How far it can lead up or down from any height. 0 if left out. |
 | connectors | `inlet_transfer`, `outlet_transfer` | Each is "single-lane" if left out. |
+| junctions | `kind` | `splitter` or `merger`. Neither rejects anything. |
+| junctions | `max_branches` | From 2 to 8. The junction's capacity is for all branches together. |
 
 The catalog may also have `max_connectors_in_a_row` at its top level, a whole number from 0 to 100. It
-counts all the conveyors and adapters between two neighboring stations, so with 0 they have to match
-directly. Each line is the cheapest that keeps it. If it's left out, there's no limit. A limit
-slows the search wherever the cheapest row exceeds it, which shows with hundreds of models or
-connectors and a limit of about 10 or more.
+counts the conveyors and adapters from one station or junction to the next, so with 0 those have to
+match directly. Connectors side by side count once. Each line is the cheapest that keeps it. If it's
+left out, there's no limit. A limit slows the search wherever the cheapest row exceeds it, which
+shows with hundreds of connectors, or very short ones, and a limit of about 10 or more.
 
 Write thousands without a point. A `price_eur`, `air_nl_per_min` or `water_l_per_hour` with more than
 two digits after its point is bad input, even if they're zeros, and even if the order doesn't use
 that machine. So `48.000` is refused, and `48000`, `48000.5` and `48000.50` are valid. The rule
 doesn't cover `power_kw`, which keeps three places, so there `1.500` is 1.5 kW.
 
+## Machines side by side
+
+A station is one or more machines of one model, each on its own branch, up to the model's
+`max_side_by_side`. For a small hall, an order's station may have that field too, as in
+`{"station": "filler", "max_side_by_side": 1}`, and then the lower of the two holds.
+
+Neighboring stations with equal counts are joined branch to branch. Otherwise there's one merger if
+the earlier has several machines, and then one splitter if the later has. Connectors may stand on
+either side of a junction, and every branch gets the same ones. Nothing stands before the first
+station or after the last. With a target of 19,000, the example's line begins:
+
+    Item  Function     Model      Supports/h           Price
+       1  rinser       RS-24          23,545   71,000.00 EUR
+       2  splitter     SP-2           35,354   12,600.00 EUR
+       3  filler       2 × FL-12      24,355  372,000.00 EUR
+       4  merger       MG-2           35,640    9,800.00 EUR
+
+Machines or connectors side by side are one item. Its capacity, price and utilities are one
+machine's times the count, and its good output is rounded down once. The offer also gives the price
+of each, and the technical sheet the number of branches. An extra's changes count single machines,
+so going from one filler to two is "Adds 1 × FL-12", along with the junctions.
+
+Each line is the cheapest over all models, counts, junctions and connectors. Ties go to the least
+intake, and then to the fewest machines at its stations.
+
 ## How sure it is
 
 **Checked on every run.** The search proposes each line, with or without extras, and a check has to
 accept it. It's proved that no line can skip that check, and that in any line that passes:
 
-- every machine's outlet has the height and the transfer of the next one's inlet;
-- every machine supports the promised output after its own rejects and all later ones, both in exact
+- every item's outlet has the height, the transfer and the number of branches of the next one's inlet;
+- every item supports the promised output after its own rejects and all later ones, both in exact
   fractions and in whole products.
 
 A line that failed the check would stop the run with a panic. That none does is only tested.
@@ -82,32 +112,38 @@ at its figures, before those are put into words.
   together, that line has every station but the impossible ones.
 - Every machine in those lines has the catalog's id, name, price, utilities and capacity for the
   order's product. A model has its listed rejects, inlet and outlet. A conveyor or an adapter has
-  its listed transfers, rejects nothing, and stays within its reach.
+  its listed transfers, rejects nothing, and stays within its reach. A junction has its listed
+  kind, inlet and outlet, and rejects nothing.
+- No station in those lines has more machines than its model and the order allow. A station or a
+  connector has one machine on each branch, from its inlet to its outlet. A splitter leads from one
+  branch to several, a merger from several to one, and neither has more than it allows.
 - None of those lines has more connectors in a row than the catalog allows.
-- A line's total is the sum of its machines' prices. An extra's price is the total of its line less
-  the base total, to the cent, and so is the price of what it adds less what it removes.
+- A line's total is the sum of the prices of its machines on all branches. An extra's price is the
+  total of its line less the base total, to the cent, and so is the price of what it adds less what
+  it removes.
 - The base line, with what an extra adds and without what it removes, has as many of each article
   as the extra's line. No article is both added and removed.
-- A machine's supported output is exactly what's left of its capacity in whole products. That's never
-  above the figure in exact fractions, and short of it by at most one for each machine from there on.
-  The machines found to limit the line are exactly those for which it's lowest, and that limit is
+- An item's supported output is exactly what's left of its capacity in whole products. That's never
+  above the figure in exact fractions, and short of it by at most one for each item from there on.
+  The items found to limit the line are exactly those for which it's lowest, and that limit is
   never below the promise.
-- A machine's required intake is the least that leaves the promised output in whole products, and
+- An item's required intake is the least that leaves the promised output in whole products, and
   is never above its capacity.
 - The only way that a run writes files is one call to Stet's library, which is asked for a new
   folder. Making that whole or not at all is left to the library, and is only tested.
 
 **Only tested.**
 
-- Each line is the cheapest within the catalog's limit, takes in the fewest products of those at its
-  price, and is only refused or called an impossible extra if there's none. This is compared with
-  trying every combination, for 6,000 gaps, 6,000 lines and 1,200 whole orders from small catalogs,
-  with and without a limit. Very large lines are compared with a second search, and timed, in
-  test/large.py.
+- Each line is the cheapest within the catalog's and the order's limits, wins its ties as above, has
+  just the junctions that its counts call for, and is only refused or called an impossible extra if
+  there's none. This is compared with trying every combination, for over 10,000 gaps, 12,000 lines
+  and 2,400 whole orders from small catalogs, with and without a limit or branches. Very large lines
+  are timed, and their base totals compared with a second search, in test/large.py and
+  test/side_by_side.py. With branches, that search only covers catalogs without rejects.
 - Reading the files, the error messages and the exit codes. A third decimal place is tried in every
   price, air and water figure of the example catalog.
-- What the summary and the documents say, including the utilities' totals, and that machines which
-  tie for the limit are all named. Every table row of 200 random packs is read back and checked.
+- What the summary and the documents say, including the utilities' totals, and that items which
+  tie for the limit are all named. Every table row of 400 random packs is read back and checked.
   No test shows the pages in a browser.
 - A pack is whole or absent after a crash or a failing disk, and never replaces another, even if
   two runs write it at once.

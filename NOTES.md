@@ -9,7 +9,7 @@ None.
 2. The output that I'm promised is never more than any item can support, after its own rejects and
    all later ones.
 3. An extra's price is exactly what it changes in my total, with every adapter, junction, larger
-   model and further machine.
+   model and further machine, and after any discount.
 4. The item that's shown as limiting the output is the one that does.
 5. I get the stations that I asked for, in my order, as the cheapest line that the catalog allows.
    I'm only refused if it allows no base line, or if an optional station isn't in it at all.
@@ -21,6 +21,9 @@ None.
    only called impossible if the catalog allows no line with just that extra.
 10. No station has more machines than my catalog and my order allow.
 11. Every machine on every branch counts in the totals, the utilities and the extras' prices.
+12. The base line's total is exactly its subtotal less the discount shown, and the summary and the
+    offer agree on every amount.
+13. A discount never changes which machines I'm offered, or the output that I'm promised.
 
 ## Other rules
 - The promised output is the customer's target. What the line could do at most is shown, and isn't
@@ -49,6 +52,9 @@ None.
 - Each extra is priced alone against the base line. Those that have a price are also tried together,
   if there are at least two. Any other selection needs an offer of its own.
 - An extra that saves more than it costs has a negative price.
+- An extra's discount is its line's discount less the base line's, as rule 3 needs. Each of those is
+  rounded once, so it can be a cent away from the rounded percentage of the extra's catalog price.
+- A discount above 0 % is shown even where it comes to 0.00 EUR. A positive amount has no plus sign.
 - An extra that's impossible alone gets a sentence with the reason, at the end of the summary and
   under "Optional extras" in the offer, in the order's sequence. The other two pages leave it out,
   and the rest together are named "all priced extras together". If no extra has a price, there's no

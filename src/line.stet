@@ -165,7 +165,7 @@ pub fn Line.limit(self) -> Limit {
   limit
 }
 
-pub fn Line.total(self) -> Eur {
+pub fn Line.subtotal(self) -> Eur {
   claim result.units == cents_on_all_branches(@items)
 
   @items.sum(item => item.price())

@@ -21,7 +21,7 @@ fn line_of(take items: List<Item>, promised: Speed = 1) -> Line {
 }
 
 expect Line.of([], 1) is none
-expect line_of([item(10), item(10)]).total() == 200.50
+expect line_of([item(10), item(10)]).subtotal() == 200.50
 
 test "neighbors need the same height and the same transfer" {
   inlet = each(Connection { height_mm: 901 }, Connection { height_mm: 900, transfer: "cases" })
@@ -53,7 +53,7 @@ test "the intakes grow from the end of the line to its start" {
 
 test "neighbors need the same number of branches" {
   expect Line.of([item(10, count: 2), item(10, count: each(1, 3))], 10) is none
-  expect line_of([item(10, count: 2), item(10, count: 2)]).total() == 401
+  expect line_of([item(10, count: 2), item(10, count: 2)]).subtotal() == 401
 }
 
 test "an item's good output is rounded down once" {

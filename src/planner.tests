@@ -100,7 +100,7 @@ test "agrees with trying every model, count, junction and connector" {
 
     machine_count = planned.machines().count(machine => machine.role is :station(_))
     expect expected
-      == Best { price: planned.total(), intake: planned.required_intakes()[0], machine_count }
+      == Best { price: planned.subtotal(), intake: planned.required_intakes()[0], machine_count }
     expect planned.machines().all(machine => is_in_catalog(given, machine))
     expect planned.items.map(item => item.machine.role).filter(role => role is :station(_))
       == stations.map(wish => line.Role.station(wish.station))

@@ -113,7 +113,7 @@ fn compare(base: Line, take extended: Line, selection: Selection) -> Extra {
     }
   }
 
-  price = extended.total() - base.total()
+  price = extended.subtotal() - base.subtotal()
   Extra { selection, line: extended, price, added, removed }
 }
 

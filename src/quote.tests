@@ -8,7 +8,7 @@ fn ids(machines: [Machine]) -> Text { machines.map(machine => machine.id).sorted
 
 test "the base line leaves the extras out" {
   base = quote_for().base
-  expect base.total() == 48_000 + 186_000 + 54_000 + 62_000 + 139_000 + 17_200 + 7 * 850
+  expect base.subtotal() == 48_000 + 186_000 + 54_000 + 62_000 + 139_000 + 17_200 + 7 * 850
 }
 
 test "an extra that changes nothing else costs its list price" {
@@ -79,7 +79,7 @@ fn firm_total(wanted: Order, chosen: [Str]) -> Eur {
   stations = wanted.stations
     .filter(wish => not wish.optional or chosen.has(wish.station))
     .map(wish => order.Wish { station: wish.station })
-  Quote(catalog.parse(catalog_without_limit), Order { ..wanted, stations }).base.total()
+  Quote(catalog.parse(catalog_without_limit), Order { ..wanted, stations }).base.subtotal()
 }
 
 test "a customer who orders an extra pays the base total plus its price" {
@@ -87,11 +87,12 @@ test "a customer who orders an extra pays the base total plus its price" {
   for target in 11_800..17_400 by 50 {
     offered = quote_for(order_text: order_json.replace("12000", "{target}"))
     for at, station in extras {
-      expect firm_total(offered.order, [station]) == offered.base.total() + offered.extras[at].price
+      expect firm_total(offered.order, [station])
+        == offered.base.subtotal() + offered.extras[at].price
     }
 
     if offered.together is :priced(all) {
-      expect firm_total(offered.order, extras) == offered.base.total() + all.price
+      expect firm_total(offered.order, extras) == offered.base.subtotal() + all.price
     }
   }
 }
@@ -132,7 +133,7 @@ test "prices and refusals agree with trying every line" {
     if not impossible.is_empty() { outcomes.add("impossible alone") }
 
     offered = Quote(given, wanted)
-    expect offered.base.total() == base
+    expect offered.base.subtotal() == base
     expect offered.impossible.map(extra => Int(extra.position)) == impossible
     expect offered.extras.map(extra => some(base + extra.price))
       == possible.map(at => slow_total(given, wanted, [at]))

@@ -12,12 +12,12 @@ fn line_table(base: Line) -> Text {
     rows.push(["{at + 1}", wording.role(item), wording.model(item), supported, euros(item.price())])
   }
 
-  rows.push(["", "Total", "", "", euros(base.total())])
+  rows.push(["", "Total", "", "", euros(base.subtotal())])
   unicode.format_table(rows, [:right, :left, :left, :right, :right])
 }
 
 fn extra_row(extra: Extra, quote: Quote) -> List<Text> {
-  [wording.extra_name(extra, quote.order), euros(extra.price), euros(extra.line.total())]
+  [wording.extra_name(extra, quote.order), euros(extra.price), euros(extra.line.subtotal())]
 }
 
 fn extras_table(quote: Quote) -> Text {

@@ -31,7 +31,7 @@ fn line_prices(base: Line) -> Html {
     })
   }
 
-  rows.push(Row { cells: ["", "Total", "", "", euros(base.total())], is_marked: true })
+  rows.push(Row { cells: ["", "Total", "", "", euros(base.subtotal())], is_marked: true })
   "<h2>Base line</h2>\n{layout.grid(columns, rows)}"
 }
 
@@ -44,7 +44,7 @@ fn changes(verb: Str, machines: [Machine]) -> List<Text> {
 fn extra_row(extra: Extra, quote: Quote) -> Row {
   name = wording.extra_name(extra, quote.order)
   details = changes("Adds", extra.added) + changes("Removes", extra.removed)
-  Row { cells: [name, details.join("\n"), euros(extra.price), euros(extra.line.total())] }
+  Row { cells: [name, details.join("\n"), euros(extra.price), euros(extra.line.subtotal())] }
 }
 
 fn combination_note(quote: Quote) -> Html {

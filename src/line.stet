@@ -1,7 +1,7 @@
 // A production line. Only `Line.of` makes one, so every line that's offered keeps the claims below.
 import ./catalog { Branches, Connection, ConnectorKind, Count, Eur, JunctionKind, Price, Utilities }
 import ./flow { Flow, RejectRate, Speed, good_output, passing_share, whole }
-import ./order { Wish }
+import ./order { DiscountRate, Wish }
 
 pub type Role = station(Text) | connector(ConnectorKind) | junction(JunctionKind, in_use: Branches)
 
@@ -170,6 +170,13 @@ pub fn Line.subtotal(self) -> Eur {
 
   @items.sum(item => item.price())
 }
+
+// It's rounded once for the whole line, and half a cent goes to the customer.
+pub fn Line.discount(self, rate: DiscountRate) -> Eur {
+  @subtotal().mul_div(rate.units, whole, :half_up) else panic("a discount is at most the subtotal")
+}
+
+pub fn Line.total(self, rate: DiscountRate) -> Eur { @subtotal() - @discount(rate) }
 
 pub spec fn cents(machines: [Machine]) -> Int { machines.sum(machine => machine.price.units) }
 

@@ -66,3 +66,26 @@ test "an item can take in more than any one machine" {
   line = line_of([item(1_000_000_000, 87.5, count: 8)], 1_000_000_000)
   expect line.required_intakes() == [8_000_000_000]
 }
+
+fn line_costing(prices: [Price]) -> Line {
+  line_of(prices.map(price => Item { machine: Machine { ..machine(10), price }, count: 1 }))
+}
+
+test "a discount is rounded to the nearest cent, and half a cent goes to the customer" {
+  expect line_costing([0.09]).discount(5) == 0
+  expect line_costing([0.10]).discount(5) == 0.01
+  expect line_costing([0.30]).discount(5) == 0.02
+  expect line_costing([50]).total(99.99) == 0
+  expect line_costing([50.01]).total(99.99) == 0.01
+  expect line_costing([0]).total(99.99) == 0
+}
+
+test "a discount is rounded once, and not for each item" {
+  expect line_costing([0.04, 0.03, 0.03]).discount(5) == 0.01
+}
+
+test "a discount is exact even if the cents times the rate don't fit in an Int" {
+  dearest = Item { machine: Machine { ..machine(10), price: 100_000_000 }, count: 8 }
+  long = Line { items: List.filled(20_000, dearest), promised: 1 }
+  expect long.subtotal() == 16_000_000_000_000 and long.total(99.99) == 1_600_000_000
+}

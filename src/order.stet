@@ -2,7 +2,9 @@
 import json { Json }
 import time
 import ./catalog { Count, Name, max_count }
-import ./flow { Speed }
+import ./flow { Percent, Speed }
+
+pub type DiscountRate = Percent where 0 <= it < 100
 
 pub data Wish { station: Name, optional: Bool = false, max_side_by_side: Count = max_count }
 

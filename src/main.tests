@@ -4,7 +4,7 @@ import server/scenarios {
 }
 import ./samples {
   catalog_json, catalog_with_limit, catalog_without_limit, glass_order_json, one_filler_catalog,
-  order_json,
+  order_json, with_discount,
 }
 
 const example_summary: Str = embed "../examples/summary.txt"
@@ -185,6 +185,16 @@ test "an unknown field or a product with a bad capacity is named" with scenarios
       2,
       `catalog, line 7: "models[0].capacity_per_hour.Glass 0.7 l": must be at least 1`,
     )
+  })
+}
+
+test "a discount that isn't 0 to 99.99 in whole hundredths is refused by name" with scenarios {
+  wrong =
+    each("100", "3.125", "99.995", "0.001", "-0.01", "1e30", "null", "true", `"3,5"`, `"3.5 %"`)
+  with_tool(() => {
+    outcome = run_with_order(with_discount(order_json, wrong))
+    expect outcome.exit_code == 2 and outcome.stdout == ""
+    expect outcome.stderr.starts_with(`quotepack: order, line 7: "discount_percent": `)
   })
 }
 

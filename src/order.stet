@@ -18,6 +18,7 @@ pub data Order {
   product: Name,
   target_per_hour: Speed,  // Good products at the end of the line.
   stations: Wishes,        // In the order that products pass through them.
+  discount_percent: DiscountRate = 0,
 }
 
 Order is Json

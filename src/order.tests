@@ -1,3 +1,5 @@
+import ./samples { with_discount }
+
 const example: Str = embed "../examples/order.json"
 
 fn names(wishes: [Wish]) -> Text { wishes.map(wish => wish.station).join(",") }
@@ -41,4 +43,12 @@ test "a station may be limited to 1 to 8 machines side by side" {
       ..,
     }
   }
+}
+
+expect parse(example).discount_percent == 0
+
+test "a discount is written like a reject rate" {
+  (written, hundredths) =
+    each(("0", 0), ("0.01", 1), ("3.500", 350), (`"3.5"`, 350), ("99.99", 9_999))
+  expect parse(with_discount(example, written)).discount_percent.units == hundredths
 }

@@ -4,7 +4,7 @@ import ./line {
   Line, Machine, cents, cents_on_all_branches, has_stations, quantity, quantity_on_all_branches,
 }
 import ./listing { are_listed, keeps_row_limit }
-import ./order { Order, Selection, Wish, expected_stations }
+import ./order { DiscountRate, Order, Selection, Wish, expected_stations }
 import ./planner { NoLine }
 import ./row_prices { RowPrices }
 
@@ -13,6 +13,7 @@ pub data Extra {
   selection: Selection,
   line: Line,
   price: Eur,  // It's negative if the extra saves more than it costs, as by replacing a conveyor.
+  discount: Eur,  // What has been taken off the price. It can be negative too.
   added: List<Machine>,
   removed: List<Machine>,
 }
@@ -89,7 +90,7 @@ spec fn is_fair(extra: Extra, base: Line) -> Bool {
     and extra.line.promised == base.promised
 }
 
-fn compare(base: Line, take extended: Line, selection: Selection) -> Extra {
+fn compare(base: Line, take extended: Line, selection: Selection, rate: DiscountRate) -> Extra {
   require extended.promised == base.promised
   claim is_fair(result, base)
   claim result.line == old extended and result.selection == selection
@@ -113,8 +114,10 @@ fn compare(base: Line, take extended: Line, selection: Selection) -> Extra {
     }
   }
 
-  price = extended.subtotal() - base.subtotal()
-  Extra { selection, line: extended, price, added, removed }
+  // Rounding the extra's own discount could leave its price a cent away from the change in totals.
+  price = extended.total(rate) - base.total(rate)
+  discount = extended.discount(rate) - base.discount(rate)
+  Extra { selection, line: extended, price, discount, added, removed }
 }
 
 spec fn is_allowed(line: Line, catalog: Catalog, product: Str) -> Bool {
@@ -169,14 +172,14 @@ pub fn Quote.new(catalog: Catalog, order: Order) -> Quote {
       continue
     }
 
-    extras.push(compare(base, extended, :only(position)))
+    extras.push(compare(base, extended, :only(position), order.discount_percent))
   }
 
   var together = Together.fewer_than_two
   if extras.size >= 2 {
     selection = Selection.all_except(impossible.map(extra => extra.position))
     together = Together.priced(
-      compare(base, plan(catalog, order, selection, edit prices), selection)
+      compare(base, plan(catalog, order, selection, edit prices), selection, order.discount_percent)
     ) catch reason {
       Together.impossible(reason)
     }

@@ -24,6 +24,10 @@ pub fn glass_order_json() -> Text {
   order_json.replace("PET 0.5 l", "Glass 0.7 l").replace("12000", "7000")
 }
 
+pub fn with_discount(order_text: Str, percent: Str) -> Text {
+  order_text.replace(`"stations"`, "\"discount_percent\": {percent}, \"stations\"")
+}
+
 // By default there's no limit, so that the lines have long rows of connectors to list.
 pub fn quote_for(catalog_text: Str = catalog_without_limit, order_text: Str = order_json) -> Quote {
   Quote(catalog.parse(catalog_text), order.parse(order_text))

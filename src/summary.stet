@@ -2,22 +2,27 @@
 import printf
 import unicode
 import ./line { Line }
+import ./order { DiscountRate }
 import ./quote { Extra, Quote }
 import ./wording { euros }
 
-fn line_table(base: Line) -> Text {
+fn line_table(base: Line, rate: DiscountRate) -> Text {
   var rows: List<List<Text>> = [["Item", "Function", "Model", "Supports/h", "Price"]]
   for at, item in base.items {
     supported = base.supported_by(at).with_commas()
     rows.push(["{at + 1}", wording.role(item), wording.model(item), supported, euros(item.price())])
   }
 
-  rows.push(["", "Total", "", "", euros(base.subtotal())])
+  for row in wording.total_rows(base, rate) {
+    rows.push(["", row.label, row.percent, "", euros(row.amount)])
+  }
+
   unicode.format_table(rows, [:right, :left, :left, :right, :right])
 }
 
 fn extra_row(extra: Extra, quote: Quote) -> List<Text> {
-  [wording.extra_name(extra, quote.order), euros(extra.price), euros(extra.line.subtotal())]
+  total = extra.line.total(quote.order.discount_percent)
+  [wording.extra_name(extra, quote.order), euros(extra.price), euros(total)]
 }
 
 fn extras_table(quote: Quote) -> Text {
@@ -40,7 +45,7 @@ pub fn text(quote: Quote) -> Text {
   promise = "Promised: {quote.base.promised.with_commas()} per hour of {order.product}."
   var parts: List<Text> = [
     sentence("Offer {order.offer_number} for {order.customer}"),
-    line_table(quote.base),
+    line_table(quote.base, order.discount_percent),
     sentence(promise) + sentence(wording.limit(quote.base)),
   ]
 

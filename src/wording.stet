@@ -1,7 +1,7 @@
 // Phrases that the summary and the documents share.
 import ./catalog { Eur }
 import ./line { Item, Line }
-import ./order { Order }
+import ./order { DiscountRate, Order }
 import ./quote { Extra, Quote }
 
 pub fn euros(amount: Eur) -> Text { "{amount.text().with_commas()} EUR" }
@@ -19,6 +19,19 @@ pub fn model(item: Item) -> Text {
 }
 
 pub fn item_name(item: Item) -> Text { "{role(item)} {model(item)}" }
+
+// A row below a line's items. Only the discount's has a percentage.
+pub data TotalRow { label: Text, percent: Text = "", amount: Eur, is_total: Bool = false }
+
+pub fn total_rows(line: Line, rate: DiscountRate) -> List<TotalRow> {
+  total = TotalRow { label: "Total", amount: line.total(rate), is_total: true }
+  if rate == 0 { return [total] }
+  [
+    TotalRow { label: "Subtotal", amount: line.subtotal() },
+    TotalRow { label: "Discount", percent: "{rate} %", amount: -line.discount(rate) },
+    total,
+  ]
+}
 
 pub fn extra_name(extra: Extra, order: Order) -> Text {
   match extra.selection {

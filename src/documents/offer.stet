@@ -1,6 +1,7 @@
 // The offer: what the line costs, and what each extra changes.
 import markup
 import /src/line { Item, Line, Machine }
+import /src/order { DiscountRate }
 import /src/quote { Extra, Quote }
 import /src/wording { euros }
 import ./layout { Column, Row }
@@ -10,7 +11,7 @@ fn description(item: Item) -> Text {
   if item.count == 1 { machine.name } else { "{machine.name}, {euros(machine.price)} each" }
 }
 
-fn line_prices(base: Line) -> Html {
+fn line_prices(base: Line, rate: DiscountRate) -> Html {
   columns: List<Column> = [
     :numbers("Item"),
     :words("Function"),
@@ -31,7 +32,11 @@ fn line_prices(base: Line) -> Html {
     })
   }
 
-  rows.push(Row { cells: ["", "Total", "", "", euros(base.subtotal())], is_marked: true })
+  for row in wording.total_rows(base, rate) {
+    cells: List<Text> = ["", row.label, row.percent, "", euros(row.amount)]
+    rows.push(Row { cells, is_marked: row.is_total })
+  }
+
   "<h2>Base line</h2>\n{layout.grid(columns, rows)}"
 }
 
@@ -43,8 +48,10 @@ fn changes(verb: Str, machines: [Machine]) -> List<Text> {
 
 fn extra_row(extra: Extra, quote: Quote) -> Row {
   name = wording.extra_name(extra, quote.order)
-  details = changes("Adds", extra.added) + changes("Removes", extra.removed)
-  Row { cells: [name, details.join("\n"), euros(extra.price), euros(extra.line.subtotal())] }
+  rate = quote.order.discount_percent
+  var details = changes("Adds", extra.added) + changes("Removes", extra.removed)
+  if rate > 0 { details.push("Discount {rate} %: {euros(-extra.discount)}") }
+  Row { cells: [name, details.join("\n"), euros(extra.price), euros(extra.line.total(rate))] }
 }
 
 fn combination_note(quote: Quote) -> Html {
@@ -75,7 +82,7 @@ fn extra_prices(quote: Quote) -> Html {
 }
 
 pub fn page(quote: Quote) -> Html {
-  var body: List<Html> = [line_prices(quote.base)]
+  var body: List<Html> = [line_prices(quote.base, quote.order.discount_percent)]
   if quote.order.stations.any(wish => wish.optional) { body.push("<h2>Optional extras</h2>\n") }
   if not quote.extras.is_empty() { body.push(extra_prices(quote)) }
   for sentence in wording.impossible_extras(quote) { body.push("<p>{sentence}</p>\n") }

@@ -1,5 +1,6 @@
 import /src/samples {
-  catalog_json, glass_order_json, order_json, quote_for, readable, twin_fillers,
+  catalog_json, catalog_without_limit, glass_order_json, order_json, quote_for, readable,
+  twin_fillers, with_discount,
 }
 
 fn offer_for(order_text: Str) -> Text { readable(page(quote_for(order_text: order_text))) }
@@ -61,7 +62,7 @@ test "a name can't add markup" {
 }
 
 test "an item of several machines has their count, the price of each and the price of all" {
-  expect readable(line_prices(twin_fillers()))
+  expect readable(line_prices(twin_fillers(), 0))
     .contains("\n1|filler|2 × FL-12|Filler, 24 valves, 186,000.00 EUR each|372,000.00 EUR|\n")
 }
 
@@ -74,4 +75,26 @@ test "an extra that calls for a second filler adds one, and the junctions" {
     Adds 1 × CW-20 Checkweigher with pusher: 21,500.00 EUR|229,900.00 EUR|744,200.00 EUR|
     """
   expect text.contains(expected)
+}
+
+test "a discount follows the items and each extra's changes, which keep their catalog prices" {
+  text = readable(page(quote_for(catalog_json, with_discount(order_json, "3.5"))))
+  ending = """
+    |139,000.00 EUR|
+    |Subtotal|||514,300.00 EUR|
+    |Discount|3.50 %||-18,000.50 EUR|
+    |Total|||496,299.50 EUR|
+    """
+  coder = ": 14,900.00 EUR\nDiscount 3.50 %: -521.50 EUR|14,378.50 EUR|510,678.00 EUR|"
+  expect text.contains(ending) and text.contains(coder)
+}
+
+test "an extra's discount is positive if it saves money, and has no sign if it's nothing" {
+  // The camera replaces an adapter of 850 EUR.
+  (camera_price, expected) = each(("100", "26.25 EUR|-723.75 EUR|"), ("850", "0.00 EUR|0.00 EUR|"))
+  offered = quote_for(
+    catalog_without_limit.replace("33400", camera_price),
+    with_discount(order_json.replace("12000", "5000"), "3.5"),
+  )
+  expect readable(page(offered)).contains(": 850.00 EUR\nDiscount 3.50 %: {expected}")
 }

@@ -1,4 +1,5 @@
-// Worked examples of machines side by side, from a catalog to the summary or the refusal.
+// Worked examples of machines side by side and of discounts, from a catalog to the summary or the
+// refusal.
 import format
 import time
 import ./catalog {
@@ -6,7 +7,7 @@ import ./catalog {
   Model, Price, Utilities,
 }
 import ./flow { RejectRate, Speed }
-import ./order { Order, Wish }
+import ./order { DiscountRate, Order, Wish }
 import ./planner { NoLine }
 
 fn article(id: Str, price_eur: Price, capacity: Speed) -> format.Flat<Article> {
@@ -72,7 +73,12 @@ fn catalog_of(take models: List<Model>, take junctions: List<Junction> = []) -> 
 }
 
 // A station that ends in "?" is optional. The hall has room for `most` of each side by side.
-fn order_of(target_per_hour: Speed, stations: Str, most: Count = 8) -> Order {
+fn order_of(
+  target_per_hour: Speed,
+  stations: Str,
+  most: Count = 8,
+  discount_percent: DiscountRate = 0,
+) -> Order {
   Order {
     offer_number: "A-1",
     date: time.Date { year: 2027, month: 1, day: 8 },
@@ -84,6 +90,7 @@ fn order_of(target_per_hour: Speed, stations: Str, most: Count = 8) -> Order {
       optional: word.ends_with("?"),
       max_side_by_side: most,
     }),
+    discount_percent,
   }
 }
 
@@ -310,4 +317,156 @@ test "an extra that takes a junction's spare branch doesn't replace the junction
   given = catalog_of([filler, checkweigher, packer], [wide])
   extra = Quote(given, order_of(19_800, "filler checkweigher? packer")).extras[0]
   expect extra.added.map(machine => machine.id) == ["F-10", "W-30"] and extra.removed.is_empty()
+}
+
+test "with a discount, the line ends with three rows" {
+  given = catalog_of([rinser, filler, packer])
+  wanted = order_of(9_000, "rinser filler packer", discount_percent: 3.5)
+  expect text(Quote(given, wanted)) == """
+    Offer A-1 for Quellen GmbH
+
+    Item  Function  Model   Supports/h           Price
+       1  rinser    R-30        29,700   20,000.00 EUR
+       2  filler    F-10         9,900  100,000.00 EUR
+       3  packer    P-30        30,000   50,000.00 EUR
+          Subtotal                      170,000.00 EUR
+          Discount  3.50 %               -5,950.00 EUR
+          Total                         164,050.00 EUR
+
+    Promised: 9,000 per hour of jar.
+    Output is limited to 9,900 per hour by the filler F-10 (item 2).
+
+    """
+}
+
+test "half a cent of the line's discount goes to the customer" {
+  given = catalog_of([
+    model("rinser", "R-30", 20_000.04, 30_000),
+    model("filler", "F-10", 100_000.03, 10_000, rejects: 1),
+    model("packer", "P-30", 50_000.03, 30_000),
+  ])
+  wanted = order_of(9_000, "rinser filler packer", discount_percent: 5)
+  expect text(Quote(given, wanted)) == """
+    Offer A-1 for Quellen GmbH
+
+    Item  Function  Model   Supports/h           Price
+       1  rinser    R-30        29,700   20,000.04 EUR
+       2  filler    F-10         9,900  100,000.03 EUR
+       3  packer    P-30        30,000   50,000.03 EUR
+          Subtotal                      170,000.10 EUR
+          Discount  5.00 %               -8,500.01 EUR
+          Total                         161,500.09 EUR
+
+    Promised: 9,000 per hour of jar.
+    Output is limited to 9,900 per hour by the filler F-10 (item 2).
+
+    """
+}
+
+test "a discount covers the junctions and the machines on every branch" {
+  dearer = model("rinser", "R-30", 20_000.02, 30_000)
+  large = model("filler", "F-20", 230_000, 20_000, rejects: 1)
+  given = catalog_of([dearer, filler, large, packer], [splitter, merger])
+  wanted = order_of(15_000, "rinser filler packer", discount_percent: 12.25)
+  expect text(Quote(given, wanted)) == """
+    Offer A-1 for Quellen GmbH
+
+    Item  Function  Model     Supports/h           Price
+       1  rinser    R-30          29,700   20,000.02 EUR
+       2  splitter  SP-2          39,600    8,000.00 EUR
+       3  filler    2 × F-10      19,800  200,000.00 EUR
+       4  merger    MG-2          40,000    6,000.00 EUR
+       5  packer    P-30          30,000   50,000.00 EUR
+          Subtotal                        284,000.02 EUR
+          Discount  12.25 %               -34,790.00 EUR
+          Total                           249,210.02 EUR
+
+    Promised: 15,000 per hour of jar.
+    Output is limited to 19,800 per hour by the filler 2 × F-10 (item 3).
+
+    """
+}
+
+test "extras get the discount, alone and together" {
+  large = model("filler", "F-20", 230_000, 20_000, rejects: 1)
+  weigher = model("checkweigher", "W-30", 12_000, 30_000, rejects: 2)
+  coder = model("coder", "D-30", 7_000, 30_000)
+  given = catalog_of([rinser, filler, large, weigher, coder, packer])
+  wanted = order_of(9_800, "rinser filler checkweigher? coder? packer", discount_percent: 10)
+  expect text(Quote(given, wanted)) == """
+    Offer A-1 for Quellen GmbH
+
+    Item  Function  Model    Supports/h           Price
+       1  rinser    R-30         29,700   20,000.00 EUR
+       2  filler    F-10          9,900  100,000.00 EUR
+       3  packer    P-30         30,000   50,000.00 EUR
+          Subtotal                       170,000.00 EUR
+          Discount  10.00 %              -17,000.00 EUR
+          Total                          153,000.00 EUR
+
+    Promised: 9,800 per hour of jar.
+    Output is limited to 9,900 per hour by the filler F-10 (item 2).
+
+    Extra                         Price   Total with it
+    checkweigher         127,800.00 EUR  280,800.00 EUR
+    coder                  6,300.00 EUR  159,300.00 EUR
+    all extras together  134,100.00 EUR  287,100.00 EUR
+
+    """
+}
+
+test "an extra that saves money saves less after a discount" {
+  coder = Model { ..model("coder", "D-30", 4_000, 30_000), outlet: Connection { height_mm: 900 } }
+  labeler = model("labeler", "L-5", 30_000, 5_000, height_mm: 900)
+  low = model("packer", "P-30", 50_000, 30_000, height_mm: 900)
+  var given = catalog_of([filler, coder, labeler, low])
+  given.connectors = [conveyor("C-100", 6_000, 30_000)]
+  wanted = order_of(9_000, "filler coder? labeler? packer", discount_percent: 2.5)
+  expect text(Quote(given, wanted)) == """
+    Offer A-1 for Quellen GmbH
+
+    Item  Function  Model   Supports/h           Price
+       1  filler    F-10         9,900  100,000.00 EUR
+       2  conveyor  C-100       30,000    6,000.00 EUR
+       3  packer    P-30        30,000   50,000.00 EUR
+          Subtotal                      156,000.00 EUR
+          Discount  2.50 %               -3,900.00 EUR
+          Total                         152,100.00 EUR
+
+    Promised: 9,000 per hour of jar.
+    Output is limited to 9,900 per hour by the filler F-10 (item 1).
+
+    Extra          Price   Total with it
+    coder  -1,950.00 EUR  150,150.00 EUR
+    The optional labeler can't be added to the base line: the labeler has to put out 9000 good products per hour, and the best model gives 5000.
+
+    """
+}
+
+test "a discount of 0 isn't shown" {
+  given = catalog_of([rinser, filler, model("coder", "D-30", 7_000, 30_000), packer])
+  wanted = order_of(9_000, "rinser filler coder? packer", discount_percent: 0)
+  expect text(Quote(given, wanted)) == """
+    Offer A-1 for Quellen GmbH
+
+    Item  Function  Model  Supports/h           Price
+       1  rinser    R-30       29,700   20,000.00 EUR
+       2  filler    F-10        9,900  100,000.00 EUR
+       3  packer    P-30       30,000   50,000.00 EUR
+          Total                        170,000.00 EUR
+
+    Promised: 9,000 per hour of jar.
+    Output is limited to 9,900 per hour by the filler F-10 (item 2).
+
+    Extra         Price   Total with it
+    coder  7,000.00 EUR  177,000.00 EUR
+
+    """
+}
+
+test "an extra's price is the change in the total, even if its own discount would round otherwise" {
+  // 5 % of each price ends in half a cent, and 5 % of both doesn't.
+  given = catalog_of([model("filler", "F", 100.10, 1), model("coder", "D", 10.10, 1)])
+  printed = text(Quote(given, order_of(1, "filler coder?", discount_percent: 5)))
+  expect printed.contains(" 95.09 EUR\n") and printed.ends_with("coder  9.60 EUR     104.69 EUR\n")
 }

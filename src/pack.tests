@@ -3,8 +3,10 @@
 import markup
 import random
 import ./catalog { Article, Catalog }
-import ./order { Order }
-import ./small_catalogs { draw_branching_catalog, draw_catalog, draw_order }
+import ./flow { Percent }
+import ./order { Order, Wish }
+import ./small_catalogs { draw_branching_catalog, draw_catalog, draw_order, draw_wish }
+import ./summary
 
 data Row { cells: List<Text>, is_marked: Bool }
 data Section { title: Text, html: Text, rows: List<Row> }
@@ -63,19 +65,23 @@ data Pack {
   utilities: List<Section>,
 }
 
+fn read_pack(given: Catalog, offered: Quote) -> Pack {
+  Pack {
+    given,
+    wanted: offered.order,
+    prices: sections(offer.page(offered)),
+    sheets: sections(technical_sheet.page(offered)),
+    utilities: sections(utilities_list.page(offered)),
+  }
+}
+
 fn draw_packs() -> List<Pack> {
   var rng = random.new(1), packs = List<Pack>()
   while packs.size < 400 {
     given = if packs.size < 200 { draw_catalog(edit rng) } else { draw_branching_catalog(edit rng) }
     wanted = draw_order(edit rng)
     offered = Quote(given, wanted) catch _ { continue }
-    packs.push(Pack {
-      given,
-      wanted,
-      prices: sections(offer.page(offered)),
-      sheets: sections(technical_sheet.page(offered)),
-      utilities: sections(utilities_list.page(offered)),
-    })
+    packs.push(read_pack(given, offered))
   }
 
   packs
@@ -250,5 +256,88 @@ test "the utilities list has each line on the sheet, with the catalog's figures 
 
       expect rows[sheet.rows.size].cells[2..].map(cell => number(cell, 3)) == totals
     }
+  }
+}
+
+// These are too rare for `draw_packs` to have any.
+fn draw_packs_whose_extras_save_money() -> List<Pack> {
+  var rng = random.new(3), packs = List<Pack>()
+  while packs.size < 10 {
+    stations = List.filled_by(3, at => Wish { ..draw_wish(edit rng), optional: at == 1 })
+    given = draw_catalog(edit rng)
+    offered = Quote(given, Order { ..draw_order(edit rng), stations }) catch _ { continue }
+    if offered.extras.any(extra => extra.price < 0) { packs.push(read_pack(given, offered)) }
+  }
+
+  packs
+}
+
+// Quotes the pack's order again. Half of the rates are multiples of 25 %, which often leave half a
+// cent.
+fn Pack.draw_discounted(self, edit rng: random.Rng) -> Quote {
+  hundredths = if rng.below(2) == 0 { 2_500 * (1 + rng.below(3)) } else { 1 + rng.below(9_999) }
+  Quote(@given, Order { ..@wanted, discount_percent: Percent.units(hundredths) })
+}
+
+// What the customer pays, in cents. Half a cent isn't charged.
+fn cents_to_pay(subtotal: Int, rate: Percent) -> Int {
+  exact = subtotal * (10_000 - rate.units)
+  exact / 10_000 + if exact % 10_000 > 5_000 { 1 } else { 0 }
+}
+
+test "with a discount, the offer keeps its items and changes, and its amounts add up" {
+  var rng = random.new(2), extra_signs = Set<Int>(), cent_away_count = 0
+  for pack in draw_packs() + draw_packs_whose_extras_save_money() {
+    offered = pack.draw_discounted(edit rng)
+    rate = offered.order.discount_percent
+    prices = sections(offer.page(offered))
+    item_count = pack.sheets[0].rows.size
+    expect prices[0].rows[..item_count] == pack.prices[0].rows[..item_count]
+
+    subtotal = pack.sheets[0].cents(pack.given)
+    base_total = cents_to_pay(subtotal, rate)
+    ending = prices[0].rows[item_count..]
+    expect ending.map(row => number(row.cells[4], 2))
+      == [subtotal, base_total - subtotal, base_total]
+    expect ending.map(row => row.is_marked) == [false, false, true]
+
+    extras = prices[1..].flat_map(section => section.rows)
+    plain_extras = pack.prices[1..].flat_map(section => section.rows)
+    expect extras.size == plain_extras.size
+    for at, plain in plain_extras {
+      [name, details, price, total] = extras[at].cells else panic("4 columns")
+      (changes, some(discount)) = details.cut_text("\nDiscount {rate} %: ") else panic("it's shown")
+      expect name == plain.cells[0] and changes == plain.cells[1]
+
+      catalog_price = number(plain.cells[2], 2)
+      expect number(total, 2) == cents_to_pay(number(plain.cells[3], 2), rate)
+      expect number(price, 2) == number(total, 2) - base_total
+      expect number(price, 2) == catalog_price + number(discount, 2)
+      extra_signs.add(number(discount, 2).sign())
+      if catalog_price > 0 and number(price, 2) != cents_to_pay(catalog_price, rate) {
+        cent_away_count += 1
+      }
+    }
+  }
+
+  expect extra_signs.size == 3 and cent_away_count > 0
+}
+
+// Returns each word that stands before " EUR".
+fn amounts(text: Str) -> List<Text> {
+  pieces = text.split_text(" EUR").list()
+  pieces[..pieces.size - 1].map(piece => Text(piece.words().last() else panic("there's an amount")))
+}
+
+test "with a discount, the summary has the offer's amounts, and the other pages stay as they were" {
+  var rng = random.new(2)
+  for pack in draw_packs() {
+    offered = pack.draw_discounted(edit rng)
+    figures = between(offer.page(offered).text(), "<td class='number'>", "</td>")
+    expect amounts(summary.text(offered)) == amounts(figures.join(" "))
+
+    plain = Quote(pack.given, pack.wanted)
+    expect technical_sheet.page(offered).text() == technical_sheet.page(plain).text()
+    expect utilities_list.page(offered).text() == utilities_list.page(plain).text()
   }
 }

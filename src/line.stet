@@ -173,10 +173,34 @@ pub fn Line.subtotal(self) -> Eur {
 
 // It's rounded once for the whole line, and half a cent goes to the customer.
 pub fn Line.discount(self, rate: DiscountRate) -> Eur {
+  claim result.units == cents_off(cents_on_all_branches(@items), rate)
+  claim 0 <= result.units <= cents_on_all_branches(@items)
+
   @subtotal().mul_div(rate.units, whole, :half_up) else panic("a discount is at most the subtotal")
 }
 
-pub fn Line.total(self, rate: DiscountRate) -> Eur { @subtotal() - @discount(rate) }
+pub fn Line.total(self, rate: DiscountRate) -> Eur {
+  claim result.units == cents_to_pay(cents_on_all_branches(@items), rate)
+
+  @subtotal() - @discount(rate)
+}
+
+pub spec fn cents_off(subtotal: Int, rate: DiscountRate) -> Int {
+  // It's the nearest cent, and the higher of two that are equally near.
+  claim -5_000 < result * 10_000 - subtotal * rate.units <= 5_000
+
+  (subtotal * rate.units + 5_000).floor_div(10_000)
+}
+
+pub spec fn cents_to_pay(subtotal: Int, rate: DiscountRate) -> Int {
+  subtotal - cents_off(subtotal, rate)
+}
+
+// This is why the search for the cheapest line can ignore the discount.
+pub proof fn cheaper_line_never_costs_more(cheaper: Int, dearer: Int, rate: DiscountRate) {
+  require cheaper <= dearer
+  claim cents_to_pay(cheaper, rate) <= cents_to_pay(dearer, rate)
+}
 
 pub spec fn cents(machines: [Machine]) -> Int { machines.sum(machine => machine.price.units) }
 

@@ -280,7 +280,7 @@ fn Pack.draw_discounted(self, edit rng: random.Rng) -> Quote {
 }
 
 // What the customer pays, in cents. Half a cent isn't charged.
-fn cents_to_pay(subtotal: Int, rate: Percent) -> Int {
+fn expected_total(subtotal: Int, rate: Percent) -> Int {
   exact = subtotal * (10_000 - rate.units)
   exact / 10_000 + if exact % 10_000 > 5_000 { 1 } else { 0 }
 }
@@ -295,7 +295,7 @@ test "with a discount, the offer keeps its items and changes, and its amounts ad
     expect prices[0].rows[..item_count] == pack.prices[0].rows[..item_count]
 
     subtotal = pack.sheets[0].cents(pack.given)
-    base_total = cents_to_pay(subtotal, rate)
+    base_total = expected_total(subtotal, rate)
     ending = prices[0].rows[item_count..]
     expect ending.map(row => number(row.cells[4], 2))
       == [subtotal, base_total - subtotal, base_total]
@@ -310,11 +310,11 @@ test "with a discount, the offer keeps its items and changes, and its amounts ad
       expect name == plain.cells[0] and changes == plain.cells[1]
 
       catalog_price = number(plain.cells[2], 2)
-      expect number(total, 2) == cents_to_pay(number(plain.cells[3], 2), rate)
+      expect number(total, 2) == expected_total(number(plain.cells[3], 2), rate)
       expect number(price, 2) == number(total, 2) - base_total
       expect number(price, 2) == catalog_price + number(discount, 2)
       extra_signs.add(number(discount, 2).sign())
-      if catalog_price > 0 and number(price, 2) != cents_to_pay(catalog_price, rate) {
+      if catalog_price > 0 and number(price, 2) != expected_total(catalog_price, rate) {
         cent_away_count += 1
       }
     }

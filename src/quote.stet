@@ -1,7 +1,8 @@
 // Prices an order. An extra is priced by planning the whole line again with it.
 import ./catalog { Catalog, Eur, Price }
 import ./line {
-  Line, Machine, cents, cents_on_all_branches, has_stations, quantity, quantity_on_all_branches,
+  Line, Machine, cents, cents_on_all_branches, cents_to_pay, has_stations, quantity,
+  quantity_on_all_branches,
 }
 import ./listing { are_listed, keeps_row_limit }
 import ./order { DiscountRate, Order, Selection, Wish, expected_stations }
@@ -33,8 +34,8 @@ pub type Quote {
   pub readonly together: Together,
 }
   claim @base.promised == @order.target_per_hour
-  claim every extra in @extras { is_fair(extra, @base) }
-  claim if @together is :priced(extra) { is_fair(extra, @base) }
+  claim every extra in @extras { is_fair(extra, @base, @order.discount_percent) }
+  claim if @together is :priced(extra) { is_fair(extra, @base, @order.discount_percent) }
   // Each line has the stations that its name says.
   claim is_ordered(@base, @order, :no_extras)
   claim every extra in @extras { is_ordered(extra.line, @order, extra.selection) }
@@ -81,18 +82,21 @@ spec fn lists_the_changes(extra: Extra, base: Line) -> Bool {
   }
 }
 
-// The price is the difference in the totals, the listed changes add up to it, and the customer is
-// promised the same output.
-spec fn is_fair(extra: Extra, base: Line) -> Bool {
-  cents_on_all_branches(base.items) + extra.price.units == cents_on_all_branches(extra.line.items)
-    and extra.price.units == cents(extra.added) - cents(extra.removed)
+// The price is the difference in the totals, the listed changes less the discount add up to it, and
+// the customer is promised the same output. The discount is less than a cent from its percentage.
+spec fn is_fair(extra: Extra, base: Line, rate: DiscountRate) -> Bool {
+  catalog_price = cents(extra.added) - cents(extra.removed)
+  cents_to_pay(cents_on_all_branches(base.items), rate) + extra.price.units
+      == cents_to_pay(cents_on_all_branches(extra.line.items), rate)
+    and extra.price.units == catalog_price - extra.discount.units
+    and -10_000 < extra.discount.units * 10_000 - catalog_price * rate.units < 10_000
     and lists_the_changes(extra, base)
     and extra.line.promised == base.promised
 }
 
 fn compare(base: Line, take extended: Line, selection: Selection, rate: DiscountRate) -> Extra {
   require extended.promised == base.promised
-  claim is_fair(result, base)
+  claim is_fair(result, base, rate)
   claim result.line == old extended and result.selection == selection
 
   (before, after) = (base.machines(), extended.machines())

@@ -24,6 +24,10 @@ pub fn item_name(item: Item) -> Text { "{role(item)} {model(item)}" }
 pub data TotalRow { label: Text, percent: Text = "", amount: Eur, is_total: Bool = false }
 
 pub fn total_rows(line: Line, rate: DiscountRate) -> List<TotalRow> {
+  claim if rate > 0 {
+    result.size == 3 and result[0].amount + result[1].amount == result[2].amount
+  }
+
   total = TotalRow { label: "Total", amount: line.total(rate), is_total: true }
   if rate == 0 { return [total] }
   [

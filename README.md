@@ -35,7 +35,7 @@ one that it was making. The next run into that name removes it.
 
 [The order](examples/order.json) has an `offer_number`, a `date`, a `customer`, a `product`, a
 `target_per_hour` of good products, and the `stations` from first to last. One with
-`"optional": true` is an extra.
+`"optional": true` is an extra. It may also have a [`discount_percent`](#discounts).
 
 [The catalog](examples/catalog.json) has the `supplier`'s name, its `models`, and any `connectors`
 and `junctions`.
@@ -91,6 +91,26 @@ so going from one filler to two is "Adds 1 × FL-12", along with the junctions.
 Each line is the cheapest over all models, counts, junctions and connectors. Ties go to the least
 intake, and then to the fewest machines at its stations.
 
+## Discounts
+
+An order's `discount_percent` is from 0 to 99.99, in whole hundredths of a percent, and is written
+like a reject rate. Anything else is bad input. If it's 0 or left out, no discount is shown. With
+`"discount_percent": 3.5`, the example's base line ends like this, in the summary and in the offer:
+
+    Subtotal          514,300.00 EUR
+    Discount  3.50 %  -18,000.50 EUR
+    Total             496,299.50 EUR
+
+Items keep their catalog prices. A line's discount is that percentage of their sum, rounded once to
+the nearest cent, and half a cent goes to the customer.
+
+An extra's "Price" and "Total with it" are both after the discount. Its price is still exactly the
+difference between the two totals, so it can be a cent away from discounting that extra by itself.
+In the offer, its "Adds" and "Removes" keep their catalog prices, and a last line follows them, like
+"Discount 3.50 %: -521.50 EUR". That amount is positive for an extra that saves money.
+
+The machines, the promised output, the technical sheet and the utilities list don't change.
+
 ## How sure it is
 
 **Checked on every run.** The search proposes each line, with or without extras, and a check has to
@@ -118,9 +138,12 @@ at its figures, before those are put into words.
   connector has one machine on each branch, from its inlet to its outlet. A splitter leads from one
   branch to several, a merger from several to one, and neither has more than it allows.
 - None of those lines has more connectors in a row than the catalog allows.
-- A line's total is the sum of the prices of its machines on all branches. An extra's price is the
-  total of its line less the base total, to the cent, and so is the price of what it adds less what
-  it removes.
+- A line's subtotal is the sum of the prices of its machines on all branches. Its discount is
+  rounded as above, and is never negative or more than the subtotal. Its total is the subtotal less
+  the discount, and a lower subtotal never gives a higher total.
+- An extra's price is the total of its line less the base total, to the cent, at the order's
+  discount. So is the price of what it adds, less what it removes and less its own discount, which
+  is less than a cent away from the exact percentage.
 - The base line, with what an extra adds and without what it removes, has as many of each article
   as the extra's line. No article is both added and removed.
 - An item's supported output is exactly what's left of its capacity in whole products. That's never
@@ -145,5 +168,7 @@ at its figures, before those are put into words.
 - What the summary and the documents say, including the utilities' totals, and that items which
   tie for the limit are all named. Every table row of 400 random packs is read back and checked.
   No test shows the pages in a browser.
+- The summary and the offer agree on every amount, and a discount changes neither the machines nor
+  the other two pages. Those 400 packs are each quoted again with a random discount.
 - A pack is whole or absent after a crash or a failing disk, and never replaces another, even if
   two runs write it at once.

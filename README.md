@@ -123,13 +123,15 @@ accept it. It's proved that no line can skip that check, and that in any line th
 A line that failed the check would stop the run with a panic. That none does is only tested.
 
 **Proved.** The proofs about a quote start from the catalog and the order as they were read, and end
-at its figures, before those are put into words.
+at its figures, before those are put into words. They only cover the lines that are offered. They
+don't show that a refused order or an impossible extra has no line, or that the reason given is true.
+[That reason can name two stations that do join](REVIEWS.md).
 
 - The promised output is the order's target, with or without extras.
-- The base line has just the order's ordinary stations, in order.
+- The base line has just the order's stations that aren't optional, in order.
 - Each optional station is either priced or listed as impossible, once, and in the order's sequence.
-  A priced one's line has the ordinary stations and that one, in its place. If the extras are priced
-  together, that line has every station but the impossible ones.
+  A priced one's line has the base line's stations and that one, in its place. If the extras are
+  priced together, that line has every station but the impossible ones.
 - Every machine in those lines has the catalog's id, name, price, utilities and capacity for the
   order's product. A model has its listed rejects, inlet and outlet. A conveyor or an adapter has
   its listed transfers, rejects nothing, and stays within its reach. A junction has its listed
@@ -140,15 +142,18 @@ at its figures, before those are put into words.
 - None of those lines has more connectors in a row than the catalog allows.
 - A line's subtotal is the sum of the prices of its machines on all branches. Its discount is
   rounded as above, and is never negative or more than the subtotal. Its total is the subtotal less
-  the discount, and a lower subtotal never gives a higher total.
+  the discount, and a lower subtotal never gives a higher total. This holds for any percentage.
+  That the printed totals use the order's percentage is only tested.
 - An extra's price is the total of its line less the base total, to the cent, at the order's
-  discount. So is the price of what it adds, less what it removes and less its own discount, which
-  is less than a cent away from the exact percentage.
-- The base line, with what an extra adds and without what it removes, has as many of each article
-  as the extra's line. No article is both added and removed.
-- An item's supported output is exactly what's left of its capacity in whole products. That's never
-  above the figure in exact fractions, and short of it by at most one for each item from there on.
-  The items found to limit the line are exactly those for which it's lowest, and that limit is
+  discount.
+- That price also equals what the extra adds, less what it removes, less its own discount. Its
+  discount is less than a cent away from the exact percentage.
+- Making an extra's listed changes to the base line gives exactly the machines of the extra's line.
+  Nothing is both added and removed.
+- An item's supported output is exactly what's left of its capacity after its own rejects and all
+  later ones, in whole products. Rounding never raises it, and loses at most one product at each
+  item from there on.
+- The items found to limit the line are exactly those with the lowest supported output, which is
   never below the promise.
 - An item's required intake is the least that leaves the promised output in whole products, and
   is never above its capacity.

@@ -1,5 +1,69 @@
 # Reviews
 
+## 2027-01-08, second review, at e20ddfe
+
+No new kind of bug. The first review's bug, below, is still open, and here is a second way to reach
+it. No wrong price, connection or promise turned up.
+
+### Bug: the same false reason, when an extra's rejects outgrow a conveyor
+
+**Input.** The example catalog with the IC-150 as its only connector, and that conveyor's capacity
+for `PET 0.5 l` set to 12100. The order is:
+
+    {"offer_number": "1", "date": "2027-01-08", "customer": "Ann", "product": "PET 0.5 l",
+     "target_per_hour": 12000, "stations": [{"station": "capper"}, {"station": "date coder"},
+     {"station": "inspection", "optional": true}]}
+
+**What it did.** It exits with 0, and promises 12,000 per hour from a line in which the IC-150 joins
+the capper to the date coder. Below that line, both the summary and offer.html say:
+
+> The optional inspection can't be added to the base line: no conveyors or adapters join the capper
+> to the date coder for this product and speed, with at most 3 in a row.
+
+**Right answer.** The inspection is impossible, but the reason has to be true. The only speed that
+the offer promises is 12,000, and at that speed it joins those two stations. The inspection's
+rejects mean that the conveyor would have to carry 12,146 per hour, which the sentence doesn't say.
+With a capacity of 12,146, the line is offered. Unlike in the first review's case, no choice of
+models is involved, so try a cure on both.
+
+**How often.** In the random catalogs below, 381 of 950 reasons of this kind named two stations that
+can be joined at the order's target, as a line of just those two. With the example catalog as it
+stands, none of 4,115 did.
+
+### For the owner to decide
+
+README.md, NOTES.md or a ticket asks for each of these, so they aren't counted as bugs.
+
+- **An extra that needs another extra never gets a price.** Add a palletizer that takes `cases` to
+  the example catalog, and order a labeler with an optional case packer and an optional palletizer.
+  The customer reads that the palletizer "can't be added to the base line", and it's never tried
+  with other extras. Nothing says that it fits behind the case packer, as it does in a firm order.
+- **Capacities after a case packer are still in bottles,** which README.md doesn't say. A palletizer
+  entered as 1,000 per hour, meaning cases of 24, is called too slow for the example's 12,000
+  bottles.
+- **A refusal doesn't say when the order's own limit is the cause.** A filler at 19,000 with
+  `"max_side_by_side": 1` gets "the best model gives 17892", though two FL-12 would do.
+
+### What else was tried, and held
+
+- 3,000 random catalogs with 5 to 10 stations, and with rejects and branches together, which the
+  project's large tests leave out. A separately written search agreed on all 983 refusals, on the
+  impossible extras, and on the totals of all 6,899 lines. Shuffling a catalog changed no total, and
+  making the priced extras ordinary stations gave their total together.
+- The figures in all 393 reasons that a station is too slow. On every technical sheet, the required
+  intakes, the marked rows and the items named as the limit.
+- The example catalog with 535 lists of stations, both products and 62 targets. No run panicked. The
+  24 given cases pass in the built program.
+- 90 ways to write a figure, a date or a field's name, such as escaped names, quoted prices,
+  repeated products, and points for thousands in capacities, heights and targets.
+- Options in any position, paths that aren't UTF-8, a pack inside a pack, umasks, a limit on file
+  size, and closed outputs. Links planted as or in the hidden folder were left alone, as were their
+  targets.
+- Nine kinds of catalog at the size that the ticket on machines side by side names, with no limit
+  and a limit of 3. The slowest took 2 s and 312 MB in a release build.
+
+No browser was at hand, so still nobody has seen the pages on a screen or in print.
+
 ## 2027-01-08, at 8e1b61d
 
 One bug, in the reason that's given for no line. No wrong price, connection or promise turned up.

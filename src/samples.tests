@@ -2,7 +2,7 @@
 import markup
 import ./catalog
 import ./line { Item, Line }
-import ./order
+import ./order { Order, Wish }
 import ./quote { Quote }
 
 pub const catalog_json: Str = embed "../examples/catalog.json"
@@ -26,6 +26,13 @@ pub fn glass_order_json() -> Text {
 
 pub fn with_discount(order_text: Str, percent: Str) -> Text {
   order_text.replace(`"stations"`, "\"discount_percent\": {percent}, \"stations\"")
+}
+
+// The example order with other stations. One that ends in "?" is optional.
+pub fn example_order(stations: [Str]) -> Order {
+  wishes =
+    stations.map(name => Wish { station: name.trim_suffix("?"), optional: name.ends_with("?") })
+  Order { ..order.parse(order_json), stations: wishes }
 }
 
 // By default there's no limit, so that the lines have long rows of connectors to list.

@@ -24,6 +24,7 @@ None.
 12. The base line's total is exactly its subtotal less the discount shown, and the summary and the
     offer agree on every amount.
 13. A discount never changes which machines I'm offered, or the output that I'm promised.
+14. Stations that I'm told can't be joined really have no line by themselves at my target.
 
 ## Other rules
 - The promised output is the customer's target. What the line could do at most is shown, and isn't
@@ -44,9 +45,12 @@ None.
   shortest is.
 - If a station is too slow, the reason gives the most that any model puts out at its highest allowed
   count, whether or not junctions exist. If that takes several machines, it names the fewest that do.
+- The reason that stations can't be joined starts at the last one from which there's no line to the
+  end. From there it names the fewest in a row that have no line by themselves, at the order's target
+  and within its limits on machines side by side. Three or more "can't all be joined in one line".
 - The reason that two stations can't be joined mentions junctions if the catalog and the order allow
   either one several machines for this product, even if the catalog has no junctions.
-- If the catalog limits the connectors in a row, the reason that two stations can't be joined gives
+- If the catalog limits the connectors in a row, the reason that stations can't be joined gives
   that limit, even where a longer row wouldn't help.
 - An extra is a station that the order marks as optional. Spare parts and services aren't quoted.
 - Each extra is priced alone against the base line. Those that have a price are also tried together,

@@ -24,6 +24,10 @@ they can share a larger model. To quote another selection, make those stations o
 An extra that can't be added doesn't stop the offer. The summary and the offer name it and say why,
 and the others together are then "all priced extras together".
 
+Stations that are said not to join have no line by themselves at the order's target. That can take
+more than two, as when no labeler fits both its neighbors, or a later station's rejects outgrow a
+conveyor. The reason then names them all.
+
 It exits with 1 if the catalog allows no base line or doesn't have an optional station at all, 2 for
 bad input, and 3 if the folder exists already or can't be written. It exits with 4 if the summary
 can't be printed, and the folder is complete by then.
@@ -125,7 +129,6 @@ A line that failed the check would stop the run with a panic. That none does is 
 **Proved.** The proofs about a quote start from the catalog and the order as they were read, and end
 at its figures, before those are put into words. They only cover the lines that are offered. They
 don't show that a refused order or an impossible extra has no line, or that the reason given is true.
-[That reason can name two stations that do join](REVIEWS.md).
 
 - The promised output is the order's target, with or without extras.
 - The base line has just the order's stations that aren't optional, in order.
@@ -168,6 +171,8 @@ don't show that a refused order or an impossible extra has no line, or that the 
   and 2,400 whole orders from small catalogs, with and without a limit or branches. Very large lines
   are timed, and their base totals compared with a second search, in test/large.py and
   test/side_by_side.py. With branches, that search only covers catalogs without rejects.
+- Stations that are said not to join have no line by themselves, and have one without the last of
+  them. This is compared with trying every combination, for 1,600 orders from small catalogs.
 - Reading the files, the error messages and the exit codes. A third decimal place is tried in every
   price, air and water figure of the example catalog.
 - What the summary and the documents say, including the utilities' totals, and that items which

@@ -17,6 +17,13 @@ pub type NoLine =
   | wrong_product(station: Text, product: Text)
   | too_slow(station: Text, needed: Flow, best: Flow, count: Count)
   | no_connection(from: Text, to: Text, limit: RowLimit?, can_branch: Bool)
+  // For three or more stations.
+  | no_common_line(earlier: List<Text>, last: Text, limit: RowLimit?)
+
+fn conditions(limit: RowLimit?) -> Text {
+  within = limit.map(most => ", with at most {most} in a row") else ""
+  "for this product and speed{within}"
+}
 
 pub fn NoLine.message(self) -> Text {
   match self {
@@ -33,8 +40,11 @@ pub fn NoLine.message(self) -> Text {
         "conveyors or adapters"
       }
 
-      within = limit.map(most => ", with at most {most} in a row") else ""
-      "no {equipment} join the {from} to the {to} for this product and speed{within}"
+      "no {equipment} join the {from} to the {to} {conditions(limit)}"
+    }
+    :no_common_line(earlier, last, limit) => {
+      names = earlier.map(station => "the {station}").join(", ")
+      "{names} and the {last} can't all be joined in one line {conditions(limit)}"
     }
   }
 }
@@ -256,16 +266,11 @@ fn Stage.put_in_front(edit self, added: [Item], edit prices: RowPrices) {
   @items.extend(added)
 }
 
+// The stage has no tails if nothing leads from it to the next.
 fn stage_before(next: Stage, wish: Wish, take items: List<Item>, edit prices: RowPrices) -> Stage {
   least = next.tails.min_by(tail => tail.intake) else panic("a stage has tails")
   check_speed(wish.station, items, least.intake)
-
   tails = tails_before(next, items, edit prices)
-  if tails.is_empty() {
-    can_branch = items.any(item => item.count > 1) or next.items.any(item => item.count > 1)
-    fail NoLine.no_connection(wish.station, next.wish.station, prices.limit, can_branch)
-  }
-
   Stage { wish, items, tails }
 }
 
@@ -329,9 +334,11 @@ fn assemble(stages: [Stage], catalog: Catalog, product: Str) -> List<Item> {
   items
 }
 
-// `prices` is for the same catalog and product. A quote's lines share it, since their gaps are
-// alike.
-pub fn cheapest_line(
+// The station at this position is fast enough and those after it have a line, but nothing leads
+// from it to any such line. `can_branch` says whether it or the next may have several machines.
+data DeadEnd { at: Size, can_branch: Bool }
+
+fn search(
   catalog: Catalog,
   stations: [Wish],
   product: Str,
@@ -365,10 +372,60 @@ pub fn cheapest_line(
       none => last_stage(wish, items, target)
     }
 
+    if stage.tails.is_empty() and stages.last() is some(next) {
+      can_branch = (stage.items + next.items).any(item => item.count > 1)
+      fail DeadEnd { at, can_branch }
+    }
+
     stages.push(stage)
   }
 
   stages.reverse()
   Line.of(assemble(stages, catalog, product), target)
     else panic("the search only proposes lines that fit together and reach the target")
+}
+
+// Like `cheapest_line`, but spends no time on why there's none.
+pub fn find_line(
+  catalog: Catalog,
+  stations: [Wish],
+  product: Str,
+  target: Speed,
+  edit prices: RowPrices,
+) -> Line? {
+  require stations.size > 0
+
+  search(catalog, stations, product, target, edit prices) catch _ { return none }
+}
+
+// `prices` is for the same catalog and product. A quote's lines share it, since their gaps are
+// alike.
+pub fn cheapest_line(
+  catalog: Catalog,
+  stations: [Wish],
+  product: Str,
+  target: Speed,
+  edit prices: RowPrices,
+) -> Line {
+  require stations.size > 0
+  claim if succeeds { result.promised == target }
+  claim if succeeds { has_stations(result.items, stations) }
+  claim if succeeds { are_listed(result.items, catalog, product) }
+  claim if succeeds { keeps_row_limit(result.items, catalog) }
+
+  search(catalog, stations, product, target, edit prices) catch DeadEnd { at, can_branch } {
+    // That station may well join the next, if later ones rule out a model or raise the flow. A line
+    // that's cut short is still a line, so a binary search finds the station that's one too many.
+    rest = stations[at..]
+    last = 1 + List.filled_by(rest.size - 2, more => 2 + more).partition_point(count => {
+      find_line(catalog, rest[..count], product, target, edit prices) is not none
+    })
+
+    names = rest.map(wish => Text(wish.station))
+    if last == 1 {
+      fail NoLine.no_connection(names[0], names[1], prices.limit, can_branch)
+    }
+
+    fail NoLine.no_common_line(names[..last], names[last], prices.limit)
+  }
 }

@@ -67,8 +67,8 @@ test "a limit on connectors in a row can call for another model, and rule out an
   offered = quote_for(catalog_with_limit("0"), order_json.replace("case packer", "capper"))
   expect ids(offered.base.machines()) == "CP-15 CP-15 FL-12 LB-21 RS-14"
   expect offered.impossible.map(extra => extra.reason) == [
-    // The checkweigher needs the taller filler.
-    NoLine.no_connection("filler", "capper", 0, false),
+    // It takes the rejects of all the later stations to call for the taller filler.
+    NoLine.no_common_line(["filler", "capper", "checkweigher", "labeler"], "capper", 0),
     :no_connection("date coder", "capper", 0, false),
     :no_connection("inspection", "capper", 0, false),
   ]

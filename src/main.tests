@@ -198,6 +198,20 @@ test "a discount that isn't 0 to 99.99 in whole hundredths is refused by name" w
   })
 }
 
+fn two_spellings(first: Str, first_id: Str, second: Str, second_id: Str) -> CommandResult {
+  refusal(
+    2,
+    "catalog: a product is spelled \"{first}\" in {first_id}, but \"{second}\" in {second_id}",
+  )
+}
+
+test "a product that's misspelled in one model is refused" with scenarios {
+  with_tool(() => {
+    write_file("catalog", catalog_json.replace(`"PET 0.5 l": 12400`, `"PET 0,5 l": 12400`))
+    expect run_command("catalog order") == two_spellings("PET 0.5 l", "RS-14", "PET 0,5 l", "FL-12")
+  })
+}
+
 const too_many_places =
   "must have at most 2 digits after the point. Write thousands without a point"
 

@@ -68,6 +68,8 @@ None.
 - If the priced extras are impossible together, the summary and the offer say so.
 - The documents are in English, with net prices in euros.
 - Stations, products and transfers match only if they're spelled exactly alike.
+- In the rule on two spellings of a product, a space is the ordinary one, and not a tab or a
+  non-breaking one. Only the first such pair is reported.
 - An unknown field, a null or a repeated id is an error. So is a number that no machine has: a rate
   above 1,000,000,000, a height above 20,000 mm, a price above 100,000,000 EUR, a utility above
   1,000,000, or rejects of 100 %. A reject rate is a whole number of hundredths of a percent. These

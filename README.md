@@ -70,6 +70,12 @@ two digits after its point is bad input, even if they're zeros, and even if the 
 that machine. So `48.000` is refused, and `48000`, `48000.5` and `48000.50` are valid. The rule
 doesn't cover `power_kw`, which keeps three places, so there `1.500` is 1.5 kW.
 
+Spell each product the same way throughout. A catalog is bad input if two of its product names differ
+only in spaces, in capitals from A to Z, or in a comma for a point, like `PET 0.5 l` and `pet 0,5l`.
+That covers all models, connectors and junctions, whatever the order uses, and the message gives both
+spellings, each with an id. **Other misspellings go unnoticed.** `PET 0.50 l` counts as another
+product, so a machine that lists it is passed over, which can make the line dearer.
+
 ## Machines side by side
 
 A station is one or more machines of one model, each on its own branch, up to the model's
@@ -174,7 +180,8 @@ don't show that a refused order or an impossible extra has no line, or that the 
 - Stations that are said not to join have no line by themselves, and have one without the last of
   them. This is compared with trying every combination, for 1,600 orders from small catalogs.
 - Reading the files, the error messages and the exit codes. A third decimal place is tried in every
-  price, air and water figure of the example catalog.
+  price, air and water figure of the example catalog, and a second spelling of each product in its
+  models, connectors and junctions.
 - What the summary and the documents say, including the utilities' totals, and that items which
   tie for the limit are all named. Every table row of 400 random packs is read back and checked.
   No test shows the pages in a browser.

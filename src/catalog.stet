@@ -90,22 +90,45 @@ Catalog is Json { null_is_none = false }
 
 pub data RepeatedId { id: Text }
 
+// A product's name, and the id of an article that spells it that way.
+pub data Spelling { product: Text, id: Text }
+
+pub data TwoSpellings { first: Spelling, second: Spelling }
+
 pub fn Article.capacity(self, product: Str) -> Speed? { @capacity_per_hour.get(product) }
+
+fn check_ids(articles: [Article]) {
+  var seen = Set<Text>()
+  for article in articles {
+    if seen.has(article.id) { fail RepeatedId { id: article.id } }
+    seen.add(article.id)
+  }
+}
+
+// Two names with the same key are taken for a product and a misspelling of it.
+fn product_key(name: Str) -> Text { name.replace(" ", "").replace(",", ".").lower_ascii() }
+
+// A machine whose product is misspelled would silently be left out of every offer.
+fn check_spellings(articles: [Article]) {
+  var seen = Map<Text, Spelling>()
+  for article in articles {
+    for product, _ in article.capacity_per_hour {
+      spelling = Spelling { product, id: article.id }
+      first = seen.get_or_insert(product_key(product), spelling)
+      if first.product != product { fail TwoSpellings { first, second: spelling } }
+    }
+  }
+}
 
 pub fn parse(source: [u8]) -> Catalog {
   // This comes first, or a price such as 21.555 would be refused without the advice on thousands.
   decimal_places.check(source)
 
   catalog = json.decode_strict<Catalog>(source)
-  ids = catalog.models.map(model => model.article.value.id)
-    + catalog.connectors.map(connector => connector.article.value.id)
-    + catalog.junctions.map(junction => junction.article.value.id)
-
-  var seen = Set<Text>()
-  for id in ids {
-    if seen.has(id) { fail RepeatedId { id } }
-    seen.add(id)
-  }
-
+  articles = catalog.models.map(model => model.article.value)
+    + catalog.connectors.map(connector => connector.article.value)
+    + catalog.junctions.map(junction => junction.article.value)
+  check_ids(articles)
+  check_spellings(articles)
   catalog
 }

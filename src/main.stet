@@ -56,6 +56,9 @@ fn read_catalog(path: Path) -> catalog.Catalog {
     match failure {
       json.Error(e) => fail invalid_json(path, source, e)
       catalog.RepeatedId(e) => fail Failure.bad_input("{path}: the id \"{e.id}\" is used twice")
+      catalog.TwoSpellings { first, second } => fail Failure.bad_input(
+        "{path}: a product is spelled \"{first.product}\" in {first.id}, but \"{second.product}\" in {second.id}"
+      )
     }
   }
 }

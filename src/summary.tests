@@ -519,3 +519,34 @@ test "a station is named too if its rejects outgrow an earlier conveyor" {
 
     """
 }
+
+test "equal counts are merged and split again if nothing else joins them" {
+  var given = catalog.parse(catalog_json.replace(`"LB-13"`, `"LB-13", "max_side_by_side": 2`))
+  given.connectors.clear()
+  given.models.retain(other => other.article.value.id is not "FL-18" | "LB-21")
+  given.junctions[0].outlet.height_mm = 950
+  wanted = Order { ..example_order(["filler", "labeler"]), target_per_hour: 19_000 }
+  expect text(Quote(given, wanted)) == """
+    Offer A-2027-014 for Schwarzwälder Quellen GmbH & Co. KG
+
+    Item  Function  Model      Supports/h           Price
+       1  filler    2 × FL-12      24,428  372,000.00 EUR
+       2  merger    MG-2           35,748    9,800.00 EUR
+       3  splitter  SP-2           35,748   12,600.00 EUR
+       4  labeler   2 × LB-13      25,818  124,000.00 EUR
+          Total                            518,400.00 EUR
+
+    Promised: 19,000 per hour of PET 0.5 l.
+    Output is limited to 24,428 per hour by the filler 2 × FL-12 (item 1).
+
+    """
+}
+
+test "equal counts are merged and split again if that's cheaper, and not if it costs the same" {
+  (price, between) = each((7_001, "MG-2, SP-2"), (7_000, "2 × C"), (6_999, "2 × C"))
+  capper = model("capper", "K-12", 30_000, 12_000, most: 2, height_mm: 950)
+  lower = Junction { ..splitter, outlet: capper.inlet }
+  var given = catalog_of([filler, capper], [lower, merger])
+  given.connectors = [conveyor("C", Price(price), 11_000)]
+  expect outcome(given, order_of(19_000, "filler capper")) == "2 × F-10, {between}, 2 × K-12"
+}

@@ -54,29 +54,36 @@ test "of two lines at one price, the one that takes in less is offered" {
     == "FL-18"
 }
 
-// The kinds of junction between each two stations follow from their counts alone.
-fn expect_junctions_in_place(items: [Item]) {
-  var expected = List<line.Role>(), earlier: Count? = none
-  for item in items.filter(item => item.machine.role is :station(_)) {
-    if earlier is some(count) and count != item.count {
+// The kinds of junction between each two stations follow from their counts, though equal counts may
+// also have none. Returns whether any equal counts have them.
+fn expect_junctions_in_place(items: [Item]) -> Bool {
+  var earlier: Count? = none, between = List<line.Role>(), is_split_again = false
+  for item in items {
+    if item.machine.role is :junction(_, _) { between.push(item.machine.role) }
+    if item.machine.role is not :station(_) { continue }
+
+    var expected = List<line.Role>()
+    if earlier is some(count) and (count != item.count or not between.is_empty()) {
       if count > 1 { expected.push(:junction(:merger, count)) }
       if item.count > 1 { expected.push(:junction(:splitter, item.count)) }
+      if count == item.count { is_split_again = true }
     }
 
-    expected.push(item.machine.role)
+    expect between == expected
+    between.clear()
     earlier = item.count
   }
 
   roles = items.map(item => item.machine.role)
-  expect roles.filter(role => role is not :connector(_)) == expected
   expect roles.first() is some(:station(_)) and roles.last() is some(:station(_))
+  is_split_again
 }
 
 test "agrees with trying every model, count, junction and connector" {
   set_time_limit(120s)
   limit: RowLimit? = each(none, 1, 2)
   can_branch = each(false, true)
-  var rng = random.new(each(1, 2)), planned_count = 0, branched_count = 0
+  var rng = random.new(each(1, 2)), planned_count = 0, branched_count = 0, split_again_count = 0
   for _ in 0..1_000 {
     given = if can_branch {
       draw_branching_catalog(edit rng, limit)
@@ -93,14 +100,13 @@ test "agrees with trying every model, count, junction and connector" {
     }
 
     planned_count += 1
-    expect_junctions_in_place(planned.items)
-    if planned.items.count(item => item.machine.role is :junction(_, _)) >= 2 {
-      branched_count += 1
-    }
+    if expect_junctions_in_place(planned.items) { split_again_count += 1 }
+    junction_count = planned.items.count(item => item.machine.role is :junction(_, _))
+    if junction_count >= 2 { branched_count += 1 }
 
     machine_count = planned.machines().count(machine => machine.role is :station(_))
-    expect expected
-      == Best { price: planned.subtotal(), intake: planned.required_intakes()[0], machine_count }
+    intake = planned.required_intakes()[0]
+    expect expected == Best { price: planned.subtotal(), intake, machine_count, junction_count }
     expect planned.machines().all(machine => is_in_catalog(given, machine))
     expect planned.items.map(item => item.machine.role).filter(role => role is :station(_))
       == stations.map(wish => line.Role.station(wish.station))
@@ -108,4 +114,5 @@ test "agrees with trying every model, count, junction and connector" {
 
   expect 300 < planned_count < 900  // Both outcomes have to be common for this to show much.
   expect (branched_count > 20) == can_branch
+  expect (split_again_count > 10) == can_branch
 }

@@ -140,7 +140,7 @@ pub fn slow_bridge_price(given: Catalog, from: Connection, to: Connection, neede
   prices.get(to)
 }
 
-pub data Best { price: Eur, intake: Int, machine_count: Int }
+pub data Best { price: Eur, intake: Int, machine_count: Int, junction_count: Int }
 
 // Where the rest of a line begins.
 pub data Entrance { inlet: Connection, branches: Int }
@@ -160,31 +160,45 @@ fn usable(given: Catalog, kind: JunctionKind, branches: Int, needed: Int) -> Lis
   })
 }
 
-// The lowest price of what can stand between a station of `count` machines and the next station.
-fn slow_gap_price(given: Catalog, from: Connection, count: Int, to: Entrance, needed: Int) -> Eur? {
-  if count == to.branches { return slow_row_price(given, from, to, needed) }
-
-  choices = if count > 1 {
-    usable(given, :merger, count, needed)
-  } else {
-    usable(given, :splitter, to.branches, needed)
-  }
-
-  choices
+// The lowest price of just these kinds of junction, in this order, with the connectors around them.
+fn slow_route_price(
+  given: Catalog,
+  kinds: [JunctionKind],
+  from: Connection,
+  count: Int,
+  to: Entrance,
+  needed: Int,
+) -> Eur? {
+  kind = kinds.first() else return slow_row_price(given, from, to, needed)
+  branches_after = if kind == :merger { 1 } else { to.branches }
+  usable(given, kind, max(count, branches_after), needed)
     .filter_map(junction => {
       before =
         try slow_row_price(given, from, Entrance { inlet: junction.inlet, branches: count }, needed)
-      branches_after = if junction.kind == :merger { 1 } else { to.branches }
-      after = try slow_gap_price(given, junction.outlet, branches_after, to, needed)
+      after = try slow_route_price(given, kinds[1..], junction.outlet, branches_after, to, needed)
       some(before + junction.article.value.price_eur + after)
     })
     .min()
 }
 
+// The lowest price of what can stand between a station of `count` machines and the next station, and
+// the fewest junctions at that price.
+fn slow_gap(given: Catalog, from: Connection, count: Int, to: Entrance, needed: Int) -> (Eur, Int)? {
+  var kinds = List<JunctionKind>()
+  if count > 1 { kinds.push(:merger) }
+  if to.branches > 1 { kinds.push(:splitter) }
+
+  var routes: List<List<JunctionKind>> = [kinds]
+  if count > 1 and count == to.branches { routes.push([]) }
+  routes
+    .filter_map(route => some((try slow_route_price(given, route, from, count, to, needed), Int(route.size))))
+    .min()
+}
+
 // The lowest price at which these stations deliver `needed` good products to `next`, the least that
-// they take in at that price, and the fewest machines with which they do.
+// they take in at that price, and the fewest machines and then junctions with which they do.
 pub fn slow_best(given: Catalog, wishes: [Wish], needed: Int, next: Entrance? = none) -> Best? {
-  wish = wishes.last() else return Best { price: 0, intake: needed, machine_count: 0 }
+  wish = wishes.last() else return Best { price: 0, intake: needed, machine_count: 0, junction_count: 0 }
   var lines = List<Best>()
   for model in given.models {
     if model.station != wish.station { continue }
@@ -195,22 +209,23 @@ pub fn slow_best(given: Catalog, wishes: [Wish], needed: Int, next: Entrance? = 
       capacity = model.article.value.capacity_per_hour.get("jar") else continue
       if count > wish.max_side_by_side or intake > count * capacity { continue }
 
-      var price: Eur = model.article.value.price_eur * count
-      if next is some(entrance) {
-        price += slow_gap_price(given, model.outlet, count, entrance, needed) else continue
+      (gap_price, junction_count) = match next {
+        some(entrance) => slow_gap(given, model.outlet, count, entrance, needed) else continue
+        none => (Eur(0), 0)
       }
 
       entrance = Entrance { inlet: model.inlet, branches: count }
       upstream = slow_best(given, wishes[..wishes.size - 1], intake, entrance) else continue
       lines.push(Best {
-        price: price + upstream.price,
+        price: model.article.value.price_eur * count + gap_price + upstream.price,
         intake: upstream.intake,
         machine_count: count + upstream.machine_count,
+        junction_count: junction_count + upstream.junction_count,
       })
     }
   }
 
-  lines.min_by(best => (best.price, best.intake, best.machine_count))
+  lines.min_by(best => (best.price, best.intake, best.machine_count, best.junction_count))
 }
 
 fn has_article(machine: Machine, article: Article) -> Bool {

@@ -109,11 +109,12 @@ def lowest_total(catalog, order):
         return [j for j in catalog["junctions"] if j["kind"] == kind and j["max_branches"] >= count]
 
     def rebranch(heads, before, after):
-        if before not in (1, after):
+        branch_to_branch = heads if before == after else []
+        if before > 1:
             heads = [extend(heads, before, merger, 1) for merger in junctions("merger", before)]
-        if after not in (1, before):
+        if after > 1:
             heads = [extend(heads, 1, splitter, 1) for splitter in junctions("splitter", after)]
-        return heads
+        return branch_to_branch + heads
 
     counts = range(1, 9)
     heads = {count: [(0, None)] for count in counts}

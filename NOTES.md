@@ -35,14 +35,12 @@ None.
 - Nothing is allowed for downtime.
 - A station gets more machines than its speed calls for if that makes the line cheaper or possible,
   as by saving junctions.
-- Stations with equal counts never have junctions between them, even where a merger and a splitter
-  would be cheaper than connectors on every branch, or the only way to join them.
 - A junction may have branches to spare. The technical sheet shows those in use, and an extra that
   only uses more or fewer of them doesn't list the junction as a change.
 - A conveyor, an adapter or a junction can be what limits the output. Items that tie are all named.
-- Of lines that cost the same, one that takes in the fewest products is offered, and of those, one
-  with the fewest machines at its stations. Of chains of connectors that cost the same, one of the
-  shortest is.
+- Of lines that cost the same, one that takes in the fewest products is offered, of those one with
+  the fewest machines at its stations, and of those one with the fewest junctions. Of chains of
+  connectors that cost the same in one gap, one of the shortest is.
 - If a station is too slow, the reason gives the most that any model puts out at its highest allowed
   count, whether or not junctions exist. If that takes several machines, it names the fewest that do.
 - The reason that stations can't be joined starts at the last one from which there's no line to the

@@ -82,10 +82,10 @@ A station is one or more machines of one model, each on its own branch, up to th
 `max_side_by_side`. For a small hall, an order's station may have that field too, as in
 `{"station": "filler", "max_side_by_side": 1}`, and then the lower of the two holds.
 
-Neighboring stations with equal counts are joined branch to branch. Otherwise there's one merger if
-the earlier has several machines, and then one splitter if the later has. Connectors may stand on
-either side of a junction, and every branch gets the same ones. Nothing stands before the first
-station or after the last. With a target of 19,000, the example's line begins:
+Between neighboring stations, there's one merger if the earlier has several machines, and then one
+splitter if the later has. Stations with equal counts may be joined branch to branch instead.
+Connectors may stand on either side of a junction, and every branch gets the same ones. Nothing
+stands before the first station or after the last. With a target of 19,000, the example's line begins:
 
     Item  Function     Model      Supports/h           Price
        1  rinser       RS-24          23,545   71,000.00 EUR
@@ -98,8 +98,9 @@ machine's times the count, and its good output is rounded down once. The offer a
 of each, and the technical sheet the number of branches. An extra's changes count single machines,
 so going from one filler to two is "Adds 1 × FL-12", along with the junctions.
 
-Each line is the cheapest over all models, counts, junctions and connectors. Ties go to the least
-intake, and then to the fewest machines at its stations.
+Each line is the cheapest over all models, counts, junctions and connectors, and over both ways to
+join equal counts. Ties go to the least intake, then to the fewest machines at its stations, and then
+to the fewest junctions.
 
 ## Discounts
 
@@ -172,7 +173,7 @@ don't show that a refused order or an impossible extra has no line, or that the 
 **Only tested.**
 
 - Each line is the cheapest within the catalog's and the order's limits, wins its ties as above, has
-  just the junctions that its counts call for, and is only refused or called an impossible extra if
+  only the junctions that its counts allow, and is only refused or called an impossible extra if
   there's none. This is compared with trying every combination, for over 10,000 gaps, 12,000 lines
   and 2,400 whole orders from small catalogs, with and without a limit or branches. Very large lines
   are timed, and their base totals compared with a second search, in test/large.py and

@@ -5,7 +5,7 @@
 // would taking the fewest machines that are fast enough, since one more can match a neighbor.
 import ./bridge
 import ./catalog { Catalog, Count, Eur, JunctionKind, RowLimit, max_count }
-import ./flow { Flow, Speed, good_output, max_flow, required_intake }
+import ./flow { Flow, Speed, good_output, required_intake }
 import ./line { Item, Line, Machine, has_stations, is_station_for, stations_among }
 import ./listing { are_listed, is_among_junctions, is_among_models, is_listed, keeps_row_limit }
 import ./order { Wish }
@@ -129,11 +129,12 @@ data Tail {
   intake: Flow,  // What that item has to take in.
   price: Eur,
   machine_count: Int,  // At its stations.
-  rest: Size,          // The tail that follows: in this stage after a junction, else in the next.
+  junction_count: Int,
+  rest: Size,  // The tail that follows: in this stage after a junction, else in the next.
 }
 
 // The line that's offered is the one with the lowest rank.
-fn Tail.rank(self) -> (Eur, Flow, Int) { (@price, @intake, @machine_count) }
+fn Tail.rank(self) -> (Eur, Flow, Int, Int) { (@price, @intake, @machine_count, @junction_count) }
 
 // A station's candidates, the junctions that may stand before them, and the tails of both.
 data Stage { wish: Wish, items: List<Item>, tails: List<Tail> }
@@ -168,7 +169,14 @@ fn last_stage(wish: Wish, take items: List<Item>, target: Speed) -> Stage {
   var tails = List<Tail>()
   for at, item in items {
     intake = intake_for(item, target) else continue
-    tails.push(Tail { item: at, intake, price: item.price(), machine_count: item.count, rest: 0 })
+    tails.push(Tail {
+      item: at,
+      intake,
+      price: item.price(),
+      machine_count: item.count,
+      junction_count: 0,
+      rest: 0,
+    })
   }
 
   Stage { wish, items, tails }
@@ -185,10 +193,6 @@ fn Stage.tails_on(self, branches: Int) -> List<(Size, Tail)> {
   found
 }
 
-fn station_machines(item: Item) -> Int {
-  if item.machine.role is :station(_) { item.count } else { 0 }
-}
-
 // Puts one item in front of each of these tails of `next`. A tail that needs more intake than an
 // earlier one is only kept if it's cheaper, since otherwise no choice upstream could favor it. Of
 // those with one intake, the first of the best is kept.
@@ -199,6 +203,12 @@ fn tails_with(
   rests: [(Size, Tail)],
   edit prices: RowPrices,
 ) -> List<Tail> {
+  (machine_count, junction_count) = if item.machine.role is :station(_) {
+    (Int(item.count), 0)
+  } else {
+    (0, 1)
+  }
+
   var tails = List<Tail>()
 
   // A row is priced when a tail first needs it, and again when the flow outgrows it.
@@ -216,7 +226,8 @@ fn tails_with(
       item: at,
       intake,
       price,
-      machine_count: station_machines(item) + tail.machine_count,
+      machine_count: machine_count + tail.machine_count,
+      junction_count: junction_count + tail.junction_count,
       rest,
     }
 
@@ -231,16 +242,8 @@ fn tails_with(
   tails
 }
 
-// Stations with equal counts are joined branch to branch, so they're never merged and split again.
-fn undo_each_other(item: Item, next: Item) -> Bool {
-  item.machine.role is :junction(:merger, in_use)
-    and next.machine.role == :junction(:splitter, in_use)
-}
-
 // Prices the connectors between two items, on all their branches together.
 fn row_between(item: Item, next: Item, flow: Flow, edit prices: RowPrices) -> RowPrice {
-  if undo_each_other(item, next) { return RowPrice { price: none, holds_up_to: max_flow } }
-
   branches = item.outlet_branches()
   row = prices.get(item.machine.outlet, next.machine.inlet, flow_per_branch(flow, branches))
   RowPrice {

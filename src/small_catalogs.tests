@@ -181,9 +181,15 @@ fn slow_route_price(
     .min()
 }
 
-// The lowest price of what can stand between a station of `count` machines and the next station, and
-// the fewest junctions at that price.
-fn slow_gap(given: Catalog, from: Connection, count: Int, to: Entrance, needed: Int) -> (Eur, Int)? {
+// The lowest price of what can stand between a station of `count` machines and the next station,
+// and the fewest junctions at that price.
+fn slow_gap(
+  given: Catalog,
+  from: Connection,
+  count: Int,
+  to: Entrance,
+  needed: Int,
+) -> (Eur, Int)? {
   var kinds = List<JunctionKind>()
   if count > 1 { kinds.push(:merger) }
   if to.branches > 1 { kinds.push(:splitter) }
@@ -191,14 +197,17 @@ fn slow_gap(given: Catalog, from: Connection, count: Int, to: Entrance, needed: 
   var routes: List<List<JunctionKind>> = [kinds]
   if count > 1 and count == to.branches { routes.push([]) }
   routes
-    .filter_map(route => some((try slow_route_price(given, route, from, count, to, needed), Int(route.size))))
+    .filter_map(
+      route => some((try slow_route_price(given, route, from, count, to, needed), Int(route.size)))
+    )
     .min()
 }
 
 // The lowest price at which these stations deliver `needed` good products to `next`, the least that
 // they take in at that price, and the fewest machines and then junctions with which they do.
 pub fn slow_best(given: Catalog, wishes: [Wish], needed: Int, next: Entrance? = none) -> Best? {
-  wish = wishes.last() else return Best { price: 0, intake: needed, machine_count: 0, junction_count: 0 }
+  wish = wishes.last()
+    else return Best { price: 0, intake: needed, machine_count: 0, junction_count: 0 }
   var lines = List<Best>()
   for model in given.models {
     if model.station != wish.station { continue }

@@ -8,7 +8,7 @@ import ./catalog {
 import ./flow { RejectRate, Speed }
 import ./order { DiscountRate, Order, Wish }
 import ./planner { NoLine }
-import ./samples { catalog_json, example_order }
+import ./samples { catalog_json, example_order, palletizer_catalog }
 
 fn article(id: Str, price_eur: Price, capacity: Speed) -> format.Flat<Article> {
   var capacity_per_hour = Map<Text, Speed>()
@@ -549,4 +549,25 @@ test "equal counts are merged and split again if that's cheaper, and not if it c
   var given = catalog_of([filler, capper], [lower, merger])
   given.connectors = [conveyor("C", Price(price), 11_000)]
   expect outcome(given, order_of(19_000, "filler capper")) == "2 × F-10, {between}, 2 × K-12"
+}
+
+test "an impossible extra is followed by the priced one that it fits behind" {
+  wanted = example_order(["labeler", "date coder?", "case packer?", "palletizer?"])
+  expect text(Quote(catalog.parse(palletizer_catalog), wanted)) == """
+    Offer A-2027-014 for Schwarzwälder Quellen GmbH & Co. KG
+
+    Item  Function  Model  Supports/h          Price
+       1  labeler   LB-13      12,909  62,000.00 EUR
+          Total                        62,000.00 EUR
+
+    Promised: 12,000 per hour of PET 0.5 l.
+    Output is limited to 12,909 per hour by the labeler LB-13 (item 1).
+
+    Extra                                Price   Total with it
+    date coder                   14,900.00 EUR   76,900.00 EUR
+    case packer                 157,900.00 EUR  219,900.00 EUR
+    all priced extras together  172,800.00 EUR  234,800.00 EUR
+    The optional palletizer can't be added to the base line: no conveyors or adapters join the labeler to the palletizer for this product and speed, with at most 3 in a row. It can be added along with the optional case packer.
+
+    """
 }

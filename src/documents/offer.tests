@@ -1,6 +1,7 @@
+import /src/catalog
 import /src/samples {
-  catalog_json, catalog_without_limit, glass_order_json, order_json, quote_for, readable,
-  twin_fillers, with_discount,
+  catalog_json, catalog_without_limit, example_order, glass_order_json, order_json,
+  palletizer_catalog, quote_for, readable, twin_fillers, with_discount,
 }
 
 fn offer_for(order_text: Str) -> Text { readable(page(quote_for(order_text: order_text))) }
@@ -50,6 +51,12 @@ test "names an impossible extra, and offers the others together" {
   expect extras.contains(
     "\nThe optional date coder can&#39;t be added to the base line: no date coder in the catalog handles &quot;Glass 0.7 l&quot;.\n"
   )
+}
+
+test "says that an impossible extra fits behind a priced one" {
+  wanted = example_order(["labeler", "case packer?", "palletizer?"])
+  expect readable(page(Quote(catalog.parse(palletizer_catalog), wanted)))
+    .contains("at most 3 in a row. It can be added along with the optional case packer.\n")
 }
 
 test "an order with no extras has no section for them" {

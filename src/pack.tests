@@ -5,7 +5,7 @@ import random
 import ./catalog { Article, Catalog }
 import ./flow { Percent }
 import ./order { Order, Wish }
-import ./small_catalogs { draw_branching_catalog, draw_catalog, draw_order, draw_wish }
+import ./small_catalogs { draw_branching_catalog, draw_catalog, draw_order, draw_wish, slow_best }
 import ./summary
 
 data Row { cells: List<Text>, is_marked: Bool }
@@ -181,17 +181,24 @@ fn Pack.impossible_names(self) -> List<Text> {
   @prices[1..].flat_map(section => between(section.html, "<p>The optional ", " can"))
 }
 
+// Returns the position of each optional station, by the name that the customer should read.
+fn extras_by_name(wanted: Order) -> Map<Text, Size> {
+  var positions = Map<Text, Size>(), seen = Map<Text, Int>()
+  for at, wish in wanted.stations {
+    seen.increment(wish.station)
+    if not wish.optional { continue }
+    is_repeated = wanted.stations.count(other => other.station == wish.station) > 1
+    name: Text = if is_repeated { "{wish.station} no. {seen[wish.station]}" } else { wish.station }
+    positions[name] = at
+  }
+
+  positions
+}
+
 test "the offer has each optional station once, with a price or as impossible" {
   var mixed_count = 0
   for pack in draw_packs() {
-    var names = List<Text>(), seen = Map<Text, Int>()
-    for wish in pack.wanted.stations {
-      seen.increment(wish.station)
-      if not wish.optional { continue }
-      is_repeated = pack.wanted.stations.count(other => other.station == wish.station) > 1
-      names.push(if is_repeated { "{wish.station} no. {seen[wish.station]}" } else { wish.station })
-    }
-
+    names = extras_by_name(pack.wanted).keys()
     impossible = pack.impossible_names()
     priced = pack.prices[1..]
       .flat_map(section => section.rows.map(row => row.cells[0]))
@@ -203,6 +210,53 @@ test "the offer has each optional station once, with a price or as impossible" {
   }
 
   expect mixed_count > 0
+}
+
+// Whether the order gets an offer once the extras at these positions are ordinary stations.
+fn is_offered_with(given: Catalog, wanted: Order, chosen: [Size]) -> Bool {
+  var firm = copy wanted
+  for at in chosen { firm.stations[at].optional = false }
+  is_offered = (Quote(given, firm).order == firm) catch _ { false }
+
+  ordinary = firm.stations.filter(wish => not wish.optional)
+  expect is_offered == (slow_best(given, ordinary, firm.target_per_hour) is not none)
+  is_offered
+}
+
+test "an impossible extra is paired with the first priced one that it can be ordered with" {
+  set_time_limit(120s)
+  can_branch = each(false, true)
+  var rng = random.new(1), outcomes = Set<Text>()
+  for _ in 0..500 {
+    given = if can_branch { draw_branching_catalog(edit rng, 1) } else { draw_catalog(edit rng, 1) }
+    ordinary = [rng.below(5), rng.below(5)]
+    stations =
+      List.filled_by(5, at => Wish { ..draw_wish(edit rng), optional: not ordinary.has(at) })
+    wanted = Order { ..draw_order(edit rng), stations }
+    offered = Quote(given, wanted) catch _ { continue }
+
+    page = offer.page(offered).text().replace("&#39;", "'").replace("&quot;", `"`)
+    sentences = between(page, "<p>The optional ", "</p>")
+    expect between(summary.text(offered), "\nThe optional ", "\n") == sentences
+
+    positions = extras_by_name(wanted)
+    impossible = sentences.map(sentence => Text(sentence.cut_text(" can't").0))
+    priced = positions.keys().filter(name => not impossible.has(name))
+    for at, sentence in sentences {
+      position = positions[impossible[at]]
+      partners = priced.filter(name => is_offered_with(given, wanted, [position, positions[name]]))
+      expect between(sentence, ". It can be added along with the optional ", "\n")
+        == partners.first_items(1).map(name => "{name}.")
+
+      if partners.size > 1 { outcomes.add("several") }
+      outcomes.add(match partners.first() {
+        some(name) => if positions[name] < position { "earlier" } else { "later" }
+        none => "none"
+      })
+    }
+  }
+
+  expect outcomes.size == 4
 }
 
 test "the offer's prices and changes are those of the lines on the sheet" {

@@ -25,6 +25,7 @@ None.
     offer agree on every amount.
 13. A discount never changes which machines I'm offered, or the output that I'm promised.
 14. Stations that I'm told can't be joined really have no line by themselves at my target.
+15. Two extras that I'm told can be added together are offered once I order both as ordinary stations.
 
 ## Other rules
 - The promised output is the customer's target. What the line could do at most is shown, and isn't

@@ -22,7 +22,11 @@ Each extra is priced alone, and then all of them together. Their prices don't si
 they can share a larger model. To quote another selection, make those stations ordinary ones.
 
 An extra that can't be added doesn't stop the offer. The summary and the offer name it and say why,
-and the others together are then "all priced extras together".
+and the others together are then "all priced extras together". If it has a line together with one
+priced extra, they go on like "It can be added along with the optional case packer.", naming the
+first such extra in the order. The pair gets no price, so order both as ordinary stations for that.
+Only pairs are tried, so nothing is added for an extra that needs two others, or one that's
+impossible too.
 
 Stations that are said not to join have no line by themselves at the order's target. That can take
 more than two, as when no labeler fits both its neighbors, or a later station's rejects outgrow a
@@ -180,6 +184,8 @@ don't show that a refused order or an impossible extra has no line, or that the 
   test/side_by_side.py. With branches, that search only covers catalogs without rejects.
 - Stations that are said not to join have no line by themselves, and have one without the last of
   them. This is compared with trying every combination, for 1,600 orders from small catalogs.
+- Two extras that are said to go together are offered once both are ordinary stations, and the first
+  such priced extra is named. Every pair is ordered that way, for 3,000 orders from small catalogs.
 - Reading the files, the error messages and the exit codes. A third decimal place is tried in every
   price, air and water figure of the example catalog, and a second spelling of each product in its
   models, connectors and junctions.

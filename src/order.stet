@@ -37,6 +37,12 @@ fn Selection.includes(self, position: Size) -> Bool {
   }
 }
 
+// Selects just the optional stations at these two positions.
+pub fn Order.pair(self, one: Size, other: Size) -> Selection {
+  positions = List.filled_by(@stations.size, at => Size(at))
+  :all_except(positions.filter(at => at != one and at != other))
+}
+
 spec fn ordinary_stations(wishes: [Wish]) -> [Wish] { wishes.filter(wish => not wish.optional) }
 
 spec fn stations_except(wishes: [Wish], left_out: [Size]) -> [Wish] {

@@ -227,7 +227,7 @@ test "an impossible extra is paired with the first priced one that it can be ord
   set_time_limit(120s)
   can_branch = each(false, true)
   var rng = random.new(1), outcomes = Set<Text>()
-  for _ in 0..500 {
+  for _ in 0..1_500 {
     given = if can_branch { draw_branching_catalog(edit rng, 1) } else { draw_catalog(edit rng, 1) }
     ordinary = [rng.below(5), rng.below(5)]
     stations =
@@ -256,7 +256,7 @@ test "an impossible extra is paired with the first priced one that it can be ord
     }
   }
 
-  expect outcomes.size == 4
+  expect outcomes.keys().sorted() == ["earlier", "later", "none", "several"]
 }
 
 test "the offer's prices and changes are those of the lines on the sheet" {

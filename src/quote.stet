@@ -19,8 +19,12 @@ pub data Extra {
   removed: List<Machine>,
 }
 
-// An optional station that the catalog has, but allows no line with.
-pub data ImpossibleExtra { position: Size, reason: NoLine }
+// An optional station that the catalog has, but that can't be added to the base line alone.
+pub data ImpossibleExtra {
+  position: Size,
+  reason: NoLine,
+  partner: Size? = none,  // The position of the first priced extra that it can be added along with.
+}
 
 // All the priced extras at once. Each may be possible alone when they aren't together.
 pub type Together = fewer_than_two | priced(Extra) | impossible(NoLine)
@@ -141,6 +145,25 @@ fn plan(catalog: Catalog, order: Order, selection: Selection, edit prices: RowPr
   )
 }
 
+// This is worth trying even if a station is too slow, since the other extra may make room for a
+// model with fewer rejects.
+fn find_partner(
+  catalog: Catalog,
+  order: Order,
+  position: Size,
+  priced: [Extra],
+  edit prices: RowPrices,
+) -> Size? {
+  for extra in priced {
+    :only(other) = extra.selection else panic("each of these extras is priced alone")
+    stations = order.stations_with(order.pair(position, other))
+    found = planner.find_line(catalog, stations, order.product, order.target_per_hour, edit prices)
+    if found is not none { return other }
+  }
+
+  none
+}
+
 // An optional station that isn't in the catalog is likely a misspelling, so it refuses the order.
 pub data UnknownExtra { station: Text }
 
@@ -177,6 +200,10 @@ pub fn Quote.new(catalog: Catalog, order: Order) -> Quote {
     }
 
     extras.push(compare(base, extended, :only(position), order.discount_percent))
+  }
+
+  for edit extra in impossible {
+    extra.partner = find_partner(catalog, order, extra.position, extras, edit prices)
   }
 
   var together = Together.fewer_than_two

@@ -20,14 +20,17 @@ pub fn catalog_with_limit(limit: Str) -> Text {
 }
 
 // Its palletizer only fits behind a case packer.
-pub const palletizer_catalog: Text = catalog_json.replace(`"models": [`, """
-  "models": [\{
-    "id": "PL-16", "name": "Layer palletizer", "station": "palletizer", "price_eur": 120000,
-    "capacity_per_hour": \{"PET 0.5 l": 16000}, "reject_percent": 0, "utilities": \{"power_kw": 9},
-    "inlet": \{"height_mm": 700, "transfer": "cases"},
-    "outlet": \{"height_mm": 500, "transfer": "pallets"}
-  },
-  """)
+pub const palletizer_catalog: Text = catalog_json.replace(
+  `"models": [`,
+  """
+    "models": [\{
+      "id": "PL-16", "name": "Layer palletizer", "station": "palletizer", "price_eur": 120000,
+      "capacity_per_hour": \{"PET 0.5 l": 16000}, "reject_percent": 0, "utilities": \{"power_kw": 9},
+      "inlet": \{"height_mm": 700, "transfer": "cases"},
+      "outlet": \{"height_mm": 500, "transfer": "pallets"}
+    },
+    """,
+)
 
 // The optional date coder doesn't handle glass.
 pub fn glass_order_json() -> Text {

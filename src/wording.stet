@@ -46,11 +46,13 @@ pub fn extra_name(extra: Extra, order: Order) -> Text {
   }
 }
 
-// Returns one sentence for each.
+// Returns one paragraph for each.
 pub fn impossible_extras(quote: Quote) -> List<Text> {
   quote.impossible.map(extra => {
     name = station_name(quote.order, extra.position)
-    "The optional {name} can't be added to the base line: {extra.reason.message()}."
+    refusal = "The optional {name} can't be added to the base line: {extra.reason.message()}."
+    partner = station_name(quote.order, extra.partner else return refusal)
+    "{refusal} It can be added along with the optional {partner}."
   })
 }
 

@@ -85,7 +85,7 @@ pub fn page(quote: Quote) -> Html {
   var body: List<Html> = [line_prices(quote.base, quote.order.discount_percent)]
   if quote.order.stations.any(wish => wish.optional) { body.push("<h2>Optional extras</h2>\n") }
   if not quote.extras.is_empty() { body.push(extra_prices(quote)) }
-  for sentence in wording.impossible_extras(quote) { body.push("<p>{sentence}</p>\n") }
+  for paragraph in wording.impossible_extras(quote) { body.push("<p>{paragraph}</p>\n") }
   body.push("<p>All prices are net, and exclude VAT.</p>\n")
   layout.page("Offer", quote, body)
 }

@@ -341,7 +341,10 @@ fn assemble(stages: [Stage], catalog: Catalog, product: Str) -> List<Item> {
 // from it to any such line. `can_branch` says whether it or the next may have several machines.
 data DeadEnd { at: Size, can_branch: Bool }
 
+type Goal = cheapest | any_line
+
 fn search(
+  goal: Goal,
   catalog: Catalog,
   stations: [Wish],
   product: Str,
@@ -370,7 +373,7 @@ fn search(
       next.put_in_front(mergers, edit prices)
     }
 
-    stage = match stages.last() {
+    var stage = match stages.last() {
       some(next) => stage_before(next, wish, items, edit prices)
       none => last_stage(wish, items, target)
     }
@@ -380,6 +383,8 @@ fn search(
       fail DeadEnd { at, can_branch }
     }
 
+    // An item's first tail takes in the least, so it fits behind whatever its others do.
+    if goal == :any_line { stage.tails.dedup_by(tail => tail.item) }
     stages.push(stage)
   }
 
@@ -388,17 +393,18 @@ fn search(
     else panic("the search only proposes lines that fit together and reach the target")
 }
 
-// Like `cheapest_line`, but spends no time on why there's none.
-pub fn find_line(
+// Whether `cheapest_line` would find a line. This is much quicker to ask.
+pub fn has_line(
   catalog: Catalog,
   stations: [Wish],
   product: Str,
   target: Speed,
   edit prices: RowPrices,
-) -> Line? {
+) -> Bool {
   require stations.size > 0
 
-  search(catalog, stations, product, target, edit prices) catch _ { return none }
+  _ = search(:any_line, catalog, stations, product, target, edit prices) catch _ { return false }
+  true
 }
 
 // `prices` is for the same catalog and product. A quote's lines share it, since their gaps are
@@ -416,12 +422,19 @@ pub fn cheapest_line(
   claim if succeeds { are_listed(result.items, catalog, product) }
   claim if succeeds { keeps_row_limit(result.items, catalog) }
 
-  search(catalog, stations, product, target, edit prices) catch DeadEnd { at, can_branch } {
+  search(
+    :cheapest,
+    catalog,
+    stations,
+    product,
+    target,
+    edit prices,
+  ) catch DeadEnd { at, can_branch } {
     // That station may well join the next, if later ones rule out a model or raise the flow. A line
     // that's cut short is still a line, so a binary search finds the station that's one too many.
     rest = stations[at..]
     last = 1 + List.filled_by(rest.size - 2, more => 2 + more).partition_point(count => {
-      find_line(catalog, rest[..count], product, target, edit prices) is not none
+      has_line(catalog, rest[..count], product, target, edit prices)
     })
 
     names = rest.map(wish => Text(wish.station))

@@ -94,6 +94,8 @@ test "agrees with trying every model, count, junction and connector" {
     stations = List.filled_by(1 + rng.below(4), _ => draw_wish(edit rng))
     target = 5 + rng.below(20)
     expected = slow_best(given, stations, target)
+    var prices = RowPrices(given, "jar")
+    expect has_line(given, stations, "jar", target, edit prices) == (expected is not none)
     planned = plan(given, stations, "jar", target) catch _ {
       expect expected is none
       continue

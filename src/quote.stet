@@ -157,8 +157,9 @@ fn find_partner(
   for extra in priced {
     :only(other) = extra.selection else panic("each of these extras is priced alone")
     stations = order.stations_with(order.pair(position, other))
-    found = planner.find_line(catalog, stations, order.product, order.target_per_hour, edit prices)
-    if found is not none { return other }
+    if planner.has_line(catalog, stations, order.product, order.target_per_hour, edit prices) {
+      return other
+    }
   }
 
   none

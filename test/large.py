@@ -136,3 +136,33 @@ for sizes in [(60, 4, 20), (6, 150, 20), (3, 10, 2_000)]:
 check_quote(stations=3, models=4, connectors=2_000, seconds=30, limit=3)
 for limit in [3, 10, 100]:
     check_quote(stations=9, models=10, connectors=20, seconds=30, limit=limit)
+
+
+def run_with_changed_models(change):
+    catalog, _ = write_files(stations=30, models=30, connectors=20, limit=None)
+    for number, machine in enumerate(catalog["models"]):
+        change(machine, *divmod(number, 30))
+    with open("catalog.json", "w") as file:
+        json.dump(catalog, file)
+    command = [os.environ["PROGRAM"], "catalog.json", "order.json"]
+    return subprocess.run(command, capture_output=True, encoding="utf-8", timeout=60)
+
+
+# Half of the extras are impossible, which leaves the most pairs to try.
+def block_five_extras(machine, station, _number):
+    if station % 3 == 1 and station < 15:
+        machine["inlet"]["transfer"] = "neck"
+
+
+summary = run_with_changed_models(block_five_extras).stdout
+assert summary.count("can't be added") == 5 and "along with" not in summary, summary
+
+
+# The first and the last station have different transfers, and those between them can have either.
+def mismatch_the_ends(machine, station, number):
+    if station == 0 or (station < 29 and number % 2 == 0):
+        machine["inlet"] = machine["outlet"] = {"height_mm": 900, "transfer": "neck"}
+
+
+refusal = run_with_changed_models(mismatch_the_ends).stderr
+assert refusal.count("the S") == 20 and "the S29 can't all be joined" in refusal, refusal

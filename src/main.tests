@@ -298,6 +298,28 @@ test "no price, air or water anywhere in the catalog may have a third place" wit
   })
 }
 
+const separator_advice = "write decimals with a point, and thousands without a separator"
+
+test "a discount with a German comma is refused with its field, its line and advice"
+    with scenarios {
+  with_tool(() => {
+    expect run_with_order(with_discount(order_json, "3,5"))
+      == refusal(2, "order, line 7: \"discount_percent\": {separator_advice}")
+  })
+}
+
+test "a reject rate or a price with German separators is refused the same way" with scenarios {
+  (plain, german, place) = each(
+    ("0.8", "0,8", `line 20: "models[2].reject_percent"`),
+    ("48000", "48.000,00", `line 6: "models[0].price_eur"`),
+    ("48000", "1.048.000", `line 6: "models[0].price_eur"`),
+  )
+  with_tool(() => {
+    write_file("catalog", catalog_json.replace(plain, german))
+    expect run_command("catalog order") == refusal(2, "catalog, {place}: {separator_advice}")
+  })
+}
+
 // What can be slipped in before any field. No field may be null, so each one is always wrong.
 type Slip = new_field | repeated_field | stray_character
 

@@ -320,6 +320,64 @@ test "a reject rate or a price with German separators is refused the same way" w
   })
 }
 
+// Draws groups of digits, with a comma or at least two points between them.
+fn draw_separated_figure(edit rng: random.Rng) -> Text {
+  var figure = "-".repeat(rng.below(2)) + rng.below(100).zero_pad(rng.below(3))
+  while not (figure.has(',') or figure.count(".") > 1) or rng.below(3) == 0 {
+    figure.add(if rng.below(2) == 0 { "," } else { "." })
+    figure.add(rng.below(100).zero_pad(rng.below(4)))
+  }
+
+  figure
+}
+
+test "any figure with separators is reported where a wrong value in its place is" with scenarios {
+  (file, text) = each(("catalog", catalog_json), ("order", with_discount(order_json, "3")))
+  byte_order_mark = each("", "\u{feff}")
+  pieces = text.split_text(": ").list()
+  var rng = random.new(1 + byte_order_mark.size)
+  with_tool(() => {
+    for count in 1..pieces.size {
+      before = pieces[..count].join(": ") + ": "
+      if not text[before.size].is_digit() { continue }
+      after = text[text.skip(before.size, ascii_set("0123456789."))..]
+
+      write_file(file, byte_order_mark + before + "true" + after)
+      place = Text(run_command("catalog order").stderr.cut_text(`": `).0)
+      expect place.starts_with("quotepack: {file}, line {before.count("\n") + 1}: ")
+
+      write_file(file, byte_order_mark + before + draw_separated_figure(edit rng) + after)
+      expect run_command("catalog order")
+        == CommandResult { exit_code: 2, stderr: "{place}\": {separator_advice}\n" }
+    }
+  })
+}
+
+test "any other slip near a comma or a point is still called a syntax error" with scenarios {
+  wrong = each(
+    "3,",
+    "3, 5",
+    ",5",
+    "3.5.",
+    "3..5",
+    "3.5%",
+    `"3",5`,
+    "true,5",
+    "[3,5,]",
+    "x3,5",
+    `"\3,5"`,
+    "\"a: 3,5\n\"",
+    `? "later": 3,5`,
+  )
+  with_tool(() => {
+    outcome = run_with_order(with_discount(order_json, wrong))
+    expect outcome.exit_code == 2
+    expect outcome.stderr.starts_with(
+      "quotepack: order: must be JSON, but has a syntax error at line 7"
+    )
+  })
+}
+
 // What can be slipped in before any field. No field may be null, so each one is always wrong.
 type Slip = new_field | repeated_field | stray_character
 

@@ -58,8 +58,9 @@ None.
 - An extra's discount is its line's discount less the base line's, as rule 3 needs. Each of those is
   rounded once, so it can be a cent away from the rounded percentage of the extra's catalog price.
 - A discount above 0 % is shown even where it comes to 0.00 EUR. A positive amount has no plus sign.
-- A figure that isn't JSON at all, like a discount of `3,5` or `3.5%` without quotes, is reported by
-  its line and column, and not by its field.
+- Only a file's first syntax error is reported. It gets the advice on separators if it's in a field's
+  figure, and a comma or two points there have a digit on each side. Any other, like `3.5%`, `3, 5`
+  or `48 000`, is reported by its line and column, and not by its field.
 - An extra that's impossible alone gets a sentence with the reason, at the end of the summary and
   under "Optional extras" in the offer, in the order's sequence. The other two pages leave it out,
   and the rest together are named "all priced extras together". If no extra has a price, there's no

@@ -74,6 +74,10 @@ two digits after its point is bad input, even if they're zeros, and even if the 
 that machine. So `48.000` is refused, and `48000`, `48000.5` and `48000.50` are valid. The rule
 doesn't cover `power_kw`, which keeps three places, so there `1.500` is 1.5 kW.
 
+Write decimals with a point. In either file, an unquoted figure with a comma or a second point between
+its digits, like `3,5`, `48.000,00` or `1.048.000`, is bad input. The message names its field and its
+line, and says how to write it.
+
 Spell each product the same way throughout. A catalog is bad input if two of its product names differ
 only in spaces, in capitals from A to Z, or in a comma for a point, like `PET 0.5 l` and `pet 0,5l`.
 That covers all models, connectors and junctions, whatever the order uses, and the message gives both
@@ -188,7 +192,7 @@ don't show that a refused order or an impossible extra has no line, or that the 
   such priced extra is named. Every pair is ordered that way, for 3,000 orders from small catalogs.
 - Reading the files, the error messages and the exit codes. A third decimal place is tried in every
   price, air and water figure of the example catalog, and a second spelling of each product in its
-  models, connectors and junctions.
+  models, connectors and junctions. Wrong separators are tried in every figure of both examples.
 - What the summary and the documents say, including the utilities' totals, and that items which
   tie for the limit are all named. Every table row of 400 random packs is read back and checked.
   No test shows the pages in a browser.

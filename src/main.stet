@@ -10,6 +10,7 @@ import ./order
 import ./pack
 import ./planner { NoLine }
 import ./quote { Quote, UnknownExtra }
+import ./separators
 import ./summary
 
 // Files are only written by one call, which makes a new folder whole or not at all.
@@ -43,7 +44,9 @@ fn read_file(path: Path) -> List<u8> {
   io.read(path) catch e { fail Failure.bad_input("{e.unquoted()}") }
 }
 
-fn invalid_json(path: Path, source: [u8], e: json.Error) -> Failure {
+fn invalid_json(path: Path, source: [u8], found: json.Error) -> Failure {
+  e = separators.explain(source, found) else found
+
   // For a syntax error or an unknown field, the reason gives the line itself.
   offset = if "{e.reason}".contains("line ") { none } else { e.offset }
   line = offset.map(at => ", line {scan.position(source.utf8_lossy(), at).line}")

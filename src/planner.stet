@@ -123,18 +123,19 @@ fn junctions(catalog: Catalog, kind: JunctionKind, product: Str) -> List<Item> {
   items
 }
 
-// One way to build the line from some item to its end.
+// One way to build the line from some item to its end. The counts are narrow, since the search
+// spends its time reading tails.
 data Tail {
   item: Size,    // Which of its stage's items it starts with.
   intake: Flow,  // What that item has to take in.
   price: Eur,
-  machine_count: Int,  // At its stations.
-  junction_count: Int,
+  machine_count: i32,  // At its stations.
+  junction_count: i32,
   rest: Size,  // The tail that follows: in this stage after a junction, else in the next.
 }
 
 // The line that's offered is the one with the lowest rank.
-fn Tail.rank(self) -> (Eur, Flow, Int, Int) { (@price, @intake, @machine_count, @junction_count) }
+fn Tail.rank(self) -> (Eur, Flow, i32, i32) { (@price, @intake, @machine_count, @junction_count) }
 
 // A station's candidates, the junctions that may stand before them, and the tails of both.
 data Stage { wish: Wish, items: List<Item>, tails: List<Tail> }
@@ -173,7 +174,7 @@ fn last_stage(wish: Wish, take items: List<Item>, target: Speed) -> Stage {
       item: at,
       intake,
       price: item.price(),
-      machine_count: item.count,
+      machine_count: i32(item.count),
       junction_count: 0,
       rest: 0,
     })
@@ -204,7 +205,7 @@ fn tails_with(
   edit prices: RowPrices,
 ) -> List<Tail> {
   (machine_count, junction_count) = if item.machine.role is :station(_) {
-    (Int(item.count), 0)
+    (i32(item.count), i32(0))
   } else {
     (0, 1)
   }

@@ -22,11 +22,12 @@ Each extra is priced alone, and then all of them together. Their prices don't si
 they can share a larger model. To quote another selection, make those stations ordinary ones.
 
 An extra that can't be added doesn't stop the offer. The summary and the offer name it and say why,
-and the others together are then "all priced extras together". If it has a line together with one
-priced extra, they go on like "It can be added along with the optional case packer.", naming the
-first such extra in the order. The pair gets no price, so order both as ordinary stations for that.
-Only pairs are tried, so nothing is added for an extra that needs two others, or one that's
-impossible too.
+and the others together are then "all priced extras together".
+
+If that extra fits together with a priced one, its reason is followed by a sentence like "It can be
+added along with the optional case packer." That names the first such extra in the order. The pair
+gets no price, so order both as ordinary stations for that. Only pairs are tried, so there's no such
+sentence for an extra that needs two others. Nor is there if the one that it needs is impossible too.
 
 Stations that are said not to join have no line by themselves at the order's target. That can take
 more than two, as when no labeler fits both its neighbors, or a later station's rejects outgrow a
@@ -189,7 +190,7 @@ don't show that a refused order or an impossible extra has no line, or that the 
 - Stations that are said not to join have no line by themselves, and have one without the last of
   them. This is compared with trying every combination, for 1,600 orders from small catalogs.
 - Two extras that are said to go together are offered once both are ordinary stations, and the first
-  such priced extra is named. Every pair is ordered that way, for 3,000 orders from small catalogs.
+  such priced extra is named. This is tried on the offers that 3,000 orders get from small catalogs.
 - Reading the files, the error messages and the exit codes. A third decimal place is tried in every
   price, air and water figure of the example catalog, and a second spelling of each product in its
   models, connectors and junctions. Wrong separators are tried in every figure of both examples.

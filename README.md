@@ -64,6 +64,12 @@ and `junctions`.
 | junctions | `kind` | `splitter` or `merger`. Neither rejects anything. |
 | junctions | `max_branches` | From 2 to 8. The junction's capacity is for all branches together. |
 
+**Capacities are in single products, even after a case packer.** A palletizer that takes 1,000 cases
+of 24 bottles an hour has a capacity of `24000`.
+
+**Nothing is allowed for downtime.** The promised output is the order's target, even if an item has
+to run at full capacity to reach it. What the line could do at most is shown, and isn't promised.
+
 The catalog may also have `max_connectors_in_a_row` at its top level, a whole number from 0 to 100. It
 counts the conveyors and adapters from one station or junction to the next, so with 0 those have to
 match directly. Connectors side by side count once. Each line is the cheapest that keeps it. If it's

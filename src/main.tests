@@ -24,6 +24,14 @@ fn run_with_order(text: Str) -> CommandResult {
   run_command("catalog order")
 }
 
+// The example order with another target and other stations, which are given as JSON.
+fn order_for(target: Int, stations: [Str]) -> Text {
+  start = order_json.cut('[').0.replace("12000", "{target}")
+  "{start}[{stations.join(", ")}]}"
+}
+
+const bottling = [`{"station": "rinser"}`, `{"station": "filler"}`, `{"station": "capper"}`]
+
 fn refusal(exit_code: u8, message: Str) -> CommandResult {
   CommandResult { exit_code, stderr: "quotepack: {message}\n" }
 }
@@ -141,11 +149,62 @@ test "a warning of extras that clash comes before an impossible one" with scenar
   })
 }
 
+test "the summary names both machines that tie for the limit" with scenarios {
+  expected = """
+    Offer A-2027-014 for Schwarzwälder Quellen GmbH & Co. KG
+
+    Item  Function  Model  Supports/h           Price
+       1  rinser    RS-14      12,250   48,000.00 EUR
+       2  filler    FL-12      12,250  186,000.00 EUR
+       3  capper    CP-15      14,940   54,000.00 EUR
+          Total                        288,000.00 EUR
+
+    Promised: 12,000 per hour of PET 0.5 l.
+    Output is limited to 12,250 per hour by the rinser RS-14 (item 1) and the filler FL-12 (item 2).
+
+    """
+  with_tool(() => {
+    write_file("catalog", catalog_json.replace(`"PET 0.5 l": 14000`, `"PET 0.5 l": 12413`))
+    expect run_with_order(order_for(12_000, bottling)) == CommandResult { stdout: expected }
+  })
+}
+
+test "extras that clash are priced alone, and a warning follows their table" with scenarios {
+  expected = """
+    Offer A-2027-014 for Schwarzwälder Quellen GmbH & Co. KG
+
+    Item  Function  Model  Supports/h           Price
+       1  filler    FL-18      17,892  243,000.00 EUR
+          Total                        243,000.00 EUR
+
+    Promised: 17,500 per hour of PET 0.5 l.
+    Output is limited to 17,892 per hour by the filler FL-18 (item 1).
+
+    Extra                 Price   Total with it
+    checkweigher  36,300.00 EUR  279,300.00 EUR
+    inspection    48,200.00 EUR  291,200.00 EUR
+    The extras can't all be combined: the filler has to put out 17983 good products per hour, and the best model gives 17892.
+
+    """
+  stations = [
+    `{"station": "filler", "max_side_by_side": 1}`,
+    `{"station": "checkweigher", "optional": true}`,
+    `{"station": "inspection", "optional": true}`,
+  ]
+  with_tool(() => {
+    expect run_with_order(order_for(17_500, stations)) == CommandResult { stdout: expected }
+  })
+}
+
 test "an order that can't be met exits with 1" with scenarios {
   with_tool(() => {
     expect run_with_order(order_json.replace("12000", "30000")) == refusal(
       1,
       "the case packer has to put out 30000 good products per hour, and the best model gives 25948",
+    )
+    expect run_with_order(order_for(35_785, [`{"station": "filler"}`])) == refusal(
+      1,
+      "the filler has to put out 35785 good products per hour, and the best model gives 35784, with 2 side by side",
     )
     expect run_with_order(order_json.replace("inspection", "oven"))
       == refusal(1, `with the optional oven, the catalog has no station "oven"`)
@@ -174,6 +233,16 @@ test "bad input exits with 2, and says where it is" with scenarios {
       == refusal(2, `order, line 2: "offer_number": can't be blank`)
     write_file("catalog", catalog_json.replace("RS-24", "RS-14"))
     expect run_command("catalog order") == refusal(2, `catalog: the id "RS-14" is used twice`)
+    write_file("catalog", catalog_json.replace("MG-2", "TP-30"))
+    expect run_command("catalog order") == refusal(2, `catalog: the id "TP-30" is used twice`)
+  })
+}
+
+test "an order of nothing but extras is bad input" with scenarios {
+  extras = [`{"station": "filler", "optional": true}`, `{"station": "capper", "optional": true}`]
+  with_tool(() => {
+    expect run_with_order(order_for(12_000, extras))
+      == refusal(2, `order, line 7: "stations": needs a station that isn't optional`)
   })
 }
 
@@ -181,6 +250,10 @@ test "an unknown field or a product with a bad capacity is named" with scenarios
   with_tool(() => {
     expect run_with_order(order_json.replace("optional", "extra"))
       == refusal(2, `order: "stations[3].extra": line 11: the name at column 33 isn't allowed here`)
+    expect run_with_order(order_json.replace("optional", "optinal")) == refusal(
+      2,
+      `order: "stations[3].optinal": line 11: optinal isn't allowed here. Did you mean optional?`,
+    )
     write_file("catalog", catalog_json.replace(`"Glass 0.7 l": 9000`, `"Glass 0.7 l": 0`))
     expect run_command("catalog order") == refusal(
       2,
@@ -440,6 +513,37 @@ test "an earlier pack is never replaced" with scenarios {
     write_file("order", order_json.replace("12000", "15000"))
     expect run_command("catalog order -o pack").exit_code == 3
     expect saved("pack/offer.html") == sent
+  })
+}
+
+test "a second order leaves all three pages of the first untouched" with scenarios {
+  expected = """
+    Offer A-2027-014 for Schwarzwälder Quellen GmbH & Co. KG
+
+    Item  Function  Model  Supports/h           Price
+       1  rinser    RS-14      13,818   48,000.00 EUR
+       2  filler    FL-12      12,250  186,000.00 EUR
+       3  capper    CP-15      14,940   54,000.00 EUR
+          Total                        288,000.00 EUR
+
+    Promised: 12,000 per hour of PET 0.5 l.
+    Output is limited to 12,250 per hour by the filler FL-12 (item 2).
+
+    Extra                 Price   Total with it
+    checkweigher  21,500.00 EUR  309,500.00 EUR
+
+    """
+  paths = ["pack/offer.html", "pack/technical-sheet.html", "pack/utilities.html"]
+  with_tool(() => {
+    weigher = `{"station": "checkweigher", "optional": true}`
+    write_file("order", order_for(12_000, bottling + [weigher]))
+    expect run_command("catalog order --out pack") == CommandResult { stdout: expected }
+    sent = paths.map(path => saved(path))
+
+    write_file("order", order_json.replace("12000", "15000"))
+    expect run_command("catalog order -o pack")
+      == refusal(3, "couldn't make the folder pack: it already exists")
+    expect paths.map(path => saved(path)) == sent
   })
 }
 

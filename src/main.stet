@@ -6,9 +6,9 @@ import json
 import scan
 import system
 import ./catalog
+import ./no_line { NoLine }
 import ./order
 import ./pack
-import ./planner { NoLine }
 import ./quote { Quote, UnknownExtra }
 import ./separators
 import ./summary

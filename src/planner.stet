@@ -4,50 +4,13 @@
 // upstream, or leave none that's fast enough, and its heights can call for a costly conveyor. Nor
 // would taking the fewest machines that are fast enough, since one more can match a neighbor.
 import ./bridge
-import ./catalog { Catalog, Count, Eur, JunctionKind, RowLimit, max_count }
+import ./catalog { Catalog, Count, Eur, JunctionKind, max_count }
 import ./flow { Flow, Speed, good_output, required_intake }
 import ./line { Item, Line, Machine, has_stations, is_station_for, stations_among }
 import ./listing { are_listed, is_among_junctions, is_among_models, is_listed, keeps_row_limit }
+import ./no_line { NoLine, fewest_unjoined }
 import ./order { Wish }
 import ./row_prices { RowPrice, RowPrices }
-
-// Why the catalog allows no line.
-pub type NoLine =
-  | unknown_station(station: Text)
-  | wrong_product(station: Text, product: Text)
-  | too_slow(station: Text, needed: Flow, best: Flow, count: Count)
-  | no_connection(from: Text, to: Text, limit: RowLimit?, can_branch: Bool)
-  // For three or more stations.
-  | no_common_line(earlier: List<Text>, last: Text, limit: RowLimit?)
-
-fn conditions(limit: RowLimit?) -> Text {
-  within = limit.map(most => ", with at most {most} in a row") else ""
-  "for this product and speed{within}"
-}
-
-pub fn NoLine.message(self) -> Text {
-  match self {
-    :unknown_station(station) => "the catalog has no station \"{station}\""
-    :wrong_product(station, product) => "no {station} in the catalog handles \"{product}\""
-    :too_slow(station, needed, best, count) => {
-      several = if count == 1 { "" } else { ", with {count} side by side" }
-      "the {station} has to put out {needed} good products per hour, and the best model gives {best}{several}"
-    }
-    :no_connection(from, to, limit, can_branch) => {
-      equipment = if can_branch {
-        "conveyors, adapters or junctions"
-      } else {
-        "conveyors or adapters"
-      }
-
-      "no {equipment} join the {from} to the {to} {conditions(limit)}"
-    }
-    :no_common_line(earlier, last, limit) => {
-      names = earlier.map(station => "the {station}").join(", ")
-      "{names} and the {last} can't all be joined in one line {conditions(limit)}"
-    }
-  }
-}
 
 spec fn are_candidates(items: [Item], catalog: Catalog, wish: Wish, product: Str) -> Bool {
   every item in items {
@@ -431,18 +394,14 @@ pub fn cheapest_line(
     target,
     edit prices,
   ) catch DeadEnd { at, can_branch } {
-    // That station may well join the next, if later ones rule out a model or raise the flow. A line
-    // that's cut short is still a line, so a binary search finds the station that's one too many.
-    rest = stations[at..]
-    last = 1 + List.filled_by(rest.size - 2, more => 2 + more).partition_point(count => {
-      has_line(catalog, rest[..count], product, target, edit prices)
-    })
-
-    names = rest.map(wish => Text(wish.station))
-    if last == 1 {
-      fail NoLine.no_connection(names[0], names[1], prices.limit, can_branch)
-    }
-
-    fail NoLine.no_common_line(names[..last], names[last], prices.limit)
+    unjoined = fewest_unjoined(
+      stations[at..],
+      first => has_line(catalog, first, product, target, edit prices),
+    )
+    fail NoLine.unjoined(
+      unjoined.map(wish => Text(wish.station)),
+      catalog.max_connectors_in_a_row,
+      can_branch,
+    )
   }
 }

@@ -35,9 +35,8 @@ test "a refusal names its cause" {
   expect ids(["oven"], 1) fails NoLine.unknown_station("oven")
   expect ids(["filler"], 1, "Cans") fails NoLine.wrong_product("filler", "Cans")
   expect ids(["filler", "capper"], 20_000) fails NoLine.too_slow("filler", 20_061, 17_892, 1)
-  expect ids(["case packer", "filler"], 1) fails NoLine.no_connection(
-    "case packer",
-    "filler",
+  expect ids(["case packer", "filler"], 1) fails NoLine.unjoined(
+    ["case packer", "filler"],
     none,
     false,
   )
@@ -81,7 +80,7 @@ fn expect_junctions_in_place(items: [Item]) -> Bool {
 
 test "agrees with trying every model, count, junction and connector" {
   set_time_limit(120s)
-  limit: RowLimit? = each(none, 1, 2)
+  limit: catalog.RowLimit? = each(none, 1, 2)
   can_branch = each(false, true)
   var rng = random.new(each(1, 2)), planned_count = 0, branched_count = 0, split_again_count = 0
   for _ in 0..1_000 {

@@ -5,8 +5,9 @@ import ./line {
   quantity_on_all_branches,
 }
 import ./listing { are_listed, keeps_row_limit }
+import ./no_line { NoLine }
 import ./order { DiscountRate, Order, Selection, Wish, expected_stations }
-import ./planner { NoLine }
+import ./planner
 import ./row_prices { RowPrices }
 
 // The line with one or more extras, and how it differs from the base line.

@@ -68,9 +68,9 @@ test "a limit on connectors in a row can call for another model, and rule out an
   expect ids(offered.base.machines()) == "CP-15 CP-15 FL-12 LB-21 RS-14"
   expect offered.impossible.map(extra => extra.reason) == [
     // It takes the rejects of all the later stations to call for the taller filler.
-    NoLine.no_common_line(["filler", "capper", "checkweigher", "labeler"], "capper", 0),
-    :no_connection("date coder", "capper", 0, false),
-    :no_connection("inspection", "capper", 0, false),
+    NoLine.unjoined(["filler", "capper", "checkweigher", "labeler", "capper"], 0, false),
+    :unjoined(["date coder", "capper"], 0, false),
+    :unjoined(["inspection", "capper"], 0, false),
   ]
 }
 

@@ -105,7 +105,7 @@ fn position(edit transfers: Map<Text, Size>, transfer: Str) -> Size {
 pub type RowPrices {
   connectors: [Connector],
   product: Str,
-  pub readonly limit: RowLimit?,
+  limit: RowLimit?,
   capacities: List<Flow>,  // Sorted. Flows between the same two can use the same connectors.
   known: Map<Search, PriceList> = Map(),
 }

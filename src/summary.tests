@@ -6,8 +6,8 @@ import ./catalog {
   Model, Price, Utilities,
 }
 import ./flow { RejectRate, Speed }
+import ./no_line { NoLine }
 import ./order { DiscountRate, Order, Wish }
-import ./planner { NoLine }
 import ./samples { catalog_json, example_order, palletizer_catalog }
 
 fn article(id: Str, price_eur: Price, capacity: Speed) -> format.Flat<Article> {

@@ -31,18 +31,10 @@ fn install(link: Link, connector: Connector, product: Str) -> Machine {
   proved require is_within_reach(link, connector)
   claim is_connector(result, connector, product)
 
-  article = connector.article.value
-  Machine {
-    role: :connector(connector.kind),
-    id: article.id,
-    name: article.name,
-    price: article.price_eur,
-    capacity: article.capacity(product) else panic("the connector handles this product"),
-    rejects: 0,
-    inlet: Connection { height_mm: link.inlet_mm, transfer: connector.inlet_transfer },
-    outlet: Connection { height_mm: link.outlet_mm, transfer: connector.outlet_transfer },
-    utilities: article.utilities,
-  }
+  inlet = Connection { height_mm: link.inlet_mm, transfer: connector.inlet_transfer }
+  outlet = Connection { height_mm: link.outlet_mm, transfer: connector.outlet_transfer }
+  Machine.of(connector.article.value, product, :connector(connector.kind), inlet, outlet)
+    else panic("the connector handles this product")
 }
 
 // A chain of connectors, of which only the last is kept. `rest` is the position, among the chains

@@ -1,5 +1,7 @@
 // A production line. Only `Line.of` makes one, so every line that's offered keeps the claims below.
-import ./catalog { Branches, Connection, ConnectorKind, Count, Eur, JunctionKind, Price, Utilities }
+import ./catalog {
+  Article, Branches, Connection, ConnectorKind, Count, Eur, JunctionKind, Price, Utilities,
+}
 import ./flow { Flow, RejectRate, Speed, good_output, passing_share, whole }
 import ./order { DiscountRate, Wish }
 
@@ -16,6 +18,29 @@ pub data Machine {
   inlet: Connection,
   outlet: Connection,
   utilities: Utilities,
+}
+
+// Returns none if the article doesn't handle the product.
+pub fn Machine.of(
+  article: Article,
+  product: Str,
+  take role: Role,
+  take inlet: Connection,
+  take outlet: Connection,
+  rejects: RejectRate = 0,
+) -> Machine? {
+  capacity = try article.capacity(product)
+  Machine {
+    role,
+    id: article.id,
+    name: article.name,
+    price: article.price_eur,
+    capacity,
+    rejects,
+    inlet,
+    outlet,
+    utilities: article.utilities,
+  }
 }
 
 // One machine, or several alike that stand side by side, each on its own branch.

@@ -4,87 +4,14 @@
 // upstream, or leave none that's fast enough, and its heights can call for a costly conveyor. Nor
 // would taking the fewest machines that are fast enough, since one more can match a neighbor.
 import ./bridge
-import ./catalog { Catalog, Count, Eur, JunctionKind, max_count }
+import ./candidates
+import ./catalog { Catalog, Count, Eur, max_count }
 import ./flow { Flow, Speed, good_output, required_intake }
-import ./line { Item, Line, Machine, has_stations, is_station_for, stations_among }
-import ./listing { are_listed, is_among_junctions, is_among_models, is_listed, keeps_row_limit }
+import ./line { Item, Line, has_stations, is_station_for, stations_among }
+import ./listing { are_listed, is_listed, keeps_row_limit }
 import ./no_line { NoLine, fewest_unjoined }
 import ./order { Wish }
 import ./row_prices { RowPrice, RowPrices }
-
-spec fn are_candidates(items: [Item], catalog: Catalog, wish: Wish, product: Str) -> Bool {
-  every item in items {
-    is_station_for(item, wish) and is_among_models(item, catalog.models, product)
-  }
-}
-
-// Returns the models of a station that handle the product, each in every count that's allowed.
-fn candidates(catalog: Catalog, wish: Wish, product: Str) -> List<Item> {
-  claim if succeeds { are_candidates(result, catalog, wish, product) }
-
-  station = wish.station
-  if not catalog.models.any(model => model.station == station) {
-    fail NoLine.unknown_station(station)
-  }
-
-  var items = List<Item>()
-  for model in catalog.models {
-    if model.station != station { continue }
-    article = model.article.value
-    machine = Machine {
-      role: :station(station),
-      id: article.id,
-      name: article.name,
-      price: article.price_eur,
-      capacity: article.capacity(product) else continue,
-      rejects: model.reject_percent,
-      inlet: model.inlet,
-      outlet: model.outlet,
-      utilities: article.utilities,
-    }
-
-    for count in 1..=min(model.max_side_by_side, wish.max_side_by_side) {
-      items.push(Item { machine, count })
-    }
-  }
-
-  if items.is_empty() { fail NoLine.wrong_product(station, product) }
-  items
-}
-
-spec fn are_junctions(items: [Item], catalog: Catalog, product: Str) -> Bool {
-  every item in items { is_among_junctions(item, catalog.junctions, product) }
-}
-
-// Returns the junctions of a kind that handle the product, each with every number of branches that
-// it allows.
-fn junctions(catalog: Catalog, kind: JunctionKind, product: Str) -> List<Item> {
-  claim are_junctions(result, catalog, product)
-
-  var items = List<Item>()
-  for junction in catalog.junctions {
-    if junction.kind != kind { continue }
-    article = junction.article.value
-    capacity = article.capacity(product) else continue
-    for in_use in 2..=junction.max_branches {
-      machine = Machine {
-        role: :junction(kind, in_use),
-        id: article.id,
-        name: article.name,
-        price: article.price_eur,
-        capacity,
-        rejects: 0,
-        inlet: junction.inlet,
-        outlet: junction.outlet,
-        utilities: article.utilities,
-      }
-
-      items.push(Item { machine, count: 1 })
-    }
-  }
-
-  items
-}
 
 // One way to build the line from some item to its end. The counts are narrow, since the search
 // spends its time reading tails.
@@ -321,8 +248,8 @@ fn search(
   claim if succeeds { are_listed(result.items, catalog, product) }
   claim if succeeds { keeps_row_limit(result.items, catalog) }
 
-  splitters = junctions(catalog, :splitter, product)
-  mergers = junctions(catalog, :merger, product)
+  splitters = candidates.junctions(catalog, :splitter, product)
+  mergers = candidates.junctions(catalog, :merger, product)
 
   var stages = List<Stage>()
   for at, wish in reverse stations {
@@ -330,7 +257,7 @@ fn search(
     invariant every done, stage in stages { stage.wish == stations[stations.size - 1 - done] }
     invariant every stage in stages { is_from_catalog(stage, catalog, product) }
 
-    items = candidates(catalog, wish, product)
+    items = candidates.for_station(catalog, wish, product)
     if edit stages.last() is some(next) {
       // The splitters go first, so that a merger can lead to one, and not the other way around.
       next.put_in_front(splitters, edit prices)

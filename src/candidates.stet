@@ -41,7 +41,7 @@ pub fn for_station(catalog: Catalog, wish: Wish, product: Str) -> List<Item> {
   items
 }
 
-spec fn are_junctions(items: [Item], catalog: Catalog, product: Str) -> Bool {
+pub spec fn are_junctions(items: [Item], catalog: Catalog, product: Str) -> Bool {
   every item in items { is_among_junctions(item, catalog.junctions, product) }
 }
 

@@ -7,8 +7,7 @@ pub type NoLine =
   | unknown_station(station: Text)
   | wrong_product(station: Text, product: Text)
   | too_slow(station: Text, needed: Flow, best: Flow, count: Count)
-  // Two or more neighbors. `can_branch` says whether one of the first two may have several
-  // machines.
+  // Two or more neighbors. `can_branch` says whether any of them may have several machines.
   | unjoined(stations: List<Text>, limit: RowLimit?, can_branch: Bool)
 
 // Returns the fewest of these stations, from the first on, that have no line by themselves. The

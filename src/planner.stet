@@ -4,168 +4,99 @@
 // upstream, or leave none that's fast enough, and its heights can call for a costly conveyor. Nor
 // would taking the fewest machines that are fast enough, since one more can match a neighbor.
 import ./bridge
-import ./candidates
-import ./catalog { Catalog, Count, Eur, max_count }
-import ./flow { Flow, Speed, good_output, required_intake }
+import ./candidates { are_junctions }
+import ./catalog { Catalog }
+import ./flow { Flow, Speed }
 import ./line { Item, Line, has_stations, is_station_for, stations_among }
 import ./listing { are_listed, is_listed, keeps_row_limit }
 import ./no_line { NoLine, fewest_unjoined }
 import ./order { Wish }
-import ./row_prices { RowPrice, RowPrices }
+import ./row_prices { RowPrices }
+import ./stage { Stage, flow_per_branch, last_stage, stage_before }
 
-// One way to build the line from some item to its end. The counts are narrow, since the search
-// spends its time reading tails.
-data Tail {
-  item: Size,    // Which of its stage's items it starts with.
-  intake: Flow,  // What that item has to take in.
-  price: Eur,
-  machine_count: i32,  // At its stations.
-  junction_count: i32,
-  rest: Size,  // The tail that follows: in this stage after a junction, else in the next.
+// Plans lines from one catalog, for one product and target. A quote's lines share a planner, since
+// their gaps are alike and it remembers the prices of their rows.
+pub type Planner {
+  pub readonly catalog: read Catalog,
+  pub readonly product: Str,
+  pub readonly target: Speed,
+  splitters: List<Item>,
+  mergers: List<Item>,
+  prices: RowPrices,
 }
+  claim are_junctions(@splitters, @catalog, @product)
+    and are_junctions(@mergers, @catalog, @product)
 
-// The line that's offered is the one with the lowest rank.
-fn Tail.rank(self) -> (Eur, Flow, i32, i32) { (@price, @intake, @machine_count, @junction_count) }
-
-// A station's candidates, the junctions that may stand before them, and the tails of both.
-data Stage { wish: Wish, items: List<Item>, tails: List<Tail> }
-
-// Returns what an item has to take in to put out `output`, or none if it's too small for that.
-fn intake_for(item: Item, output: Flow) -> Flow? {
-  claim (result is not none) == (good_output(item.capacity(), item.machine.rejects) >= output)
-
-  intake = required_intake(output, item.machine.rejects)
-  if intake <= item.capacity() { intake } else { none }
-}
-
-// The capacity that each of these connectors side by side needs, for them to carry `flow`.
-fn flow_per_branch(flow: Flow, branches: Count) -> Flow {
-  claim every capacity: Speed { (capacity >= result) == (capacity * branches >= flow) }
-
-  flow.ceil_div(branches)
-}
-
-fn most_output(item: Item) -> Flow { good_output(item.capacity(), item.machine.rejects) }
-
-fn check_speed(station: Str, items: [Item], needed: Flow) {
-  best =
-    items.min_by(item => (-most_output(item), item.count)) else panic("a station has candidates")
-  if most_output(best) < needed {
-    fail NoLine.too_slow(station, needed, most_output(best), best.count)
+pub fn Planner.new(catalog: Catalog, product: Str, target: Speed) -> Planner {
+  Planner {
+    catalog,
+    product,
+    target,
+    splitters: candidates.junctions(catalog, :splitter, product),
+    mergers: candidates.junctions(catalog, :merger, product),
+    prices: RowPrices(catalog, product),
   }
 }
 
-fn last_stage(wish: Wish, take items: List<Item>, target: Speed) -> Stage {
-  check_speed(wish.station, items, target)
-  var tails = List<Tail>()
-  for at, item in items {
-    intake = intake_for(item, target) else continue
-    tails.push(Tail {
-      item: at,
-      intake,
-      price: item.price(),
-      machine_count: i32(item.count),
-      junction_count: 0,
-      rest: 0,
-    })
+pub fn Planner.cheapest_line(edit self, stations: [Wish]) -> Line {
+  require stations.size > 0
+  claim if succeeds { result.promised == @target }
+  claim if succeeds { has_stations(result.items, stations) }
+  claim if succeeds { are_listed(result.items, @catalog, @product) }
+  claim if succeeds { keeps_row_limit(result.items, @catalog) }
+
+  var stages = List<Stage>()
+  for at, wish in reverse stations {
+    invariant stages.size == stations.size - at
+    invariant every done, stage in stages { stage.wish == stations[stations.size - 1 - done] }
+    invariant every stage in stages { has_listed_items(stage, @catalog, @product) }
+
+    stage = @stage_for(wish, edit stages)
+    if stage.tails.is_empty() { fail @why_unjoined(stations[at..]) }
+    stages.push(stage)
   }
 
-  Stage { wish, items, tails }
+  stages.reverse()
+  Line.of(assemble(stages, @catalog, @product), @target)
+    else panic("the search only proposes lines that fit together and reach the target")
 }
 
-// Returns the tails that start on this many branches, with their positions, sorted by intake.
-fn Stage.tails_on(self, branches: Int) -> List<(Size, Tail)> {
-  var found = List<(Size, Tail)>()
-  for at, tail in @tails {
-    if @items[tail.item].inlet_branches() == branches { found.push((at, tail)) }
+// Whether `cheapest_line` would find a line. This is much quicker to ask.
+pub fn Planner.has_line(edit self, stations: [Wish]) -> Bool {
+  require stations.size > 0
+
+  var stages = List<Stage>()
+  for wish in reverse stations {
+    var stage = @stage_for(wish, edit stages) catch NoLine(_) { return false }
+    if stage.tails.is_empty() { return false }
+    stage.keep_least_intakes()
+    stages.push(stage)
   }
 
-  found.sort_by_int(((_, tail)) => tail.intake)
-  found
+  true
 }
 
-// Puts one item in front of each of these tails of `next`. A tail that needs more intake than an
-// earlier one is only kept if it's cheaper, since otherwise no choice upstream could favor it. Of
-// those with one intake, the first of the best is kept.
-fn tails_with(
-  at: Size,
-  item: Item,
-  next: Stage,
-  rests: [(Size, Tail)],
-  edit prices: RowPrices,
-) -> List<Tail> {
-  (machine_count, junction_count) = if item.machine.role is :station(_) {
-    (i32(item.count), i32(0))
-  } else {
-    (0, 1)
-  }
+// Returns the stage of the station that stands before `later`, whose stages run backward from the
+// line's end. The nearest of those gains the junctions that may stand between the two.
+fn Planner.stage_for(edit self, wish: Wish, edit later: [Stage]) -> Stage {
+  items = candidates.for_station(@catalog, wish, @product)
+  edit next = later.last() else return last_stage(wish, items, @target)
 
-  var tails = List<Tail>()
-
-  // A row is priced when a tail first needs it, and again when the flow outgrows it.
-  var rows = List.filled(next.items.size, RowPrice { price: none, holds_up_to: 0 })
-  for (rest, tail) in rests {
-    edit row = rows[tail.item]
-    if tail.intake > row.holds_up_to {
-      row = row_between(item, next.items[tail.item], tail.intake, edit prices)
-    }
-
-    price = item.price() + (row.price else continue) + tail.price
-    if tails.last() is some(best) and best.price < price { continue }
-    intake = intake_for(item, tail.intake) else break
-    longer = Tail {
-      item: at,
-      intake,
-      price,
-      machine_count: machine_count + tail.machine_count,
-      junction_count: junction_count + tail.junction_count,
-      rest,
-    }
-
-    if tails.last() is some(best) {
-      if best.rank() <= longer.rank() { continue }
-      if best.intake == intake { _ = tails.pop() }
-    }
-
-    tails.push(longer)
-  }
-
-  tails
+  // The splitters go first, so that a merger can lead to one, and not the other way around.
+  next.put_in_front(@splitters, edit @prices)
+  next.put_in_front(@mergers, edit @prices)
+  stage_before(next, wish, items, edit @prices)
 }
 
-// Prices the connectors between two items, on all their branches together.
-fn row_between(item: Item, next: Item, flow: Flow, edit prices: RowPrices) -> RowPrice {
-  branches = item.outlet_branches()
-  row = prices.get(item.machine.outlet, next.machine.inlet, flow_per_branch(flow, branches))
-  RowPrice {
-    price: row.price.map(price => price * branches),
-    holds_up_to: row.holds_up_to * branches,
-  }
-}
+// The first of these stations is fast enough and the rest have a line, but nothing leads from it to
+// any such line.
+fn Planner.why_unjoined(edit self, stations: [Wish]) -> NoLine {
+  unjoined = fewest_unjoined(stations, first => @has_line(first))
+  can_branch = unjoined.any(wish => {
+    candidates.for_station(@catalog, wish, @product).any(item => item.count > 1)
+  })
 
-// Puts each item in front of the stage's tails that start on as many branches as it ends on.
-fn tails_before(next: Stage, items: [Item], edit prices: RowPrices) -> List<Tail> {
-  rests = List.filled_by(max_count, at => next.tails_on(at + 1))
-  var tails = List<Tail>()
-  for at, item in items {
-    tails.append(tails_with(at, item, next, rests[item.outlet_branches() - 1], edit prices))
-  }
-
-  tails
-}
-
-fn Stage.put_in_front(edit self, added: [Item], edit prices: RowPrices) {
-  tails = tails_before(self, added, edit prices)
-  for tail in tails { @tails.push(Tail { ..tail, item: @items.size + tail.item }) }
-  @items.extend(added)
-}
-
-// The stage has no tails if nothing leads from it to the next.
-fn stage_before(next: Stage, wish: Wish, take items: List<Item>, edit prices: RowPrices) -> Stage {
-  least = next.tails.min_by(tail => tail.intake) else panic("a stage has tails")
-  check_speed(wish.station, items, least.intake)
-  tails = tails_before(next, items, edit prices)
-  Stage { wish, items, tails }
+  :unjoined(unjoined.map(wish => Text(wish.station)), @catalog.max_connectors_in_a_row, can_branch)
 }
 
 // The start of a line keeps the catalog's rules, and any connectors after it begin a new row.
@@ -198,7 +129,7 @@ fn connect(edit items: List<Item>, item: Item, intake: Flow, catalog: Catalog, p
   items.push(item)
 }
 
-spec fn is_from_catalog(stage: Stage, catalog: Catalog, product: Str) -> Bool {
+spec fn has_listed_items(stage: Stage, catalog: Catalog, product: Str) -> Bool {
   are_listed(stage.items, catalog, product) and every item in stage.items {
     item.machine.role is :junction(_, _) or is_station_for(item, stage.wish)
   }
@@ -206,13 +137,13 @@ spec fn is_from_catalog(stage: Stage, catalog: Catalog, product: Str) -> Bool {
 
 // Follows the first stage's best tail to the end of the line.
 fn assemble(stages: [Stage], catalog: Catalog, product: Str) -> List<Item> {
-  proved require every stage in stages { is_from_catalog(stage, catalog, product) }
+  proved require every stage in stages { has_listed_items(stage, catalog, product) }
   claim are_listed(result, catalog, product)
   claim keeps_row_limit(result, catalog)
   claim has_stations(result, stages.map(stage => stage.wish))
 
   var items = List<Item>()
-  var chosen = stages[0].tails.find_min_by(tail => tail.rank()) else panic("a stage has tails")
+  var chosen = stages[0].best_tail()
   for at, stage in stages {
     loop {
       invariant has_stations(items, stages[..at].map(done => done.wish))
@@ -226,109 +157,4 @@ fn assemble(stages: [Stage], catalog: Catalog, product: Str) -> List<Item> {
   }
 
   items
-}
-
-// The station at this position is fast enough and those after it have a line, but nothing leads
-// from it to any such line. `can_branch` says whether it or the next may have several machines.
-data DeadEnd { at: Size, can_branch: Bool }
-
-type Goal = cheapest | any_line
-
-fn search(
-  goal: Goal,
-  catalog: Catalog,
-  stations: [Wish],
-  product: Str,
-  target: Speed,
-  edit prices: RowPrices,
-) -> Line {
-  require stations.size > 0
-  claim if succeeds { result.promised == target }
-  claim if succeeds { has_stations(result.items, stations) }
-  claim if succeeds { are_listed(result.items, catalog, product) }
-  claim if succeeds { keeps_row_limit(result.items, catalog) }
-
-  splitters = candidates.junctions(catalog, :splitter, product)
-  mergers = candidates.junctions(catalog, :merger, product)
-
-  var stages = List<Stage>()
-  for at, wish in reverse stations {
-    invariant stages.size == stations.size - at
-    invariant every done, stage in stages { stage.wish == stations[stations.size - 1 - done] }
-    invariant every stage in stages { is_from_catalog(stage, catalog, product) }
-
-    items = candidates.for_station(catalog, wish, product)
-    if edit stages.last() is some(next) {
-      // The splitters go first, so that a merger can lead to one, and not the other way around.
-      next.put_in_front(splitters, edit prices)
-      next.put_in_front(mergers, edit prices)
-    }
-
-    var stage = match stages.last() {
-      some(next) => stage_before(next, wish, items, edit prices)
-      none => last_stage(wish, items, target)
-    }
-
-    if stage.tails.is_empty() and stages.last() is some(next) {
-      can_branch = (stage.items + next.items).any(item => item.count > 1)
-      fail DeadEnd { at, can_branch }
-    }
-
-    // An item's first tail takes in the least, so it fits behind whatever its others do.
-    if goal == :any_line { stage.tails.dedup_by(tail => tail.item) }
-    stages.push(stage)
-  }
-
-  stages.reverse()
-  Line.of(assemble(stages, catalog, product), target)
-    else panic("the search only proposes lines that fit together and reach the target")
-}
-
-// Whether `cheapest_line` would find a line. This is much quicker to ask.
-pub fn has_line(
-  catalog: Catalog,
-  stations: [Wish],
-  product: Str,
-  target: Speed,
-  edit prices: RowPrices,
-) -> Bool {
-  require stations.size > 0
-
-  _ = search(:any_line, catalog, stations, product, target, edit prices) catch _ { return false }
-  true
-}
-
-// `prices` is for the same catalog and product. A quote's lines share it, since their gaps are
-// alike.
-pub fn cheapest_line(
-  catalog: Catalog,
-  stations: [Wish],
-  product: Str,
-  target: Speed,
-  edit prices: RowPrices,
-) -> Line {
-  require stations.size > 0
-  claim if succeeds { result.promised == target }
-  claim if succeeds { has_stations(result.items, stations) }
-  claim if succeeds { are_listed(result.items, catalog, product) }
-  claim if succeeds { keeps_row_limit(result.items, catalog) }
-
-  search(
-    :cheapest,
-    catalog,
-    stations,
-    product,
-    target,
-    edit prices,
-  ) catch DeadEnd { at, can_branch } {
-    unjoined = fewest_unjoined(
-      stations[at..],
-      first => has_line(catalog, first, product, target, edit prices),
-    )
-    fail NoLine.unjoined(
-      unjoined.map(wish => Text(wish.station)),
-      catalog.max_connectors_in_a_row,
-      can_branch,
-    )
-  }
 }

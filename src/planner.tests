@@ -1,12 +1,13 @@
 import random
+import ./catalog { Count, RowLimit }
 import ./samples { catalog_without_limit }
 import ./small_catalogs {
   Best, draw_branching_catalog, draw_catalog, draw_wish, is_in_catalog, slow_best,
 }
 
 fn plan(given: Catalog, stations: [Wish], product: Str, target: Speed) -> Line {
-  var prices = RowPrices(given, product)
-  cheapest_line(given, stations, product, target, edit prices)
+  var planner = Planner(given, product, target)
+  planner.cheapest_line(stations)
 }
 
 fn ids(stations: [Text], target: Speed, product: Str = "PET 0.5 l") -> Text {
@@ -80,7 +81,7 @@ fn expect_junctions_in_place(items: [Item]) -> Bool {
 
 test "agrees with trying every model, count, junction and connector" {
   set_time_limit(120s)
-  limit: catalog.RowLimit? = each(none, 1, 2)
+  limit: RowLimit? = each(none, 1, 2)
   can_branch = each(false, true)
   var rng = random.new(each(1, 2)), planned_count = 0, branched_count = 0, split_again_count = 0
   for _ in 0..1_000 {
@@ -93,8 +94,8 @@ test "agrees with trying every model, count, junction and connector" {
     stations = List.filled_by(1 + rng.below(4), _ => draw_wish(edit rng))
     target = 5 + rng.below(20)
     expected = slow_best(given, stations, target)
-    var prices = RowPrices(given, "jar")
-    expect has_line(given, stations, "jar", target, edit prices) == (expected is not none)
+    var planner = Planner(given, "jar", target)
+    expect planner.has_line(stations) == (expected is not none)
     planned = plan(given, stations, "jar", target) catch _ {
       expect expected is none
       continue

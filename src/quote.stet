@@ -7,8 +7,7 @@ import ./line {
 import ./listing { are_listed, keeps_row_limit }
 import ./no_line { NoLine }
 import ./order { DiscountRate, Order, Selection, Wish, expected_stations }
-import ./planner
-import ./row_prices { RowPrices }
+import ./planner { Planner }
 
 // The line with one or more extras, and how it differs from the base line.
 pub data Extra {
@@ -133,34 +132,20 @@ spec fn is_allowed(line: Line, catalog: Catalog, product: Str) -> Bool {
   are_listed(line.items, catalog, product) and keeps_row_limit(line.items, catalog)
 }
 
-fn plan(catalog: Catalog, order: Order, selection: Selection, edit prices: RowPrices) -> Line {
+fn plan(edit planner: Planner, order: Order, selection: Selection) -> Line {
   claim if succeeds { is_ordered(result, order, selection) }
-  claim if succeeds { is_allowed(result, catalog, order.product) }
+  claim if succeeds { is_allowed(result, planner.catalog, planner.product) }
 
-  planner.cheapest_line(
-    catalog,
-    order.stations_with(selection),
-    order.product,
-    order.target_per_hour,
-    edit prices,
-  )
+  planner.cheapest_line(order.stations_with(selection))
 }
 
 // This is worth trying even if a station is too slow, since the other extra may make room for a
 // model with fewer rejects.
-fn find_partner(
-  catalog: Catalog,
-  order: Order,
-  position: Size,
-  priced: [Extra],
-  edit prices: RowPrices,
-) -> Size? {
+fn find_partner(edit planner: Planner, order: Order, position: Size, priced: [Extra]) -> Size? {
   for extra in priced {
     :only(other) = extra.selection else panic("each of these extras is priced alone")
     stations = order.stations_with(order.pair(position, other))
-    if planner.has_line(catalog, stations, order.product, order.target_per_hour, edit prices) {
-      return other
-    }
+    if planner.has_line(stations) { return other }
   }
 
   none
@@ -183,8 +168,8 @@ pub fn Quote.new(catalog: Catalog, order: Order) -> Quote {
 
   claim if succeeds { is_from_catalog(result, catalog) }
 
-  var prices = RowPrices(catalog, order.product)
-  base = plan(catalog, order, :no_extras, edit prices)
+  var planner = Planner(catalog, order.product, order.target_per_hour)
+  base = plan(edit planner, order, :no_extras)
 
   var extras = List<Extra>(), impossible = List<ImpossibleExtra>()
   for position, wish in order.stations {
@@ -195,7 +180,7 @@ pub fn Quote.new(catalog: Catalog, order: Order) -> Quote {
     invariant every extra in extras { is_allowed(extra.line, catalog, order.product) }
 
     if not wish.optional { continue }
-    extended = plan(catalog, order, :only(position), edit prices) catch reason {
+    extended = plan(edit planner, order, :only(position)) catch reason {
       if reason is :unknown_station(station) { fail UnknownExtra { station } }
       impossible.push(ImpossibleExtra { position, reason })
       continue
@@ -205,14 +190,14 @@ pub fn Quote.new(catalog: Catalog, order: Order) -> Quote {
   }
 
   for edit extra in impossible {
-    extra.partner = find_partner(catalog, order, extra.position, extras, edit prices)
+    extra.partner = find_partner(edit planner, order, extra.position, extras)
   }
 
   var together = Together.fewer_than_two
   if extras.size >= 2 {
     selection = Selection.all_except(impossible.map(extra => extra.position))
     together = Together.priced(
-      compare(base, plan(catalog, order, selection, edit prices), selection, order.discount_percent)
+      compare(base, plan(edit planner, order, selection), selection, order.discount_percent)
     ) catch reason {
       Together.impossible(reason)
     }

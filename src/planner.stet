@@ -3,7 +3,7 @@
 // Taking the cheapest model at each station wouldn't do. Its rejects can force a larger model
 // upstream, or leave none that's fast enough, and its heights can call for a costly conveyor. Nor
 // would taking the fewest machines that are fast enough, since one more can match a neighbor.
-import ./bridge
+import ./row_builder
 import ./candidates { are_junctions }
 import ./catalog { Catalog }
 import ./flow { Flow, Speed }
@@ -115,15 +115,15 @@ fn connect(edit items: List<Item>, item: Item, intake: Flow, catalog: Catalog, p
 
   if items.last() is some(previous) {
     count = item.inlet_branches()
-    chain = bridge.cheapest(
+    row = row_builder.cheapest(
       catalog.connectors,
       product,
       flow_per_branch(intake, count),
       previous.machine.outlet,
       item.machine.inlet,
       catalog.max_connectors_in_a_row,
-    ) else panic("the search priced this bridge")
-    items.append(chain.map(machine => Item { machine, count }))
+    ) else panic("the search priced this row")
+    items.append(row.map(machine => Item { machine, count }))
   }
 
   items.push(item)

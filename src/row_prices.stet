@@ -1,5 +1,5 @@
-// Prices the rows of connectors that `bridge` builds. The planner asks about far too many gaps to
-// search each one, so one search here answers for every distance and every transfer to end in.
+// Prices the rows of connectors that `row_builder` builds. The planner asks about far too many gaps
+// to search each one, so one search here answers for every distance and every transfer to end in.
 import ./catalog { Catalog, Connection, Connector, Eur, RowLimit }
 import ./flow { Flow, max_flow }
 

@@ -1,10 +1,10 @@
 import random
-import ./bridge
+import ./row_builder
 import ./catalog
 import ./samples { catalog_json }
-import ./small_catalogs { draw_catalog, slow_bridge_price }
+import ./small_catalogs { draw_catalog, slow_row_price }
 
-test "whatever was asked before, a price agrees with trying every chain, as far as it holds" {
+test "whatever was asked before, a price agrees with trying every row, as far as it holds" {
   limit: RowLimit? = each(none, 0, 1, 2, 3)
   var rng = random.new(1)
   for _ in 0..100 {
@@ -16,8 +16,8 @@ test "whatever was asked before, a price agrees with trying every chain, as far 
       flow = 10 + rng.below(40)
       found = prices.get(model.outlet, model.inlet, flow)
       expect found.holds_up_to >= flow
-      expect found.price == slow_bridge_price(given, model.outlet, model.inlet, flow)
-      expect found.price == slow_bridge_price(given, model.outlet, model.inlet, found.holds_up_to)
+      expect found.price == slow_row_price(given, model.outlet, model.inlet, flow)
+      expect found.price == slow_row_price(given, model.outlet, model.inlet, found.holds_up_to)
     }
   }
 }
@@ -34,7 +34,7 @@ test "over real distances, a price is that of the row that gets built" {
     }
 
     flow = 1_000 * (15 + rng.below(15))
-    built = bridge.cheapest(given.connectors, "PET 0.5 l", flow, from, to, limit)
+    built = row_builder.cheapest(given.connectors, "PET 0.5 l", flow, from, to, limit)
     expect prices.get(from, to, flow).price == built.map(row => row.sum(machine => machine.price))
   }
 }

@@ -117,8 +117,8 @@ fn can_join(connector: Connector, from: Connection, to: Connection) -> Bool {
 }
 
 // Tries every setting of every connector, even those that lead away from the goal. Each round
-// adds one connector to the chains so far.
-pub fn slow_bridge_price(given: Catalog, from: Connection, to: Connection, needed: Int) -> Eur? {
+// adds one connector to the rows so far.
+pub fn slow_row_price(given: Catalog, from: Connection, to: Connection, needed: Int) -> Eur? {
   var prices = Map.of_pairs([(from, Eur(0))])
   for _ in 0..(given.max_connectors_in_a_row else connection_count) {
     before = copy prices
@@ -146,10 +146,10 @@ pub data Best { price: Eur, intake: Int, machine_count: Int, junction_count: Int
 pub data Entrance { inlet: Connection, branches: Int }
 
 // Every branch gets the same connectors.
-fn slow_row_price(given: Catalog, from: Connection, to: Entrance, needed: Int) -> Eur? {
+fn slow_price_on_branches(given: Catalog, from: Connection, to: Entrance, needed: Int) -> Eur? {
   var share = 0
   while share * to.branches < needed { share += 1 }
-  (try slow_bridge_price(given, from, to.inlet, share)) * to.branches
+  (try slow_row_price(given, from, to.inlet, share)) * to.branches
 }
 
 fn usable(given: Catalog, kind: JunctionKind, branches: Int, needed: Int) -> List<Junction> {
@@ -169,12 +169,16 @@ fn slow_route_price(
   to: Entrance,
   needed: Int,
 ) -> Eur? {
-  kind = kinds.first() else return slow_row_price(given, from, to, needed)
+  kind = kinds.first() else return slow_price_on_branches(given, from, to, needed)
   branches_after = if kind == :merger { 1 } else { to.branches }
   usable(given, kind, max(count, branches_after), needed)
     .filter_map(junction => {
-      before =
-        try slow_row_price(given, from, Entrance { inlet: junction.inlet, branches: count }, needed)
+      before = try slow_price_on_branches(
+        given,
+        from,
+        Entrance { inlet: junction.inlet, branches: count },
+        needed,
+      )
       after = try slow_route_price(given, kinds[1..], junction.outlet, branches_after, to, needed)
       some(before + junction.article.value.price_eur + after)
     })

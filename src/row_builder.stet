@@ -1,8 +1,14 @@
-// Finds the conveyors and adapters that lead from one station or junction to the next.
+// Finds the row of conveyors and adapters that leads from one station or junction to the next.
+//
+// This has to agree with `row_prices` on every price, and on whether there's a row at all. The
+// planner chooses a line by those prices, and only builds the chosen line's rows here. If the two
+// differed, it would offer a line that isn't the cheapest, or panic. row_prices.tests compares
+// them.
 import ./catalog { Connection, Connector, Eur, Millimeters, RowLimit }
 import ./flow { Flow }
 import ./line { Machine }
 import ./listing { is_among_connectors, is_connector }
+import ./row_limit { cheapest_within, room_used }
 
 fn can_carry(connector: Connector, product: Str, flow: Flow) -> Bool {
   connector.article.value.capacity(product) is some(capacity) and capacity >= flow
@@ -61,11 +67,7 @@ pub fn cheapest(
 ) -> List<Machine>? {
   claim if result is some(machines) { is_allowed(machines, connectors, product, limit) }
 
-  // The search is quicker without a limit. Trying that first also settles ties the same way with
-  // and without a limit, wherever the limit isn't exceeded.
-  unlimited = try search(connectors, product, flow, from, to, none)
-  if limit is not some(most) or unlimited.size <= most { return unlimited }
-  search(connectors, product, flow, from, to, limit)
+  cheapest_within(limit, row => row.size, most => search(connectors, product, flow, from, to, most))
 }
 
 spec fn is_allowed(
@@ -110,9 +112,12 @@ fn search(
       none => from
     }
 
-    if least_room_used.get(end) is some(least) and least <= room_used(row, limit) { continue }
+    if least_room_used.get(end) is some(least) and least <= room_used(row.length, limit) {
+      continue
+    }
+
     if end == to { return trace_back(row, settled, connectors, product) }
-    least_room_used[end] = room_used(row, limit)
+    least_room_used[end] = room_used(row.length, limit)
     if limit is some(most) and row.length == most { continue }
 
     rest = settled.size
@@ -125,7 +130,7 @@ fn search(
       longer = Row { price, length: row.length + 1, last, rest }
 
       // Most rows end where a better one does. Queuing those too would be many times slower.
-      outlet = (outlet_mm, connector.outlet_transfer[..], room_used(longer, limit))
+      outlet = (outlet_mm, connector.outlet_transfer[..], room_used(longer.length, limit))
       if best_queued.get(outlet) is some(other) and not is_better(longer, other) { continue }
       best_queued[outlet] = longer
       open.push(longer, is_better)
@@ -133,11 +138,6 @@ fn search(
   }
 
   none
-}
-
-// How many of a row's connectors count against the limit.
-fn room_used(row: Row, limit: RowLimit?) -> Size {
-  if limit is none { 0 } else { row.length }
 }
 
 fn trace_back(found: Row, settled: [Row], connectors: [Connector], product: Str) -> List<Machine> {

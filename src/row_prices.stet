@@ -1,7 +1,9 @@
-// Prices the rows of connectors that `row_builder` builds. The planner asks about far too many gaps
-// to search each one, so one search here answers for every distance and every transfer to end in.
+// Prices the rows of connectors that `row_builder` builds, and has to agree with it on every price.
+// The planner asks about far too many gaps to search each one, so one search here answers for every
+// distance and every transfer to end in. It doesn't keep a row's connectors, or settle ties.
 import ./catalog { Catalog, Connection, Connector, Eur, RowLimit }
 import ./flow { Flow, max_flow }
+import ./row_limit { cheapest_within, room_used }
 
 // Connectors in a row. Each can also be set level, so they span any distance up to their reach.
 data Row { price: Eur, reach_mm: Int, length: Size, capacity: Flow }
@@ -29,18 +31,16 @@ fn Ending.new(limit: RowLimit?) -> Ending {
   Ending { limit, farthest_mm: List.filled((limit else 0) + 1, -1) }
 }
 
-fn Ending.room_used(self, row: Row) -> Size {
-  if @limit is none { 0 } else { row.length }
-}
-
 fn Ending.has_use_for(self, row: Row) -> Bool {
-  @farthest_mm.get(@room_used(row)) is some(reach_mm) and row.reach_mm > reach_mm
+  @farthest_mm.get(room_used(row.length, @limit)) is some(reach_mm) and row.reach_mm > reach_mm
 }
 
 fn Ending.add(edit self, row: Row) {
   @useful.push(row)
   if @cheapest.last() is not some(last) or row.reach_mm > last.reach_mm { @cheapest.push(row) }
-  for edit reach_mm in @farthest_mm[@room_used(row)..] { reach_mm = max(reach_mm, row.reach_mm) }
+  for edit reach_mm in @farthest_mm[room_used(row.length, @limit)..] {
+    reach_mm = max(reach_mm, row.reach_mm)
+  }
 }
 
 // A connector, with the positions of its two transfers. It's of no more use after the first
@@ -154,13 +154,8 @@ fn RowPrices.cheapest(
 pub data RowPrice { price: Eur?, holds_up_to: Int }
 
 pub fn RowPrices.get(edit self, from: Connection, to: Connection, flow: Flow) -> RowPrice {
-  // The search is quicker without a limit, and most rows keep it anyway.
-  var found = @cheapest(from, to, flow, none)
-  if found is some(row) and @limit is some(most) and row.length > most {
-    found = @cheapest(from, to, flow, most)
-  }
-
-  match found {
+  limit = @limit
+  match cheapest_within(limit, row => row.length, most => @cheapest(from, to, flow, most)) {
     some(row) => RowPrice { price: row.price, holds_up_to: row.capacity }
     none => RowPrice { price: none, holds_up_to: max_flow }
   }

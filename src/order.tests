@@ -6,12 +6,12 @@ fn names(wishes: [Wish]) -> Text { wishes.map(wish => wish.station).join(",") }
 
 test "an extra takes its listed place in the line" {
   wanted = parse(example)
-  expect names(wanted.stations_with(:no_extras)) == "rinser,filler,capper,labeler,case packer"
-  expect names(wanted.stations_with(:only(3)))
-    == "rinser,filler,capper,checkweigher,labeler,case packer"
-  expect wanted.stations_with(:all_except([])).size == 8
-  expect names(wanted.stations_with(:all_except([3, 6])))
-    == "rinser,filler,capper,labeler,date coder,case packer"
+  expect names(wanted.stations_with([])) == "rinser,filler,capper,labeler,case packer"
+  expect names(wanted.stations_with([3])) == "rinser,filler,capper,checkweigher,labeler,case packer"
+  expect wanted.stations_with([3, 5, 6]).size == 8
+  expect names(wanted.stations_with([5])) == "rinser,filler,capper,labeler,date coder,case packer"
+  expect names(wanted.stations_with([6, 3]))
+    == "rinser,filler,capper,checkweigher,labeler,inspection,case packer"
 }
 
 test "an order needs a station that isn't optional" {

@@ -6,12 +6,12 @@ import ./line {
 }
 import ./listing { are_listed, keeps_row_limit }
 import ./no_line { NoLine }
-import ./order { DiscountRate, Order, Selection, Wish, expected_stations }
+import ./order { DiscountRate, Order, Wish, expected_stations }
 import ./planner { Planner }
 
 // The line with one or more extras, and how it differs from the base line.
 pub data Extra {
-  selection: Selection,
+  positions: List<Size>,  // Of its optional stations, among the order's.
   line: Line,
   price: Eur,  // It's negative if the extra saves more than it costs, as by replacing a conveyor.
   discount: Eur,  // What has been taken off the price. It can be negative too.
@@ -41,25 +41,24 @@ pub type Quote {
   claim every extra in @extras { is_fair(extra, @base, @order.discount_percent) }
   claim if @together is :priced(extra) { is_fair(extra, @base, @order.discount_percent) }
   // Each line has the stations that its name says.
-  claim is_ordered(@base, @order, :no_extras)
-  claim every extra in @extras { is_ordered(extra.line, @order, extra.selection) }
+  claim is_ordered(@base, @order, [])
+  claim every extra in @extras { is_ordered(extra.line, @order, extra.positions) }
   claim if @together is :priced(extra) {
-    extra.selection is :all_except(left_out)
-      and left_out == @impossible.map(other => other.position)
-      and is_ordered(extra.line, @order, extra.selection)
+    extra.positions == @extras.flat_map(alone => alone.positions)
+      and is_ordered(extra.line, @order, extra.positions)
   }
   // Each optional station is either priced or impossible, and several priced ones are also tried
   // together.
   claim are_one_each(@extras, @impossible, @order.stations)
   claim (@together is :fewer_than_two) == (@extras.size < 2)
 
-spec fn is_ordered(line: Line, order: Order, selection: Selection) -> Bool {
-  has_stations(line.items, expected_stations(order.stations, selection))
+spec fn is_ordered(line: Line, order: Order, positions: [Size]) -> Bool {
+  has_stations(line.items, expected_stations(order.stations, positions))
 }
 
 // Between them, the two lists have each optional station once and nothing else.
 spec fn are_one_each(extras: [Extra], impossible: [ImpossibleExtra], wishes: [Wish]) -> Bool {
-  priced = extras.map(extra => if extra.selection is :only(chosen) { Int(chosen) } else { -1 })
+  priced = extras.map(extra => if extra.positions is [chosen] { Int(chosen) } else { -1 })
   left_out = impossible.map(extra => Int(extra.position))
   are_in_sequence(priced, wishes.size)
     and are_in_sequence(left_out, wishes.size)
@@ -98,10 +97,10 @@ spec fn is_fair(extra: Extra, base: Line, rate: DiscountRate) -> Bool {
     and extra.line.promised == base.promised
 }
 
-fn compare(base: Line, take extended: Line, selection: Selection, rate: DiscountRate) -> Extra {
+fn compare(base: Line, take extended: Line, positions: [Size], rate: DiscountRate) -> Extra {
   require extended.promised == base.promised
   claim is_fair(result, base, rate)
-  claim result.line == old extended and result.selection == selection
+  claim result.line == old extended and result.positions == positions
 
   (before, after) = (base.machines(), extended.machines())
   var added = List<Machine>(), removed = copy before
@@ -125,30 +124,18 @@ fn compare(base: Line, take extended: Line, selection: Selection, rate: Discount
   // Rounding the extra's own discount could leave its price a cent away from the change in totals.
   price = extended.total(rate) - base.total(rate)
   discount = extended.discount(rate) - base.discount(rate)
-  Extra { selection, line: extended, price, discount, added, removed }
+  Extra { positions, line: extended, price, discount, added, removed }
 }
 
 spec fn is_allowed(line: Line, catalog: Catalog, product: Str) -> Bool {
   are_listed(line.items, catalog, product) and keeps_row_limit(line.items, catalog)
 }
 
-fn plan(edit planner: Planner, order: Order, selection: Selection) -> Line {
-  claim if succeeds { is_ordered(result, order, selection) }
+fn plan(edit planner: Planner, order: Order, positions: [Size]) -> Line {
+  claim if succeeds { is_ordered(result, order, positions) }
   claim if succeeds { is_allowed(result, planner.catalog, planner.product) }
 
-  planner.cheapest_line(order.stations_with(selection))
-}
-
-// This is worth trying even if a station is too slow, since the other extra may make room for a
-// model with fewer rejects.
-fn find_partner(edit planner: Planner, order: Order, position: Size, priced: [Extra]) -> Size? {
-  for extra in priced {
-    :only(other) = extra.selection else panic("each of these extras is priced alone")
-    stations = order.stations_with(order.pair(position, other))
-    if planner.has_line(stations) { return other }
-  }
-
-  none
+  planner.cheapest_line(order.stations_with(positions))
 }
 
 // An optional station that isn't in the catalog is likely a misspelling, so it refuses the order.
@@ -169,35 +156,40 @@ pub fn Quote.new(catalog: Catalog, order: Order) -> Quote {
   claim if succeeds { is_from_catalog(result, catalog) }
 
   var planner = Planner(catalog, order.product, order.target_per_hour)
-  base = plan(edit planner, order, :no_extras)
+  base = plan(edit planner, order, [])
 
   var extras = List<Extra>(), impossible = List<ImpossibleExtra>()
   for position, wish in order.stations {
     invariant are_one_each(extras, impossible, order.stations[..position])
 
     // Each line so far keeps what `plan` claimed of it.
-    invariant every extra in extras { is_ordered(extra.line, order, extra.selection) }
+    invariant every extra in extras { is_ordered(extra.line, order, extra.positions) }
     invariant every extra in extras { is_allowed(extra.line, catalog, order.product) }
 
     if not wish.optional { continue }
-    extended = plan(edit planner, order, :only(position)) catch reason {
+    extended = plan(edit planner, order, [position]) catch reason {
       if reason is :unknown_station(station) { fail UnknownExtra { station } }
       impossible.push(ImpossibleExtra { position, reason })
       continue
     }
 
-    extras.push(compare(base, extended, :only(position), order.discount_percent))
+    extras.push(compare(base, extended, [position], order.discount_percent))
   }
 
+  priced = extras.flat_map(extra => extra.positions)
+
+  // A partner is worth trying even if a station is too slow, since it may make room for a model
+  // with fewer rejects.
   for edit extra in impossible {
-    extra.partner = find_partner(edit planner, order, extra.position, extras)
+    position = extra.position
+    extra.partner =
+      priced.first_where(other => planner.has_line(order.stations_with([position, other])))
   }
 
   var together = Together.fewer_than_two
-  if extras.size >= 2 {
-    selection = Selection.all_except(impossible.map(extra => extra.position))
+  if priced.size >= 2 {
     together = Together.priced(
-      compare(base, plan(edit planner, order, selection), selection, order.discount_percent)
+      compare(base, plan(edit planner, order, priced), priced, order.discount_percent)
     ) catch reason {
       Together.impossible(reason)
     }
@@ -207,6 +199,9 @@ pub fn Quote.new(catalog: Catalog, order: Order) -> Quote {
 }
 
 // Returns each extra alone, and then all of them together if that has a price.
-pub fn Quote.priced_extras(self) -> List<Extra> {
-  if @together is :priced(extra) { @extras + [extra] } else { @extras }
+pub fn Quote.priced_extras(self) -> List<read Extra> {
+  var priced = List<read Extra>()
+  for extra in @extras { priced.push(extra) }
+  if @together is :priced(extra) { priced.push(extra) }
+  priced
 }

@@ -166,8 +166,8 @@ fn reasons(given: Catalog, wanted: Order) -> List<(NoLine, List<Wish>)> {
   var found =
     offered.impossible.map(extra => (extra.reason, chosen_stations(wanted, [extra.position])))
   if offered.together is :impossible(reason) {
-    left_out = offered.impossible.map(extra => extra.position)
-    found.push((reason, wanted.stations_with(:all_except(left_out))))
+    priced = offered.extras.flat_map(extra => extra.positions)
+    found.push((reason, wanted.stations_with(priced)))
   }
 
   found

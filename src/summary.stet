@@ -26,16 +26,12 @@ fn extra_row(extra: Extra, quote: Quote) -> List<Text> {
 }
 
 fn extras_table(quote: Quote) -> Text {
-  var rows: List<List<Text>> = [["Extra", "Price", "Total with it"]], warning = ""
-  for extra in quote.extras { rows.push(extra_row(extra, quote)) }
-  match quote.together {
-    :fewer_than_two => {}
-    :priced(extra) => rows.push(extra_row(extra, quote))
-    :impossible(reason) =>
-      warning = sentence("The extras can't all be combined: {reason.message()}.")
-  }
+  var rows: List<List<Text>> = [["Extra", "Price", "Total with it"]]
+  for extra in quote.priced_extras() { rows.push(extra_row(extra, quote)) }
 
-  unicode.format_table(rows, [:left, :right, :right]) + warning
+  prices = unicode.format_table(rows, [:left, :right, :right])
+  :impossible(reason) = quote.together else return prices
+  prices + sentence("The extras can't all be combined: {reason.message()}.")
 }
 
 fn sentence(text: Str) -> Text { "{printf.replace_control_chars(text)}\n" }

@@ -38,12 +38,9 @@ pub fn total_rows(line: Line, rate: DiscountRate) -> List<TotalRow> {
 }
 
 pub fn extra_name(extra: Extra, order: Order) -> Text {
-  match extra.selection {
-    :no_extras => "no extras"
-    :only(position) => station_name(order, position)
-    :all_except([]) => "all extras together"
-    :all_except(_) => "all priced extras together"
-  }
+  if extra.positions is [position] { return station_name(order, position) }
+  has_all = extra.positions.size == order.stations.count(wish => wish.optional)
+  if has_all { "all extras together" } else { "all priced extras together" }
 }
 
 // Returns one paragraph for each.

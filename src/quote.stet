@@ -127,13 +127,13 @@ fn compare(base: Line, take extended: Line, positions: [Size], rate: DiscountRat
   Extra { positions, line: extended, price, discount, added, removed }
 }
 
-spec fn is_allowed(line: Line, catalog: Catalog, product: Str) -> Bool {
+spec fn follows_catalog(line: Line, catalog: Catalog, product: Str) -> Bool {
   are_listed(line.items, catalog, product) and keeps_row_limit(line.items, catalog)
 }
 
 fn plan(edit planner: Planner, order: Order, positions: [Size]) -> Line {
   claim if succeeds { is_ordered(result, order, positions) }
-  claim if succeeds { is_allowed(result, planner.catalog, planner.product) }
+  claim if succeeds { follows_catalog(result, planner.catalog, planner.product) }
 
   planner.cheapest_line(order.stations_with(positions))
 }
@@ -141,11 +141,11 @@ fn plan(edit planner: Planner, order: Order, positions: [Size]) -> Line {
 // An optional station that isn't in the catalog is likely a misspelling, so it refuses the order.
 pub data UnknownExtra { station: Text }
 
-spec fn is_from_catalog(quote: Quote, catalog: Catalog) -> Bool {
+spec fn all_lines_follow_catalog(quote: Quote, catalog: Catalog) -> Bool {
   product = quote.order.product
-  is_allowed(quote.base, catalog, product)
-    and every extra in quote.extras { is_allowed(extra.line, catalog, product) }
-    and if quote.together is :priced(all) { is_allowed(all.line, catalog, product) }
+  follows_catalog(quote.base, catalog, product)
+    and every extra in quote.extras { follows_catalog(extra.line, catalog, product) }
+    and if quote.together is :priced(all) { follows_catalog(all.line, catalog, product) }
 }
 
 pub fn Quote.new(catalog: Catalog, order: Order) -> Quote {
@@ -153,7 +153,7 @@ pub fn Quote.new(catalog: Catalog, order: Order) -> Quote {
     result.order == order and result.supplier == catalog.supplier
   }
 
-  claim if succeeds { is_from_catalog(result, catalog) }
+  claim if succeeds { all_lines_follow_catalog(result, catalog) }
 
   var planner = Planner(catalog, order.product, order.target_per_hour)
   base = plan(edit planner, order, [])
@@ -164,7 +164,7 @@ pub fn Quote.new(catalog: Catalog, order: Order) -> Quote {
 
     // Each line so far keeps what `plan` claimed of it.
     invariant every extra in extras { is_ordered(extra.line, order, extra.positions) }
-    invariant every extra in extras { is_allowed(extra.line, catalog, order.product) }
+    invariant every extra in extras { follows_catalog(extra.line, catalog, order.product) }
 
     if not wish.optional { continue }
     extended = plan(edit planner, order, [position]) catch reason {

@@ -1,8 +1,8 @@
 // What the machine builder sells. These types are also the format of the catalog's JSON file.
 import format
 import json { Json }
-import ./decimal_places
 import ./flow { RejectRate, Speed }
+import ./german_figures
 
 pub type Name = Text where not it.is_blank(), "can't be blank"
 
@@ -122,9 +122,9 @@ fn check_spellings(articles: [Article]) {
 
 pub fn parse(source: [u8]) -> Catalog {
   // This comes first, or a price such as 21.555 would be refused without the advice on thousands.
-  decimal_places.check(source)
+  german_figures.check_places(source)
 
-  catalog = json.decode_strict<Catalog>(source)
+  catalog = german_figures.decode<Catalog>(source)
   articles = catalog.models.map(model => model.article.value)
     + catalog.connectors.map(connector => connector.article.value)
     + catalog.junctions.map(junction => junction.article.value)

@@ -10,7 +10,6 @@ import ./no_line { NoLine }
 import ./order
 import ./pack
 import ./quote { Quote, UnknownExtra }
-import ./separators
 import ./summary
 
 // Files are only written by one call, which makes a new folder whole or not at all.
@@ -44,11 +43,19 @@ fn read_file(path: Path) -> List<u8> {
   io.read(path) catch e { fail Failure.bad_input("{e.unquoted()}") }
 }
 
-fn invalid_json(path: Path, source: [u8], found: json.Error) -> Failure {
-  e = separators.explain(source, found) else found
+// Whether the library's message gives the line itself.
+fn gives_its_line(e: json.Error, source: [u8]) -> Bool {
+  match e.cause {
+    // A syntax error's does, unless it's in the first line or the file just ends too soon.
+    :not_json => e.offset is some(at) and at < source.size and source[..at].has('\n')
+    // An unknown field's starts with it. The library has no cause or flag for that mistake.
+    :invalid => "{e.reason}".starts_with("line ")
+    :missing | :duplicate_name | :too_large | :too_deep => false
+  }
+}
 
-  // For a syntax error or an unknown field, the reason gives the line itself.
-  offset = if "{e.reason}".contains("line ") { none } else { e.offset }
+fn invalid_json(path: Path, source: [u8], e: json.Error) -> Failure {
+  offset = if gives_its_line(e, source) { none } else { e.offset }
   line = offset.map(at => ", line {scan.position(source.utf8_lossy(), at).line}")
   :bad_input("{path}{line else ""}: {e.public_message()}")
 }

@@ -451,6 +451,17 @@ test "any other slip near a comma or a point is still called a syntax error" wit
   })
 }
 
+test "a syntax error's line is given once, at the start and at the end of a file too"
+    with scenarios {
+  (text, message) = each(
+    ("", "order, line 1: must be JSON, but is empty"),
+    ("\{?\n}", "order, line 1: must be JSON, but has a syntax error at byte 1"),
+    ("\{\n?}", "order: must be JSON, but has a syntax error at line 2, column 1"),
+    ("\{\n", "order, line 2: must be JSON, but ends too soon"),
+  )
+  with_tool(() => { expect run_with_order(text) == refusal(2, message) })
+}
+
 // What can be slipped in before any field. No field may be null, so each one is always wrong.
 type Slip = new_field | repeated_field | stray_character
 

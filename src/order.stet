@@ -3,6 +3,7 @@ import json { Json }
 import time
 import ./catalog { Count, Name, max_count }
 import ./flow { Percent, Speed }
+import ./german_figures
 
 pub type DiscountRate = Percent where 0 <= it < 100
 
@@ -23,7 +24,7 @@ pub data Order {
 
 Order is Json
 
-pub fn parse(source: [u8]) -> Order { json.decode_strict<Order>(source) }
+pub fn parse(source: [u8]) -> Order { german_figures.decode<Order>(source) }
 
 spec fn ordinary_stations(wishes: [Wish]) -> [Wish] { wishes.filter(wish => not wish.optional) }
 

@@ -1,5 +1,14 @@
-// Explains the syntax error that a figure such as 3,5 or 1.048.000 causes.
-import json
+// Refuses figures that are written the German way, and says how to write them. Some are syntax
+// errors in JSON, such as 3,5 or 1.048.000, and `decode` explains those. Others are valid but would
+// mean something else, such as 48.000, and `check_places` finds those.
+import json { Json, Tree }
+
+// Reads either file strictly.
+pub fn decode<T: Json + Owned>(source: [u8], ignores_unknown_names: Bool = false) -> T {
+  json.decode_strict<T>(source, ignores_unknown_names) catch e {
+    fail explain_separator(source, e) else e
+  }
+}
 
 const figure_bytes = ascii_set("0123456789.,+-eE")
 
@@ -28,7 +37,7 @@ fn last_field(document: json.Doc) -> json.Node? {
 }
 
 // Returns an error that names the figure's field, or none if the error has another cause.
-pub fn explain(source: [u8], e: json.Error) -> json.Error? {
+fn explain_separator(source: [u8], e: json.Error) -> json.Error? {
   if e.cause != :not_json { return none }
   start = 1 + try source[..try e.offset].find_last_where(byte => not figure_bytes.has(byte))
   figure = try source[start..source.skip(start, figure_bytes)].utf8()
@@ -47,3 +56,30 @@ pub fn explain(source: [u8], e: json.Error) -> json.Error? {
   advice = field.error("write decimals with a point, and thousands without a separator")
   json.Error { ..advice, offset: start }
 }
+
+// Refuses a catalog in which a point may stand for thousands. A Decimal can't tell 48.000 from 48,
+// so this reads the figures as they're written.
+pub fn check_places(source: [u8]) { _ = decode<Catalog>(source, ignores_unknown_names: true) }
+
+// A figure may be in quotes, and may have an exponent.
+fn count_places(figure: Tree) -> Int {
+  written: Str = match figure {
+    :number(number) => number.source
+    :text(text) => text
+    else => return 0
+  }
+
+  (_, some(fraction)) = written.cut('.') else return 0
+  fraction.skip(0, ascii_set("0123456789"))
+}
+
+type Figure = Tree
+  where count_places(it) <= 2,
+    "must have at most 2 digits after the point. Write thousands without a point"
+
+// Whether a field is needed, and whether it's a number at all, is left to the catalog's own types.
+data Utilities { air_nl_per_min: Figure = :null, water_l_per_hour: Figure = :null }
+data Article { price_eur: Figure = :null, utilities: Utilities? }
+data Catalog { models: List<Article>?, connectors: List<Article>?, junctions: List<Article>? }
+
+Catalog is Json

@@ -1,9 +1,7 @@
-import ./samples { catalog_with_limit, catalog_without_limit }
-
-const example: Str = embed "../examples/catalog.json"
+import ./samples { catalog_json, with_row_limit, without_row_limit }
 
 test "reads the example catalog" {
-  catalog = parse(example)
+  catalog = parse(catalog_json)
   filler = catalog.models[2]
   expect filler.station == "filler" and filler.reject_percent == 0.8
   expect filler.inlet == Connection { height_mm: 1100, transfer: "single-lane" }
@@ -24,7 +22,7 @@ table Mistake    | right: Str              | wrong: Str              | path: Str
 
 test "a mistake is refused with its place" {
   mistake = each(Mistake.all)
-  _ = parse(example.replace(mistake.right, mistake.wrong)) catch json.Error(e) {
+  _ = parse(catalog_json.replace(mistake.right, mistake.wrong)) catch json.Error(e) {
     expect e.path == mistake.path
     return
   }
@@ -32,8 +30,8 @@ test "a mistake is refused with its place" {
   expect false
 }
 
-expect parse(example.replace("12400", "0")) fails json.Error { .. }
-expect parse(example.replace("TP-30", "RS-14")) fails RepeatedId { id: "RS-14" }
+expect parse(catalog_json.replace("12400", "0")) fails json.Error { .. }
+expect parse(catalog_json.replace("TP-30", "RS-14")) fails RepeatedId { id: "RS-14" }
 
 table Bound | field: Str       | now: Str | highest: Str | too_high: Str {
   rate      | "PET 0.5 l"      | "12400"  | "1000000000" | "1000000001"
@@ -47,18 +45,23 @@ table Bound | field: Str       | now: Str | highest: Str | too_high: Str {
 test "a number is accepted up to its bound, and no further" {
   bound = each(Bound.all)
   field = "\"{bound.field}\": "
-  expect parse(example.replace(field + bound.now, field + bound.highest)) succeeds
-  expect parse(example.replace(field + bound.now, field + bound.too_high)) fails json.Error { .. }
+  expect parse(catalog_json.replace(field + bound.now, field + bound.highest)) succeeds
+  expect parse(catalog_json.replace(field + bound.now, field + bound.too_high)) fails json.Error {
+    ..,
+  }
 }
 
 test "a limit on connectors in a row is a whole number from 0 to 100, or is left out" {
-  expect parse(catalog_without_limit).max_connectors_in_a_row is none
+  expect parse(without_row_limit(catalog_json)).max_connectors_in_a_row is none
   for limit in [0, 100] {
-    expect parse(catalog_with_limit("{limit}")).max_connectors_in_a_row == limit
+    expect parse(with_row_limit(catalog_json, "{limit}")).max_connectors_in_a_row == limit
   }
 
   for wrong in ["-1", "101", "2.5", "1.000", `"3"`, "null"] {
-    expect parse(catalog_with_limit(wrong)) fails json.Error { path: "max_connectors_in_a_row", .. }
+    expect parse(with_row_limit(catalog_json, wrong)) fails json.Error {
+      path: "max_connectors_in_a_row",
+      ..,
+    }
   }
 }
 
@@ -71,7 +74,7 @@ test "a price, air or water with up to two places is read as it's written" {
     ("4.85e+04", 48_500_00),
     (`"48000.50"`, 48_000_50),
   )
-  text = example
+  text = catalog_json
     .replace(": 48000,", ": {number},")
     .replace(`150, "water_l_per_hour": 900`, "{number}, \"water_l_per_hour\": {number}")
   rinser = parse(text).models[0].article.value
@@ -81,18 +84,19 @@ test "a price, air or water with up to two places is read as it's written" {
 }
 
 test "power, a reject rate and a name may have three digits after a point" {
-  text = example.replace("2.2", "1.500").replace("0.1,", "0.100,").replace("24 grip", "1.100 grip")
+  text =
+    catalog_json.replace("2.2", "1.500").replace("0.1,", "0.100,").replace("24 grip", "1.100 grip")
   rinser = parse(text).models[0]
   expect rinser.article.value.utilities.power_kw == 1.5 and rinser.reject_percent == 0.1
   expect rinser.article.value.name == "Rinser, 1.100 grippers"
 }
 
 // Otherwise one of two capacities would silently win.
-expect parse(example.replace("Glass 0.7 l", "PET 0.5 l")) fails json.Error { .. }
+expect parse(catalog_json.replace("Glass 0.7 l", "PET 0.5 l")) fails json.Error { .. }
 
 test "a model may stand 1 to 8 times side by side, and once if that's left out" {
-  several = example.replace(`"RS-14"`, `"RS-14", "max_side_by_side": MOST`)
-  expect parse(example).models[0].max_side_by_side == 1
+  several = catalog_json.replace(`"RS-14"`, `"RS-14", "max_side_by_side": MOST`)
+  expect parse(catalog_json).models[0].max_side_by_side == 1
   for most in [1, 8] {
     expect parse(several.replace("MOST", "{most}")).models[0].max_side_by_side == most
   }

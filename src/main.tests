@@ -4,8 +4,8 @@ import server/scenarios {
   CommandResult, check_all_or_nothing, check_concurrent, run_command, write_file,
 }
 import ./samples {
-  catalog_json, catalog_with_limit, catalog_without_limit, glass_order_json, one_filler_catalog,
-  order_json, with_discount,
+  catalog_json, glass_order_json, order_json, unbranched_catalog, unbranched_unlimited_catalog,
+  with_discount, with_row_limit,
 }
 
 const example_summary: Str = embed "../examples/summary.txt"
@@ -85,7 +85,7 @@ test "without a limit, any number of connectors may stand in a row" with scenari
 
     """
   with_tool(() => {
-    write_file("catalog", catalog_without_limit)
+    write_file("catalog", unbranched_unlimited_catalog)
     expect run_command("catalog order") == CommandResult { stdout: expected }
   })
 }
@@ -93,7 +93,7 @@ test "without a limit, any number of connectors may stand in a row" with scenari
 test "the summary tells two stations of a kind apart, and warns of extras that clash"
     with scenarios {
   with_tool(() => {
-    write_file("catalog", one_filler_catalog)
+    write_file("catalog", unbranched_catalog)
     expect run_with_order(order_json.replace("date coder", "labeler")).stdout
       .contains("labeler no. 2")
     expect run_with_order(order_json.replace("12000", "17400")).stdout
@@ -113,7 +113,7 @@ test "an impossible extra ends the summary, and is on no page but the offer" wit
 
     """
   with_tool(() => {
-    write_file("catalog", catalog_without_limit)
+    write_file("catalog", unbranched_unlimited_catalog)
     write_file("order", glass_order_json())
     outcome = run_command("catalog order -o pack")
     expect outcome.exit_code == 0 and outcome.stdout.ends_with(ending)
@@ -133,7 +133,7 @@ test "if no extra has a price, the sentences stand in place of the table" with s
 
     """
   with_tool(() => {
-    write_file("catalog", one_filler_catalog)
+    write_file("catalog", unbranched_catalog)
     outcome = run_with_order(order_json.replace("date coder", "labeler").replace("12000", "17700"))
     expect outcome.exit_code == 0 and outcome.stdout.ends_with(ending)
   })
@@ -141,7 +141,7 @@ test "if no extra has a price, the sentences stand in place of the table" with s
 
 test "a warning of extras that clash comes before an impossible one" with scenarios {
   with_tool(() => {
-    write_file("catalog", one_filler_catalog)
+    write_file("catalog", unbranched_catalog)
     printed = run_with_order(glass_order_json().replace("7000", "11600")).stdout
     [.., clash, impossible] = printed.lines() else panic("there's a summary")
     expect clash.starts_with("The extras can't all be combined: the filler")
@@ -213,12 +213,12 @@ test "an order that can't be met exits with 1" with scenarios {
 
 test "a refusal gives the catalog's limit on connectors in a row, if it has one" with scenarios {
   with_tool(() => {
-    write_file("catalog", catalog_with_limit("1"))
+    write_file("catalog", with_row_limit(unbranched_catalog, "1"))
     expect run_command("catalog order") == refusal(
       1,
       "no conveyors or adapters join the labeler to the case packer for this product and speed, with at most 1 in a row",
     )
-    write_file("catalog", catalog_without_limit)
+    write_file("catalog", unbranched_unlimited_catalog)
     expect run_with_order(order_json.replace("rinser", "case packer")) == refusal(
       1,
       "no conveyors or adapters join the case packer to the filler for this product and speed",
@@ -560,7 +560,7 @@ test "a second order leaves all three pages of the first untouched" with scenari
 
 test "an order that's refused leaves no folder behind" with scenarios {
   with_tool(() => {
-    write_file("catalog", one_filler_catalog)
+    write_file("catalog", unbranched_catalog)
     write_file("backward", order_json.replace("rinser", "case packer"))
     expect run_command("catalog backward -o pack") == refusal(
       1,

@@ -1,6 +1,6 @@
 import random
 import ./catalog { Count, RowLimit }
-import ./samples { catalog_without_limit }
+import ./samples { unbranched_unlimited_catalog }
 import ./small_catalogs {
   Best, draw_branching_catalog, draw_catalog, draw_wish, is_in_catalog, slow_best,
 }
@@ -12,7 +12,7 @@ fn plan(given: Catalog, stations: [Wish], product: Str, target: Speed) -> Line {
 
 fn ids(stations: [Text], target: Speed, product: Str = "PET 0.5 l") -> Text {
   wishes = stations.map(station => Wish { station })
-  planned = plan(catalog.parse(catalog_without_limit), wishes, product, target)
+  planned = plan(catalog.parse(unbranched_unlimited_catalog), wishes, product, target)
   planned.machines().map(machine => machine.id).join(" ")
 }
 
@@ -49,7 +49,7 @@ test "stations and products have to be spelled exactly alike" {
 }
 
 test "of two lines at one price, the one that takes in less is offered" {
-  same_price = catalog.parse(catalog_without_limit.replace("243000", "186000"))
+  same_price = catalog.parse(unbranched_unlimited_catalog.replace("243000", "186000"))
   expect plan(same_price, [Wish { station: "filler" }], "PET 0.5 l", 10_000).machines()[0].id
     == "FL-18"
 }

@@ -1,23 +1,24 @@
 import random
 import ./samples {
-  catalog_with_limit, catalog_without_limit, glass_order_json, order_json, quote_for,
+  glass_order_json, order_json, quote_for, unbranched_catalog, unbranched_unlimited_catalog,
+  with_row_limit,
 }
 import ./small_catalogs { draw_branching_catalog, draw_catalog, draw_order, draw_wish, slow_best }
 
 fn ids(machines: [Machine]) -> Text { machines.map(machine => machine.id).sorted().join(" ") }
 
 test "the base line leaves the extras out" {
-  base = quote_for().base
+  base = quote_for(unbranched_unlimited_catalog).base
   expect base.subtotal() == 48_000 + 186_000 + 54_000 + 62_000 + 139_000 + 17_200 + 7 * 850
 }
 
 test "an extra that changes nothing else costs its list price" {
-  coder = quote_for().extras[1]
+  coder = quote_for(unbranched_unlimited_catalog).extras[1]
   expect coder.price == 14_900 and ids(coder.added) == "DC-30" and coder.removed.is_empty()
 }
 
 test "an extra pays for the larger model and the adapters that it requires" {
-  weigher = quote_for().extras[0]
+  weigher = quote_for(unbranched_unlimited_catalog).extras[0]
   expect ids(weigher.added) == "CW-20 FL-18 IC-150 TP-30 TP-30 TP-30 TP-30"
   expect ids(weigher.removed) == "FL-12"
   expect weigher.price == 21_500 + 243_000 - 186_000 + 6_400 + 4 * 850
@@ -25,13 +26,13 @@ test "an extra pays for the larger model and the adapters that it requires" {
 
 test "a swap of two models with one price is listed" {
   // At one price the small filler is preferred, since it needs no conveyors.
-  weigher = quote_for(catalog_without_limit.replace("243000", "186000")).extras[0]
+  weigher = quote_for(unbranched_unlimited_catalog.replace("243000", "186000")).extras[0]
   expect ids(weigher.added) == "CW-20 FL-18 IC-150 TP-30 TP-30 TP-30 TP-30"
   expect ids(weigher.removed) == "FL-12"
 }
 
 test "extras taken together are priced as one line, and not by adding up" {
-  offered = quote_for()
+  offered = quote_for(unbranched_unlimited_catalog)
   :priced(all) = offered.together else panic("the extras fit together")
 
   // Alone, the inspection needs a better capper. The checkweigher's larger filler saves that.
@@ -40,19 +41,19 @@ test "extras taken together are priced as one line, and not by adding up" {
 }
 
 test "an extra that saves more than it costs has a negative price" {
-  cheap_camera = catalog_without_limit.replace("33400", "100")
+  cheap_camera = unbranched_unlimited_catalog.replace("33400", "100")
   inspection = quote_for(cheap_camera, order_json.replace("12000", "5000")).extras[2]
   expect ids(inspection.removed) == "TP-30" and inspection.price == -750
 }
 
 test "extras can be possible alone and impossible together" {
-  offered = quote_for(order_text: order_json.replace("12000", "17400"))
+  offered = quote_for(unbranched_unlimited_catalog, order_json.replace("12000", "17400"))
   expect offered.extras.size == 3
   expect offered.together is :impossible(:too_slow("filler", _, 17_892, 1))
 }
 
 test "an extra that's impossible alone is left out, and the others are priced" {
-  offered = quote_for(order_text: glass_order_json())
+  offered = quote_for(unbranched_unlimited_catalog, glass_order_json())
   reason = NoLine.wrong_product("date coder", "Glass 0.7 l")
   expect offered.impossible == [ImpossibleExtra { position: 5, reason }]
   expect offered.priced_extras().map(extra => ids(extra.added)) == ["CW-20", "VI-25", "CW-20 VI-25"]
@@ -60,11 +61,12 @@ test "an extra that's impossible alone is left out, and the others are priced" {
 
 test "an extra that isn't in the catalog refuses the order, before or after an impossible one" {
   misspelled = glass_order_json().replace(each("checkweigher", "inspection"), "oven")
-  expect quote_for(order_text: misspelled) fails UnknownExtra { station: "oven" }
+  expect quote_for(unbranched_unlimited_catalog, misspelled) fails UnknownExtra { station: "oven" }
 }
 
 test "a limit on connectors in a row can call for another model, and rule out an extra" {
-  offered = quote_for(catalog_with_limit("0"), order_json.replace("case packer", "capper"))
+  offered =
+    quote_for(with_row_limit(unbranched_catalog, "0"), order_json.replace("case packer", "capper"))
   expect ids(offered.base.machines()) == "CP-15 CP-15 FL-12 LB-21 RS-14"
   expect offered.impossible.map(extra => extra.reason) == [
     // It takes the rejects of all the later stations to call for the taller filler.
@@ -79,13 +81,13 @@ fn firm_total(wanted: Order, chosen: [Str]) -> Eur {
   stations = wanted.stations
     .filter(wish => not wish.optional or chosen.has(wish.station))
     .map(wish => order.Wish { station: wish.station })
-  Quote(catalog.parse(catalog_without_limit), Order { ..wanted, stations }).base.subtotal()
+  Quote(catalog.parse(unbranched_unlimited_catalog), Order { ..wanted, stations }).base.subtotal()
 }
 
 test "a customer who orders an extra pays the base total plus its price" {
   extras = ["checkweigher", "date coder", "inspection"]
   for target in 11_800..17_400 by 50 {
-    offered = quote_for(order_text: order_json.replace("12000", "{target}"))
+    offered = quote_for(unbranched_unlimited_catalog, order_json.replace("12000", "{target}"))
     for at, station in extras {
       expect firm_total(offered.order, [station])
         == offered.base.subtotal() + offered.extras[at].price

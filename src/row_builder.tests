@@ -1,8 +1,7 @@
 import random
 import ./catalog
+import ./samples { catalog_json }
 import ./small_catalogs { draw_catalog, slow_row_price }
-
-const example: Str = embed "../examples/catalog.json"
 
 fn at(height_mm: Millimeters) -> Connection { Connection { height_mm } }
 fn lanes(height_mm: Millimeters) -> Connection { Connection { height_mm, transfer: "multi-lane" } }
@@ -14,7 +13,7 @@ fn row(
   product: Str = "PET 0.5 l",
   limit: RowLimit? = none,
 ) -> Text? {
-  connectors = (catalog.parse(example) catch _ { panic("the example is valid") }).connectors
+  connectors = (catalog.parse(catalog_json) catch _ { panic("the example is valid") }).connectors
   machines = try cheapest(connectors, product, flow, from, to, limit)
   machines.map(machine => machine.id).sorted().join(" ")
 }
@@ -46,7 +45,7 @@ test "an adapter changes the transfer, in one direction" {
 }
 
 test "of two rows at one price, the shorter is used" {
-  connectors = catalog.parse(example.replace("14800", "12800")).connectors
+  connectors = catalog.parse(catalog_json.replace("14800", "12800")).connectors
   machines =
     cheapest(connectors, "PET 0.5 l", 1, at(900), at(1200), none) else panic("a row exists")
   expect machines.map(machine => machine.id) == ["IC-400"]

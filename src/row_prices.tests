@@ -1,6 +1,6 @@
 import random
-import ./row_builder
 import ./catalog
+import ./row_builder
 import ./samples { catalog_json }
 import ./small_catalogs { draw_catalog, slow_row_price }
 

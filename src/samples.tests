@@ -8,16 +8,20 @@ import ./quote { Quote }
 pub const catalog_json: Str = embed "../examples/catalog.json"
 pub const order_json: Str = embed "../examples/order.json"
 
-// No station of this one, or of the two below, may have several machines.
-pub const one_filler_catalog: Text = catalog_json.replace(`"max_side_by_side": 2,`, "")
-
 const limit_field = `"max_connectors_in_a_row": 3,`
 
-pub const catalog_without_limit: Text = one_filler_catalog.replace(limit_field, "")
+// These two change nothing but the example's limit on connectors in a row.
+pub fn without_row_limit(catalog_text: Str) -> Text { catalog_text.replace(limit_field, "") }
 
-pub fn catalog_with_limit(limit: Str) -> Text {
-  one_filler_catalog.replace(limit_field, limit_field.replace("3", limit))
+pub fn with_row_limit(catalog_text: Str, limit: Str) -> Text {
+  catalog_text.replace(limit_field, limit_field.replace("3", limit))
 }
+
+// No station may have several machines side by side.
+pub const unbranched_catalog: Text = catalog_json.replace(`"max_side_by_side": 2,`, "")
+
+// Its lines have long rows of connectors to list.
+pub const unbranched_unlimited_catalog: Text = without_row_limit(unbranched_catalog)
 
 // Its palletizer only fits behind a case packer.
 pub const palletizer_catalog: Text = catalog_json.replace(
@@ -41,21 +45,23 @@ pub fn with_discount(order_text: Str, percent: Str) -> Text {
   order_text.replace(`"stations"`, "\"discount_percent\": {percent}, \"stations\"")
 }
 
-// The example order with other stations. One that ends in "?" is optional.
-pub fn example_order(stations: [Str]) -> Order {
-  wishes =
-    stations.map(name => Wish { station: name.trim_suffix("?"), optional: name.ends_with("?") })
-  Order { ..order.parse(order_json), stations: wishes }
+// A station that ends in "?" is optional.
+pub fn wish_for(name: Str) -> Wish {
+  Wish { station: name.trim_suffix("?"), optional: name.ends_with("?") }
 }
 
-// By default there's no limit, so that the lines have long rows of connectors to list.
-pub fn quote_for(catalog_text: Str = catalog_without_limit, order_text: Str = order_json) -> Quote {
+// The example order with other stations.
+pub fn example_order(stations: [Str]) -> Order {
+  Order { ..order.parse(order_json), stations: stations.map(name => wish_for(name)) }
+}
+
+pub fn quote_for(catalog_text: Str = catalog_json, order_text: Str = order_json) -> Quote {
   Quote(catalog.parse(catalog_text), order.parse(order_text))
 }
 
 // A line of just two of the example's small fillers.
 pub fn twin_fillers() -> Line {
-  twins = Item { ..quote_for().base.items[1], count: 2 }
+  twins = Item { ..quote_for(unbranched_unlimited_catalog).base.items[1], count: 2 }
   Line.of([twins], 19_000) else panic("two fillers are fast enough")
 }
 

@@ -8,7 +8,7 @@ import ./catalog {
 import ./flow { RejectRate, Speed }
 import ./no_line { NoLine }
 import ./order { DiscountRate, Order, Wish }
-import ./samples { catalog_json, example_order, palletizer_catalog }
+import ./samples { catalog_json, example_order, palletizer_catalog, wish_for }
 
 fn article(id: Str, price_eur: Price, capacity: Speed) -> format.Flat<Article> {
   var capacity_per_hour = Map<Text, Speed>()
@@ -72,7 +72,8 @@ fn catalog_of(take models: List<Model>, take junctions: List<Junction> = []) -> 
   Catalog { supplier: "Müller", max_connectors_in_a_row: none, models, junctions }
 }
 
-// A station that ends in "?" is optional. The hall has room for `most` of each side by side.
+// Each word is a station, as `wish_for` reads it. The hall has room for `most` of each side by
+// side.
 fn order_of(
   target_per_hour: Speed,
   stations: Str,
@@ -85,11 +86,7 @@ fn order_of(
     customer: "Quellen GmbH",
     product: "jar",
     target_per_hour,
-    stations: stations.words().map(word => Wish {
-      station: word.trim_suffix("?"),
-      optional: word.ends_with("?"),
-      max_side_by_side: most,
-    }),
+    stations: stations.words().map(word => Wish { ..wish_for(word), max_side_by_side: most }),
     discount_percent,
   }
 }

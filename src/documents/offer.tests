@@ -1,10 +1,12 @@
 import /src/catalog
 import /src/samples {
-  catalog_json, catalog_without_limit, example_order, glass_order_json, order_json,
-  palletizer_catalog, quote_for, readable, twin_fillers, with_discount,
+  catalog_json, example_order, glass_order_json, order_json, palletizer_catalog, quote_for,
+  readable, twin_fillers, unbranched_unlimited_catalog, with_discount,
 }
 
-fn offer_for(order_text: Str) -> Text { readable(page(quote_for(order_text: order_text))) }
+fn offer_for(order_text: Str) -> Text {
+  readable(page(quote_for(unbranched_unlimited_catalog, order_text)))
+}
 
 test "says who offers what to whom" {
   expected = """
@@ -64,7 +66,7 @@ test "an order with no extras has no section for them" {
 }
 
 test "a name can't add markup" {
-  html = page(quote_for(order_text: order_json.replace("Quellen", "<b>"))).text()
+  html = page(quote_for(unbranched_unlimited_catalog, order_json.replace("Quellen", "<b>"))).text()
   expect html.contains("Schwarzwälder &lt;b&gt; GmbH &amp; Co. KG")
 }
 
@@ -100,7 +102,7 @@ test "an extra's discount is positive if it saves money, and has no sign if it's
   // The camera replaces an adapter of 850 EUR.
   (camera_price, expected) = each(("100", "26.25 EUR|-723.75 EUR|"), ("850", "0.00 EUR|0.00 EUR|"))
   offered = quote_for(
-    catalog_without_limit.replace("33400", camera_price),
+    unbranched_unlimited_catalog.replace("33400", camera_price),
     with_discount(order_json.replace("12000", "5000"), "3.5"),
   )
   expect readable(page(offered)).contains(": 850.00 EUR\nDiscount 3.50 %: {expected}")

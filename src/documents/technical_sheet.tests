@@ -1,7 +1,7 @@
-import /src/samples { quote_for, readable, twin_fillers }
+import /src/samples { quote_for, readable, twin_fillers, unbranched_unlimited_catalog }
 
 test "shows each machine's connections and rates" {
-  text = readable(page(quote_for()))
+  text = readable(page(quote_for(unbranched_unlimited_catalog)))
   expect text.contains(
     "\n2|filler FL-12|1100 mm\nsingle-lane|1100 mm\nsingle-lane|0.80 %|12,258|12,400|12,139|"
   )
@@ -11,7 +11,7 @@ test "shows each machine's connections and rates" {
 }
 
 test "names the limit of each line, which an extra can move" {
-  text = readable(page(quote_for()))
+  text = readable(page(quote_for(unbranched_unlimited_catalog)))
   expect text.contains(
     "Base line\nOutput is limited to 12,139 per hour by the filler FL-12 (item 2)."
   )
@@ -21,7 +21,7 @@ test "names the limit of each line, which an extra can move" {
 }
 
 test "marks only the limiting machine's row" {
-  html = sheet(quote_for().base).text()
+  html = sheet(quote_for(unbranched_unlimited_catalog).base).text()
   expect html.count("marked") == 1 and html.contains("<tr class='marked'><td class='number'>2<")
 }
 

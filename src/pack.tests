@@ -5,7 +5,7 @@ import random
 import ./catalog { Article, Catalog }
 import ./flow { Percent }
 import ./order { Order, Wish }
-import ./small_catalogs { draw_branching_catalog, draw_catalog, draw_order, draw_wish, slow_best }
+import ./small_catalogs { draw_catalog, draw_order, draw_wish, slow_best }
 import ./summary
 
 data Row { cells: List<Text>, is_marked: Bool }
@@ -78,7 +78,7 @@ fn read_pack(given: Catalog, offered: Quote) -> Pack {
 fn draw_packs() -> List<Pack> {
   var rng = random.new(1), packs = List<Pack>()
   while packs.size < 400 {
-    given = if packs.size < 200 { draw_catalog(edit rng) } else { draw_branching_catalog(edit rng) }
+    given = draw_catalog(edit rng, can_branch: packs.size >= 200)
     wanted = draw_order(edit rng)
     offered = Quote(given, wanted) catch _ { continue }
     packs.push(read_pack(given, offered))
@@ -228,7 +228,7 @@ test "an impossible extra is paired with the first priced one that it can be ord
   can_branch = each(false, true)
   var rng = random.new(1), outcomes = Set<Text>()
   for _ in 0..1_500 {
-    given = if can_branch { draw_branching_catalog(edit rng, 1) } else { draw_catalog(edit rng, 1) }
+    given = draw_catalog(edit rng, 1, can_branch)
     ordinary = [rng.below(5), rng.below(5)]
     stations =
       List.filled_by(5, at => Wish { ..draw_wish(edit rng), optional: not ordinary.has(at) })

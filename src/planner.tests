@@ -1,9 +1,7 @@
 import random
 import ./catalog { Count, RowLimit }
 import ./samples { unbranched_unlimited_catalog }
-import ./small_catalogs {
-  Best, draw_branching_catalog, draw_catalog, draw_wish, is_in_catalog, slow_best,
-}
+import ./small_catalogs { Best, draw_catalog, draw_wish, is_in_catalog, slow_best }
 
 fn plan(given: Catalog, stations: [Wish], product: Str, target: Speed) -> Line {
   var planner = Planner(given, product, target)
@@ -85,12 +83,7 @@ test "agrees with trying every model, count, junction and connector" {
   can_branch = each(false, true)
   var rng = random.new(each(1, 2)), planned_count = 0, branched_count = 0, split_again_count = 0
   for _ in 0..1_000 {
-    given = if can_branch {
-      draw_branching_catalog(edit rng, limit)
-    } else {
-      draw_catalog(edit rng, limit)
-    }
-
+    given = draw_catalog(edit rng, limit, can_branch)
     stations = List.filled_by(1 + rng.below(4), _ => draw_wish(edit rng))
     target = 5 + rng.below(20)
     expected = slow_best(given, stations, target)

@@ -3,7 +3,7 @@ import ./samples {
   glass_order_json, order_json, quote_for, unbranched_catalog, unbranched_unlimited_catalog,
   with_row_limit,
 }
-import ./small_catalogs { draw_branching_catalog, draw_catalog, draw_order, draw_wish, slow_best }
+import ./small_catalogs { draw_catalog, draw_order, draw_wish, slow_best }
 
 fn ids(machines: [Machine]) -> Text { machines.map(machine => machine.id).sorted().join(" ") }
 
@@ -119,12 +119,7 @@ test "prices and refusals agree with trying every line" {
   can_branch = each(false, true)
   var rng = random.new(1), outcomes = Set<Text>()
   for _ in 0..400 {
-    given = if can_branch {
-      draw_branching_catalog(edit rng, limit)
-    } else {
-      draw_catalog(edit rng, limit)
-    }
-
+    given = draw_catalog(edit rng, limit, can_branch)
     wanted = draw_order(edit rng)
     optional =
       List.filled_by(wanted.stations.size, at => Int(at)).filter(at => wanted.stations[at].optional)
@@ -181,12 +176,7 @@ test "stations that are said not to join have no line by themselves, and fewer o
   can_branch = each(false, true)
   var rng = random.new(1), named_counts = Set<Int>()
   for _ in 0..400 {
-    given = if can_branch {
-      draw_branching_catalog(edit rng, limit)
-    } else {
-      draw_catalog(edit rng, limit)
-    }
-
+    given = draw_catalog(edit rng, limit, can_branch)
     var wanted = draw_order(edit rng)
     wanted.stations.push(draw_wish(edit rng))
     target = wanted.target_per_hour

@@ -37,7 +37,11 @@ fn draw_article(edit rng: random.Rng, id: Str, price_count: Int) -> format.Flat<
   format.Flat(Article { id, name: "Name of {id}", price_eur, capacity_per_hour, utilities })
 }
 
-pub fn draw_catalog(edit rng: random.Rng, limit: RowLimit? = none) -> Catalog {
+pub fn draw_catalog(
+  edit rng: random.Rng,
+  limit: RowLimit? = none,
+  can_branch: Bool = false,
+) -> Catalog {
   // With only two prices, different lines often cost the same.
   price_count = if rng.below(2) == 0 { 2 } else { 20 }
   models = List.filled_by(9, n => Model {
@@ -57,12 +61,14 @@ pub fn draw_catalog(edit rng: random.Rng, limit: RowLimit? = none) -> Catalog {
     outlet_transfer: transfer(rng.below(2)),
   })
 
-  Catalog { supplier: "S", max_connectors_in_a_row: limit, models, connectors }
+  var given = Catalog { supplier: "S", max_connectors_in_a_row: limit, models, connectors }
+  if can_branch { add_branches(edit rng, edit given) }
+  given
 }
 
-// Its machines are slower, by more at each station, so that neighbors often differ in count.
-pub fn draw_branching_catalog(edit rng: random.Rng, limit: RowLimit? = none) -> Catalog {
-  var given = draw_catalog(edit rng, limit)
+// Adds junctions, and lets machines stand side by side. They get slower, by more at each station,
+// so that neighbors often differ in count.
+fn add_branches(edit rng: random.Rng, edit given: Catalog) {
   for edit model in given.models {
     slowness = if model.station == "S0" { 1 } else if model.station == "S1" { 2 } else { 3 }
     model.max_side_by_side = slowness + rng.below(2)
@@ -82,8 +88,6 @@ pub fn draw_branching_catalog(edit rng: random.Rng, limit: RowLimit? = none) -> 
     inlet: connection(rng.below(connection_count)),
     outlet: connection(rng.below(connection_count)),
   })
-
-  given
 }
 
 fn slow_down(edit article: Article, factor: Int) {

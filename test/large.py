@@ -2,28 +2,24 @@
 # Quotes lines far larger than real ones, in which every third station is optional.
 # Dearer models reject less, which leaves the search as many trade-offs as it can have.
 import functools
-import json
 import math
 import os
 import random
 import subprocess
 
+from inputs import article, catalog_of, conveyor, order_of, write_files
+
 rng = random.Random()
 
 
-def article(id, price):
-    return {
-        "id": id,
-        "name": id,
-        "price_eur": price,
-        "capacity_per_hour": {"jar": rng.randrange(30_000, 90_000)},
-        "utilities": {"power_kw": 1},
-    }
+def draw_capacity():
+    return rng.randrange(30_000, 90_000)
 
 
-def model(station, number):
+def draw_model(station, number):
     rejects = rng.randrange(300)
-    return article(f"M{station}-{number}", 200_000 - 300 * rejects + rng.randrange(5_000)) | {
+    price = 200_000 - 300 * rejects + rng.randrange(5_000)
+    return article(f"M{station}-{number}", price, draw_capacity()) | {
         "station": f"S{station}",
         "reject_percent": rejects / 100,
         "inlet": {"height_mm": rng.randrange(700, 1_500)},
@@ -31,38 +27,21 @@ def model(station, number):
     }
 
 
-def connector(number, limit):
+def draw_conveyor(number, limit):
     reach = rng.randrange(20, 400)
     # A limit only costs something if several short conveyors are cheaper than a long one.
     price = 500 + 20 * reach if limit is None else reach * reach
-    return article(f"C{number}", price) | {
-        "kind": "conveyor",
-        "max_rise_mm": reach,
-        "max_drop_mm": reach,
-    }
+    return conveyor(number, price, draw_capacity(), reach)
 
 
-def write_files(stations, models, connectors, limit):
+def draw_inputs(stations, models, connectors, limit):
     rng.seed(1)
-    catalog = {
-        "supplier": "Müller",
-        "models": [model(station, n) for station in range(stations) for n in range(models)],
-        "connectors": [connector(number, limit) for number in range(connectors)],
-    }
-    if limit is not None:
-        catalog["max_connectors_in_a_row"] = limit
-    order = {
-        "offer_number": "1",
-        "date": "2027-01-07",
-        "customer": "Ann",
-        "product": "jar",
-        "target_per_hour": 30_000,
-        "stations": [{"station": f"S{n}", "optional": n % 3 == 1} for n in range(stations)],
-    }
-    for name, contents in [("catalog.json", catalog), ("order.json", order)]:
-        with open(name, "w") as file:
-            json.dump(contents, file)
-    return catalog, order
+    catalog = catalog_of(
+        limit,
+        models=[draw_model(station, n) for station in range(stations) for n in range(models)],
+        connectors=[draw_conveyor(number, limit) for number in range(connectors)],
+    )
+    return catalog, order_of(stations, target=30_000)
 
 
 # The search in src/small_catalogs.tests tries everything, but only on short lines with small gaps.
@@ -109,7 +88,8 @@ def lowest_total(catalog, order):
 
 
 def check_quote(stations, models, connectors, seconds, limit=None):
-    catalog, order = write_files(stations, models, connectors, limit)
+    catalog, order = draw_inputs(stations, models, connectors, limit)
+    write_files(catalog, order)
     pack = f"pack-{stations}-{models}-{connectors}-{limit}"
     command = [os.environ["PROGRAM"], "catalog.json", "order.json", "-o", pack]
     subprocess.run(command, check=True, timeout=seconds)
@@ -139,11 +119,10 @@ for limit in [3, 10, 100]:
 
 
 def run_with_changed_models(change):
-    catalog, _ = write_files(stations=30, models=30, connectors=20, limit=None)
+    catalog, order = draw_inputs(stations=30, models=30, connectors=20, limit=None)
     for number, machine in enumerate(catalog["models"]):
         change(machine, *divmod(number, 30))
-    with open("catalog.json", "w") as file:
-        json.dump(catalog, file)
+    write_files(catalog, order)
     command = [os.environ["PROGRAM"], "catalog.json", "order.json"]
     return subprocess.run(command, capture_output=True, encoding="utf-8", timeout=60)
 

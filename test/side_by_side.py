@@ -2,54 +2,41 @@
 # Quotes 12 stations (4 optional) of 15 models, up to 8 side by side, with 60 connectors and 12
 # junctions. That should take a few seconds at most. A second search checks the base total.
 import functools
-import json
 import math
 import os
 import random
 import subprocess
 
+from inputs import article, catalog_of, conveyor, order_of, write_files
+
 rng = random.Random()
 TARGET = 30_000
 
 
-def article(id, price, capacity):
-    return {
-        "id": id,
-        "name": id,
-        "price_eur": price,
-        "capacity_per_hour": {"jar": capacity},
-        "utilities": {"power_kw": 1},
-    }
-
-
-def ends():
+def draw_ends():
     return {end: {"height_mm": rng.randrange(700, 1_500)} for end in ["inlet", "outlet"]}
 
 
-def model(station, number, max_rejects):
+def draw_model(station, number, max_rejects):
     rejects, capacity = rng.randint(0, max_rejects), rng.randrange(4_000, 35_000)
     # Dearer models reject less, which leaves the search many trade-offs.
     price = 300 * (max_rejects - rejects) + capacity * rng.randrange(3, 9)
-    return article(f"M{station}-{number}", price, capacity) | ends() | {
+    return article(f"M{station}-{number}", price, capacity) | draw_ends() | {
         "station": f"S{station}",
         "reject_percent": rejects / 100,
         "max_side_by_side": 8,
     }
 
 
-def connector(number):
+def draw_conveyor(number):
     # Several short conveyors are cheaper than a long one, so that a limit costs something.
     reach = rng.randrange(20, 400)
-    return article(f"C{number}", reach * reach // 10, rng.randrange(4_000, 50_000)) | {
-        "kind": "conveyor",
-        "max_rise_mm": reach,
-        "max_drop_mm": reach,
-    }
+    return conveyor(number, reach * reach // 10, rng.randrange(4_000, 50_000), reach)
 
 
-def junction(number):
+def draw_junction(number):
     price, capacity = rng.randrange(3_000, 9_000), rng.randrange(28_000, 60_000)
-    return article(f"J{number}", price, capacity) | ends() | {
+    return article(f"J{number}", price, capacity) | draw_ends() | {
         "kind": ["splitter", "merger"][number % 2],
         "max_branches": rng.randint(4, 8),
     }
@@ -57,25 +44,14 @@ def junction(number):
 
 def quote(limit, max_rejects):
     rng.seed(1)
-    catalog = {
-        "supplier": "Müller",
-        "models": [model(station, n, max_rejects) for station in range(12) for n in range(15)],
-        "connectors": [connector(number) for number in range(60)],
-        "junctions": [junction(number) for number in range(12)],
-    }
-    if limit is not None:
-        catalog["max_connectors_in_a_row"] = limit
-    order = {
-        "offer_number": "1",
-        "date": "2027-01-08",
-        "customer": "Ann",
-        "product": "jar",
-        "target_per_hour": TARGET,
-        "stations": [{"station": f"S{n}", "optional": n % 3 == 1} for n in range(12)],
-    }
-    for name, contents in [("catalog.json", catalog), ("order.json", order)]:
-        with open(name, "w") as file:
-            json.dump(contents, file)
+    catalog = catalog_of(
+        limit,
+        models=[draw_model(station, n, max_rejects) for station in range(12) for n in range(15)],
+        connectors=[draw_conveyor(number) for number in range(60)],
+        junctions=[draw_junction(number) for number in range(12)],
+    )
+    order = order_of(12, TARGET)
+    write_files(catalog, order)
 
     # The time limit leaves room for a machine that is several times slower.
     command = [os.environ["PROGRAM"], "catalog.json", "order.json"]

@@ -3,6 +3,7 @@ import random
 import server/scenarios {
   CommandResult, check_all_or_nothing, check_concurrent, run_command, write_file,
 }
+import ./places { field_names, figures_after, places_of }
 import ./samples {
   catalog_json, glass_order_json, order_json, unbranched_catalog, unbranched_unlimited_catalog,
   with_discount, with_row_limit,
@@ -306,17 +307,15 @@ fn respell(edit rng: random.Rng, product: Str) -> Text {
 test "a product may not have a second spelling anywhere, whatever the order uses" with scenarios {
   product = each("PET 0.5 l", "Glass 0.7 l")
   is_beside_the_right_one = each(false, true)
-  pieces = catalog_json.split_text(product).list()
   var rng = random.new(1)
   with_tool(() => {
-    for count in 2..pieces.size {
-      (before, after) = (pieces[..count].join(product), pieces[count..].join(product))
-      id = (before.split_text(`"id": "`).last() else panic("there's an id")).cut('"').0
+    for place in places_of(catalog_json, product)[1..] {
+      id = (place.before.split_text(`"id": "`).last() else panic("there's an id")).cut('"').0
       var spelling: Text = product
       while spelling == product { spelling = respell(edit rng, product) }
 
       kept = if is_beside_the_right_one { product + `": 1, "` } else { "" }
-      write_file("catalog", before + kept + spelling + after)
+      write_file("catalog", place.replaced_by(kept + spelling))
       expect run_command("catalog order") == two_spellings(product, "RS-14", spelling, id)
     }
   })
@@ -355,17 +354,12 @@ test "a price or a water use that's written the German way is refused" with scen
 test "no price, air or water anywhere in the catalog may have a third place" with scenarios {
   field = each("price_eur", "air_nl_per_min", "water_l_per_hour")
   number = each("7.000", "21.500", "1.234", "0.000", "5.0001", "4.800e1", `"7.000"`, `"7\u002e000"`)
-  label = "\"{field}\": "
-  pieces = catalog_json.split_text(label).list()
-  expect pieces.size > 1
   with_tool(() => {
-    for count in 1..pieces.size {
-      before = pieces[..count].join(label) + label
-      after = catalog_json[catalog_json.skip(before.size, ascii_set("0123456789"))..]
-      write_file("catalog", before + number + after)
+    for place in figures_after(catalog_json, "\"{field}\": ") {
+      write_file("catalog", place.replaced_by(number))
       outcome = run_command("catalog order")
       expect outcome.exit_code == 2 and outcome.stdout == ""
-      expect outcome.stderr.starts_with("quotepack: catalog, line {before.count("\n") + 1}: ")
+      expect outcome.stderr.starts_with("quotepack: catalog, line {place.line()}: ")
       expect outcome.stderr.ends_with(".{field}\": {too_many_places}\n")
     }
   })
@@ -407,21 +401,16 @@ fn draw_separated_figure(edit rng: random.Rng) -> Text {
 test "any figure with separators is reported where a wrong value in its place is" with scenarios {
   (file, text) = each(("catalog", catalog_json), ("order", with_discount(order_json, "3")))
   byte_order_mark = each("", "\u{feff}")
-  pieces = text.split_text(": ").list()
   var rng = random.new(1 + byte_order_mark.size)
   with_tool(() => {
-    for count in 1..pieces.size {
-      before = pieces[..count].join(": ") + ": "
-      if not text[before.size].is_digit() { continue }
-      after = text[text.skip(before.size, ascii_set("0123456789."))..]
+    for place in figures_after(text, ": ") {
+      write_file(file, byte_order_mark + place.replaced_by("true"))
+      heading = Text(run_command("catalog order").stderr.cut_text(`": `).0)
+      expect heading.starts_with("quotepack: {file}, line {place.line()}: ")
 
-      write_file(file, byte_order_mark + before + "true" + after)
-      place = Text(run_command("catalog order").stderr.cut_text(`": `).0)
-      expect place.starts_with("quotepack: {file}, line {before.count("\n") + 1}: ")
-
-      write_file(file, byte_order_mark + before + draw_separated_figure(edit rng) + after)
+      write_file(file, byte_order_mark + place.replaced_by(draw_separated_figure(edit rng)))
       expect run_command("catalog order")
-        == CommandResult { exit_code: 2, stderr: "{place}\": {separator_advice}\n" }
+        == CommandResult { exit_code: 2, stderr: "{heading}\": {separator_advice}\n" }
     }
   })
 }
@@ -468,23 +457,21 @@ type Slip = new_field | repeated_field | stray_character
 test "a slip before any field is reported with its name, and with its line once" with scenarios {
   (file, text) = each(("catalog", catalog_json), ("order", order_json))
   slip = each(Slip.all)
-  pieces = text.split_text(`": `).list()
   with_tool(() => {
-    for count in 1..pieces.size {
-      (before, after_quote) = pieces[..count].join(`": `).cut_last('"')
-      field = after_quote else panic("a field's name is quoted")
+    for place in field_names(text) {
+      field = place.written.trim_chars(`"`)
       (inserted, name) = match slip {
         :new_field => (`"colour": null, `, "colour")
         :repeated_field => ("\"{field}\": null, ", field)
         :stray_character => ("?", "")
       }
 
-      write_file(file, before + inserted + text[before.size..])
+      write_file(file, place.replaced_by(inserted + place.written))
       outcome = run_command("catalog order")
       expect outcome.exit_code == 2 and outcome.stderr.starts_with("quotepack: {file}")
       expect outcome.stderr.contains(name)
       [_, after_line] = outcome.stderr.split_text("line ").list() else panic("one line is given")
-      expect after_line.split_in(ascii_set(":,")).first() == "{before.count("\n") + 1}"
+      expect after_line.split_in(ascii_set(":,")).first() == "{place.line()}"
     }
   })
 }

@@ -1,4 +1,8 @@
-import ./samples { catalog_json, with_row_limit, without_row_limit }
+import random
+import server/scenarios { CommandResult, run_command, write_file }
+import ./main { refusal, with_tool }
+import ./places { places_of }
+import ./samples { catalog_json, example_summary, with_row_limit, without_row_limit }
 
 test "reads the example catalog" {
   catalog = parse(catalog_json)
@@ -141,4 +145,67 @@ test "a mistake in a junction is refused with its place" {
   }
 
   expect false
+}
+
+fn two_spellings(first: Str, first_id: Str, second: Str, second_id: Str) -> CommandResult {
+  refusal(
+    2,
+    "catalog: a product is spelled \"{first}\" in {first_id}, but \"{second}\" in {second_id}",
+  )
+}
+
+test "a product that's misspelled in one model is refused" with scenarios {
+  with_tool(() => {
+    write_file("catalog", catalog_json.replace(`"PET 0.5 l": 12400`, `"PET 0,5 l": 12400`))
+    expect run_command("catalog order") == two_spellings("PET 0.5 l", "RS-14", "PET 0,5 l", "FL-12")
+  })
+}
+
+// Adds and drops spaces, changes capitals, and puts a comma for a point.
+fn respell(edit rng: random.Rng, product: Str) -> Text {
+  var spelling = " ".repeat(rng.below(2))
+  for character in product.chars {
+    written = "{character}"
+    spelling.add(match rng.below(12) {
+      0 => written.upper_ascii()
+      1 => written.lower_ascii()
+      2 => written + " "
+      3..=6 => written.replace(" ", "").replace(".", ",")
+      else => written
+    })
+  }
+
+  spelling
+}
+
+test "a product may not have a second spelling anywhere, whatever the order uses" with scenarios {
+  product = each("PET 0.5 l", "Glass 0.7 l")
+  is_beside_the_right_one = each(false, true)
+  var rng = random.new(1)
+  with_tool(() => {
+    for place in places_of(catalog_json, product)[1..] {
+      id = (place.before.split_text(`"id": "`).last() else panic("there's an id")).cut('"').0
+      var spelling: Text = product
+      while spelling == product { spelling = respell(edit rng, product) }
+
+      kept = if is_beside_the_right_one { product + `": 1, "` } else { "" }
+      write_file("catalog", place.replaced_by(kept + spelling))
+      expect run_command("catalog order") == two_spellings(product, "RS-14", spelling, id)
+    }
+  })
+}
+
+test "names that differ in any other way are different products" with scenarios {
+  (one, other) = each(
+    ("PET 1.5 l", "PET 15 l"),
+    ("PET 1,5 l", "PET 1 5 l"),
+    ("PET 1.5 l", "PET 1.50 l"),
+    ("PET 1.5 l", "PET-1.5 l"),
+    ("Öl", "öl"),
+  )
+  with_tool(() => {
+    more = "12400, \"{one}\": 1, \"{other}\": 1"
+    write_file("catalog", catalog_json.replace("12400", more))
+    expect run_command("catalog order") == CommandResult { stdout: example_summary }
+  })
 }

@@ -1,17 +1,15 @@
 // These tests run the real main on a simulated machine.
-import random
 import server/scenarios {
   CommandResult, check_all_or_nothing, check_concurrent, run_command, write_file,
 }
-import ./places { field_names, figures_after, places_of }
+import ./places { field_names }
 import ./samples {
-  catalog_json, glass_order_json, order_json, unbranched_catalog, unbranched_unlimited_catalog,
-  with_discount, with_row_limit,
+  catalog_json, example_summary, glass_order_json, order_json, unbranched_catalog,
+  unbranched_unlimited_catalog, with_discount, with_row_limit,
 }
 
-const example_summary: Str = embed "../examples/summary.txt"
-
-fn with_tool(scene: fn()) {
+// The machine starts with the example's two files, named "catalog" and "order".
+pub fn with_tool(scene: fn()) {
   scenarios.run(
     main,
     autostart: false,
@@ -20,7 +18,7 @@ fn with_tool(scene: fn()) {
   )
 }
 
-fn run_with_order(text: Str) -> CommandResult {
+pub fn run_with_order(text: Str) -> CommandResult {
   write_file("order", text)
   run_command("catalog order")
 }
@@ -33,7 +31,7 @@ fn order_for(target: Int, stations: [Str]) -> Text {
 
 const bottling = [`{"station": "rinser"}`, `{"station": "filler"}`, `{"station": "capper"}`]
 
-fn refusal(exit_code: u8, message: Str) -> CommandResult {
+pub fn refusal(exit_code: u8, message: Str) -> CommandResult {
   CommandResult { exit_code, stderr: "quotepack: {message}\n" }
 }
 
@@ -270,173 +268,6 @@ test "a discount that isn't 0 to 99.99 in whole hundredths is refused by name" w
     outcome = run_with_order(with_discount(order_json, wrong))
     expect outcome.exit_code == 2 and outcome.stdout == ""
     expect outcome.stderr.starts_with(`quotepack: order, line 7: "discount_percent": `)
-  })
-}
-
-fn two_spellings(first: Str, first_id: Str, second: Str, second_id: Str) -> CommandResult {
-  refusal(
-    2,
-    "catalog: a product is spelled \"{first}\" in {first_id}, but \"{second}\" in {second_id}",
-  )
-}
-
-test "a product that's misspelled in one model is refused" with scenarios {
-  with_tool(() => {
-    write_file("catalog", catalog_json.replace(`"PET 0.5 l": 12400`, `"PET 0,5 l": 12400`))
-    expect run_command("catalog order") == two_spellings("PET 0.5 l", "RS-14", "PET 0,5 l", "FL-12")
-  })
-}
-
-// Adds and drops spaces, changes capitals, and puts a comma for a point.
-fn respell(edit rng: random.Rng, product: Str) -> Text {
-  var spelling = " ".repeat(rng.below(2))
-  for character in product.chars {
-    written = "{character}"
-    spelling.add(match rng.below(12) {
-      0 => written.upper_ascii()
-      1 => written.lower_ascii()
-      2 => written + " "
-      3..=6 => written.replace(" ", "").replace(".", ",")
-      else => written
-    })
-  }
-
-  spelling
-}
-
-test "a product may not have a second spelling anywhere, whatever the order uses" with scenarios {
-  product = each("PET 0.5 l", "Glass 0.7 l")
-  is_beside_the_right_one = each(false, true)
-  var rng = random.new(1)
-  with_tool(() => {
-    for place in places_of(catalog_json, product)[1..] {
-      id = (place.before.split_text(`"id": "`).last() else panic("there's an id")).cut('"').0
-      var spelling: Text = product
-      while spelling == product { spelling = respell(edit rng, product) }
-
-      kept = if is_beside_the_right_one { product + `": 1, "` } else { "" }
-      write_file("catalog", place.replaced_by(kept + spelling))
-      expect run_command("catalog order") == two_spellings(product, "RS-14", spelling, id)
-    }
-  })
-}
-
-test "names that differ in any other way are different products" with scenarios {
-  (one, other) = each(
-    ("PET 1.5 l", "PET 15 l"),
-    ("PET 1,5 l", "PET 1 5 l"),
-    ("PET 1.5 l", "PET 1.50 l"),
-    ("PET 1.5 l", "PET-1.5 l"),
-    ("Öl", "öl"),
-  )
-  with_tool(() => {
-    more = "12400, \"{one}\": 1, \"{other}\": 1"
-    write_file("catalog", catalog_json.replace("12400", more))
-    expect run_command("catalog order") == CommandResult { stdout: example_summary }
-  })
-}
-
-const too_many_places =
-  "must have at most 2 digits after the point. Write thousands without a point"
-
-test "a price or a water use that's written the German way is refused" with scenarios {
-  (plain, german, place) = each(
-    (": 48000,", ": 48.000,", `line 6: "models[0].price_eur"`),
-    (`: 1500}`, `: 1.500}`, `line 15: "models[1].utilities.water_l_per_hour"`),
-  )
-  with_tool(() => {
-    write_file("catalog", catalog_json.replace(plain, german))
-    expect run_command("catalog order -o pack") == refusal(2, "catalog, {place}: {too_many_places}")
-    expect scenarios.read_file("pack/offer.html") is none
-  })
-}
-
-test "no price, air or water anywhere in the catalog may have a third place" with scenarios {
-  field = each("price_eur", "air_nl_per_min", "water_l_per_hour")
-  number = each("7.000", "21.500", "1.234", "0.000", "5.0001", "4.800e1", `"7.000"`, `"7\u002e000"`)
-  with_tool(() => {
-    for place in figures_after(catalog_json, "\"{field}\": ") {
-      write_file("catalog", place.replaced_by(number))
-      outcome = run_command("catalog order")
-      expect outcome.exit_code == 2 and outcome.stdout == ""
-      expect outcome.stderr.starts_with("quotepack: catalog, line {place.line()}: ")
-      expect outcome.stderr.ends_with(".{field}\": {too_many_places}\n")
-    }
-  })
-}
-
-const separator_advice = "write decimals with a point, and thousands without a separator"
-
-test "a discount with a German comma is refused with its field, its line and advice"
-    with scenarios {
-  with_tool(() => {
-    expect run_with_order(with_discount(order_json, "3,5"))
-      == refusal(2, "order, line 7: \"discount_percent\": {separator_advice}")
-  })
-}
-
-test "a reject rate or a price with German separators is refused the same way" with scenarios {
-  (plain, german, place) = each(
-    ("0.8", "0,8", `line 20: "models[2].reject_percent"`),
-    ("48000", "48.000,00", `line 6: "models[0].price_eur"`),
-    ("48000", "1.048.000", `line 6: "models[0].price_eur"`),
-  )
-  with_tool(() => {
-    write_file("catalog", catalog_json.replace(plain, german))
-    expect run_command("catalog order") == refusal(2, "catalog, {place}: {separator_advice}")
-  })
-}
-
-// Draws groups of digits, with a comma or at least two points between them.
-fn draw_separated_figure(edit rng: random.Rng) -> Text {
-  var figure = "-".repeat(rng.below(2)) + rng.below(100).zero_pad(rng.below(3))
-  while not (figure.has(',') or figure.count(".") > 1) or rng.below(3) == 0 {
-    figure.add(if rng.below(2) == 0 { "," } else { "." })
-    figure.add(rng.below(100).zero_pad(rng.below(4)))
-  }
-
-  figure
-}
-
-test "any figure with separators is reported where a wrong value in its place is" with scenarios {
-  (file, text) = each(("catalog", catalog_json), ("order", with_discount(order_json, "3")))
-  byte_order_mark = each("", "\u{feff}")
-  var rng = random.new(1 + byte_order_mark.size)
-  with_tool(() => {
-    for place in figures_after(text, ": ") {
-      write_file(file, byte_order_mark + place.replaced_by("true"))
-      heading = Text(run_command("catalog order").stderr.cut_text(`": `).0)
-      expect heading.starts_with("quotepack: {file}, line {place.line()}: ")
-
-      write_file(file, byte_order_mark + place.replaced_by(draw_separated_figure(edit rng)))
-      expect run_command("catalog order")
-        == CommandResult { exit_code: 2, stderr: "{heading}\": {separator_advice}\n" }
-    }
-  })
-}
-
-test "any other slip near a comma or a point is still called a syntax error" with scenarios {
-  wrong = each(
-    "3,",
-    "3, 5",
-    ",5",
-    "3.5.",
-    "3..5",
-    "3.5%",
-    `"3",5`,
-    "true,5",
-    "[3,5,]",
-    "x3,5",
-    `"\3,5"`,
-    "\"a: 3,5\n\"",
-    `? "later": 3,5`,
-  )
-  with_tool(() => {
-    outcome = run_with_order(with_discount(order_json, wrong))
-    expect outcome.exit_code == 2
-    expect outcome.stderr.starts_with(
-      "quotepack: order: must be JSON, but has a syntax error at line 7"
-    )
   })
 }
 

@@ -7,6 +7,7 @@ import ./quote { Quote }
 
 pub const catalog_json: Str = embed "../examples/catalog.json"
 pub const order_json: Str = embed "../examples/order.json"
+pub const example_summary: Str = embed "../examples/summary.txt"
 
 const limit_field = `"max_connectors_in_a_row": 3,`
 

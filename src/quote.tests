@@ -1,4 +1,6 @@
 import random
+import ./catalog { Junction }
+import ./jar_line { catalog_of, checkweigher, filler, merger, order_of, packer }
 import ./samples {
   glass_order_json, order_json, quote_for, unbranched_catalog, unbranched_unlimited_catalog,
   with_row_limit,
@@ -29,6 +31,13 @@ test "a swap of two models with one price is listed" {
   weigher = quote_for(unbranched_unlimited_catalog.replace("243000", "186000")).extras[0]
   expect ids(weigher.added) == "CW-20 FL-18 IC-150 TP-30 TP-30 TP-30 TP-30"
   expect ids(weigher.removed) == "FL-12"
+}
+
+test "an extra that takes a junction's spare branch doesn't replace the junction" {
+  wide = Junction { ..merger, max_branches: 3 }
+  given = catalog_of([filler, checkweigher, packer], [wide])
+  extra = Quote(given, order_of(19_800, "filler checkweigher? packer")).extras[0]
+  expect extra.added.map(machine => machine.id) == ["F-10", "W-30"] and extra.removed.is_empty()
 }
 
 test "extras taken together are priced as one line, and not by adding up" {

@@ -1,110 +1,10 @@
 // Worked examples, from a catalog to the summary or the refusal.
-import format
-import time
-import ./catalog {
-  Article, Branches, Catalog, Connection, Connector, Count, Junction, JunctionKind, Millimeters,
-  Model, Price, Utilities,
+import ./catalog { Catalog, Connection, Model }
+import ./jar_line {
+  catalog_of, checkweigher, conveyor, filler, junction, merger, model, order_of, outcome, packer,
+  rinser, splitter,
 }
-import ./flow { RejectRate, Speed }
-import ./no_line { NoLine }
-import ./order { DiscountRate, Order, Wish }
-import ./samples { catalog_json, example_order, palletizer_catalog, wish_for }
-
-fn article(id: Str, price_eur: Price, capacity: Speed) -> format.Flat<Article> {
-  var capacity_per_hour = Map<Text, Speed>()
-  capacity_per_hour["jar"] = capacity
-  format.Flat(Article {
-    id,
-    name: id,
-    price_eur,
-    capacity_per_hour,
-    utilities: Utilities { power_kw: 1.5 },
-  })
-}
-
-fn model(
-  station: Str,
-  id: Str,
-  price: Price,
-  capacity: Speed,
-  rejects: RejectRate = 0,
-  most: Count = 1,
-  height_mm: Millimeters = 1_000,
-) -> Model {
-  Model {
-    article: article(id, price, capacity),
-    station,
-    reject_percent: rejects,
-    inlet: Connection { height_mm },
-    outlet: Connection { height_mm },
-    max_side_by_side: most,
-  }
-}
-
-fn junction(
-  kind: JunctionKind,
-  id: Str,
-  price: Price,
-  capacity: Speed,
-  max_branches: Branches = 2,
-) -> Junction {
-  end = Connection { height_mm: 1_000 }
-  Junction { article: article(id, price, capacity), kind, max_branches, inlet: end, outlet: end }
-}
-
-fn conveyor(id: Str, price: Price, capacity: Speed) -> Connector {
-  Connector {
-    article: article(id, price, capacity),
-    kind: :conveyor,
-    max_rise_mm: 100,
-    max_drop_mm: 100,
-  }
-}
-
-const splitter = junction(:splitter, "SP-2", 8_000, 40_000)
-const merger = junction(:merger, "MG-2", 6_000, 40_000)
-const rinser = model("rinser", "R-30", 20_000, 30_000)
-const filler = model("filler", "F-10", 100_000, 10_000, rejects: 1, most: 3)
-const checkweigher = model("checkweigher", "W-30", 15_000, 30_000, rejects: 2)
-const packer = model("packer", "P-30", 50_000, 30_000)
-
-fn catalog_of(take models: List<Model>, take junctions: List<Junction> = []) -> Catalog {
-  Catalog { supplier: "Müller", max_connectors_in_a_row: none, models, junctions }
-}
-
-// Each word is a station, as `wish_for` reads it. The hall has room for `most` of each side by
-// side.
-fn order_of(
-  target_per_hour: Speed,
-  stations: Str,
-  most: Count = 8,
-  discount_percent: DiscountRate = 0,
-) -> Order {
-  Order {
-    offer_number: "A-1",
-    date: time.Date { year: 2027, month: 1, day: 8 },
-    customer: "Quellen GmbH",
-    product: "jar",
-    target_per_hour,
-    stations: stations.words().map(word => Wish { ..wish_for(word), max_side_by_side: most }),
-    discount_percent,
-  }
-}
-
-// Returns the base line's models, or why there's no line.
-fn outcome(given: Catalog, wanted: Order) -> Text {
-  offered = Quote(given, wanted) catch NoLine(reason) { return reason.message() }
-  offered.base.items.map(item => wording.model(item)).join(", ")
-}
-
-test "the lower of the catalog's and the order's limits holds" {
-  given = catalog_of([filler])
-  expect outcome(given, order_of(29_700, "filler", most: each(3, 8))) == "3 × F-10"
-  expect outcome(given, order_of(29_701, "filler")).ends_with("gives 29700, with 3 side by side")
-  expect outcome(given, order_of(29_700, "filler", most: 2))
-    .ends_with("gives 19800, with 2 side by side")
-  expect outcome(given, order_of(29_700, "filler", most: 1)).ends_with("gives 9900")
-}
+import ./samples { catalog_json, example_order, palletizer_catalog }
 
 test "a refusal names the fewest machines that give the most" {
   wanted = order_of(30_000, "filler")
@@ -130,19 +30,6 @@ test "a refusal only mentions junctions if a station may have several machines f
   for_cans.article.value.capacity_per_hour.clear()
   for_one = catalog_of([rinser, Model { ..tall, max_side_by_side: 1 }, for_cans, packer])
   expect outcome(for_one, order_of(1, stations)).starts_with("no conveyors or adapters join")
-}
-
-test "a station gets a machine more than its speed needs to match its neighbor" {
-  given = catalog_of([filler, Model { ..packer, max_side_by_side: 2 }])
-  expect outcome(given, order_of(19_000, "filler packer")) == "2 × F-10, 2 × P-30"
-}
-
-test "at one price, less intake comes before fewer machines" {
-  wanted = order_of(19_000, "filler")
-  large = model("filler", "F-20", 200_000, 20_000, rejects: 1)
-  expect outcome(catalog_of([filler, large]), wanted) == "F-20"
-  expect outcome(catalog_of([Model { ..large, reject_percent: 1.01 }, filler]), wanted)
-    == "2 × F-10"
 }
 
 test "eight of the fastest and dearest machines can be offered" {
@@ -288,32 +175,6 @@ test "an extra can be impossible for want of a splitter, or of room in the hall"
     The optional checkweigher can't be added to the base line: the filler has to put out 20205 good products per hour, and the best model gives 19800, with 2 side by side.
 
     """
-}
-
-test "at one price and intake, the fewest machines are offered" {
-  large = model("filler", "F-20", 214_000, 20_000, rejects: 1)
-  given = catalog_of([rinser, filler, large, packer], [splitter, merger])
-  wanted = order_of(19_000, "rinser filler packer")
-  expect text(Quote(given, wanted)) == """
-    Offer A-1 for Quellen GmbH
-
-    Item  Function  Model  Supports/h           Price
-       1  rinser    R-30       29,700   20,000.00 EUR
-       2  filler    F-20       19,800  214,000.00 EUR
-       3  packer    P-30       30,000   50,000.00 EUR
-          Total                        284,000.00 EUR
-
-    Promised: 19,000 per hour of jar.
-    Output is limited to 19,800 per hour by the filler F-20 (item 2).
-
-    """
-}
-
-test "an extra that takes a junction's spare branch doesn't replace the junction" {
-  wide = Junction { ..merger, max_branches: 3 }
-  given = catalog_of([filler, checkweigher, packer], [wide])
-  extra = Quote(given, order_of(19_800, "filler checkweigher? packer")).extras[0]
-  expect extra.added.map(machine => machine.id) == ["F-10", "W-30"] and extra.removed.is_empty()
 }
 
 test "with a discount, the line ends with three rows" {
@@ -515,37 +376,6 @@ test "a station is named too if its rejects outgrow an earlier conveyor" {
     The optional inspection can't be added to the base line: the capper, the date coder and the inspection can't all be joined in one line for this product and speed, with at most 3 in a row.
 
     """
-}
-
-test "equal counts are merged and split again if nothing else joins them" {
-  var given = catalog.parse(catalog_json.replace(`"LB-13"`, `"LB-13", "max_side_by_side": 2`))
-  given.connectors.clear()
-  given.models.retain(other => other.article.value.id is not "FL-18" | "LB-21")
-  given.junctions[0].outlet.height_mm = 950
-  wanted = Order { ..example_order(["filler", "labeler"]), target_per_hour: 19_000 }
-  expect text(Quote(given, wanted)) == """
-    Offer A-2027-014 for Schwarzwälder Quellen GmbH & Co. KG
-
-    Item  Function  Model      Supports/h           Price
-       1  filler    2 × FL-12      24,428  372,000.00 EUR
-       2  merger    MG-2           35,748    9,800.00 EUR
-       3  splitter  SP-2           35,748   12,600.00 EUR
-       4  labeler   2 × LB-13      25,818  124,000.00 EUR
-          Total                            518,400.00 EUR
-
-    Promised: 19,000 per hour of PET 0.5 l.
-    Output is limited to 24,428 per hour by the filler 2 × FL-12 (item 1).
-
-    """
-}
-
-test "equal counts are merged and split again if that's cheaper, and not if it costs the same" {
-  (price, between) = each((7_001, "MG-2, SP-2"), (7_000, "2 × C"), (6_999, "2 × C"))
-  capper = model("capper", "K-12", 30_000, 12_000, most: 2, height_mm: 950)
-  lower = Junction { ..splitter, outlet: capper.inlet }
-  var given = catalog_of([filler, capper], [lower, merger])
-  given.connectors = [conveyor("C", Price(price), 11_000)]
-  expect outcome(given, order_of(19_000, "filler capper")) == "2 × F-10, {between}, 2 × K-12"
 }
 
 test "an impossible extra is followed by the priced one that it fits behind" {

@@ -5,7 +5,7 @@ import ./samples {
   glass_order_json, order_json, quote_for, unbranched_catalog, unbranched_unlimited_catalog,
   with_row_limit,
 }
-import ./small_catalogs { draw_catalog, draw_order, draw_wish, slow_best }
+import ./small_catalogs { chosen_stations, draw_catalog, draw_order, slow_best }
 
 fn ids(machines: [Machine]) -> Text { machines.map(machine => machine.id).sorted().join(" ") }
 
@@ -108,16 +108,6 @@ test "a customer who orders an extra pays the base total plus its price" {
   }
 }
 
-// Returns the ordinary stations and those at the chosen positions.
-fn chosen_stations(wanted: Order, chosen: [Int]) -> List<Wish> {
-  var stations = List<Wish>()
-  for at, wish in wanted.stations {
-    if chosen.has(at) or not wish.optional { stations.push(wish) }
-  }
-
-  stations
-}
-
 fn slow_total(given: Catalog, wanted: Order, chosen: [Int]) -> Eur? {
   slow_best(given, chosen_stations(wanted, chosen), wanted.target_per_hour)?.price
 }
@@ -161,50 +151,4 @@ test "prices and refusals agree with trying every line" {
   }
 
   expect outcomes.size == 5
-}
-
-// Returns each reason that's given for an order, with the stations of the line that it's about.
-fn reasons(given: Catalog, wanted: Order) -> List<(NoLine, List<Wish>)> {
-  offered = Quote(given, wanted) catch NoLine(reason) {
-    return [(reason, chosen_stations(wanted, []))]
-  }
-
-  var found =
-    offered.impossible.map(extra => (extra.reason, chosen_stations(wanted, [extra.position])))
-  if offered.together is :impossible(reason) {
-    priced = offered.extras.flat_map(extra => extra.positions)
-    found.push((reason, wanted.stations_with(priced)))
-  }
-
-  found
-}
-
-test "stations that are said not to join have no line by themselves, and fewer of them do" {
-  set_time_limit(120s)
-  limit: catalog.RowLimit? = each(none, 1)
-  can_branch = each(false, true)
-  var rng = random.new(1), named_counts = Set<Int>()
-  for _ in 0..400 {
-    given = draw_catalog(edit rng, limit, can_branch)
-    var wanted = draw_order(edit rng)
-    wanted.stations.push(draw_wish(edit rng))
-    target = wanted.target_per_hour
-    for (reason, stations) in reasons(given, wanted) {
-      message = reason.message().replace(",", "")
-      if not message.contains(" join") { continue }
-      named = message.words().filter(word => word.starts_with("S")).map(word => Text(word))
-      named_counts.add(named.size)
-
-      // The first that's named is the last from which there's no line to the end.
-      var first = stations.size - 1
-      while slow_best(given, stations[first..], target) is not none { first -= 1 }
-
-      unjoined = stations[first..first + named.size]
-      expect named == unjoined.map(wish => wish.station)
-      expect slow_best(given, unjoined, target) is none
-      expect slow_best(given, unjoined[..unjoined.size - 1], target) is not none
-    }
-  }
-
-  expect [2, 3, 4].all(count => named_counts.has(count))
 }

@@ -114,6 +114,16 @@ pub fn draw_order(edit rng: random.Rng) -> Order {
   }
 }
 
+// Returns the ordinary stations and those at the chosen positions.
+pub fn chosen_stations(wanted: Order, chosen: [Int]) -> List<Wish> {
+  var stations = List<Wish>()
+  for at, wish in wanted.stations {
+    if chosen.has(at) or not wish.optional { stations.push(wish) }
+  }
+
+  stations
+}
+
 fn can_join(connector: Connector, from: Connection, to: Connection) -> Bool {
   connector.inlet_transfer == from.transfer
     and connector.outlet_transfer == to.transfer

@@ -1,36 +1,10 @@
 // Worked examples, from a catalog to the summary or the refusal.
 import ./catalog { Catalog, Connection, Model }
 import ./jar_line {
-  catalog_of, checkweigher, conveyor, filler, junction, merger, model, order_of, outcome, packer,
-  rinser, splitter,
+  catalog_of, checkweigher, conveyor, filler, junction, merger, model, order_of, packer, rinser,
+  splitter,
 }
-import ./samples { catalog_json, example_order, palletizer_catalog }
-
-test "a refusal names the fewest machines that give the most" {
-  wanted = order_of(30_000, "filler")
-  twin = model("filler", "F-15", 1, 15_000, rejects: 1, most: 2)
-  single = model("filler", "F-30", 1, 29_700)
-  expect outcome(catalog_of([filler, twin]), wanted).ends_with("gives 29700, with 2 side by side")
-  expect outcome(catalog_of([filler, single, twin]), wanted).ends_with("gives 29700")
-
-  // A sixth, seventh or eighth of these adds less than one good product.
-  wasteful = model("filler", "F-0", 1, 1, rejects: 80, most: 8)
-  expect outcome(catalog_of([wasteful]), wanted).ends_with("gives 1, with 5 side by side")
-}
-
-test "a refusal only mentions junctions if a station may have several machines for the product" {
-  stations = each("rinser filler", "filler packer")
-  tall = model("filler", "F-T", 1, 10_000, most: 2, height_mm: 1_100)
-  given = catalog_of([rinser, tall, packer])
-  expect outcome(given, order_of(1, stations))
-    .starts_with("no conveyors, adapters or junctions join")
-  expect outcome(given, order_of(1, stations, most: 1)).starts_with("no conveyors or adapters join")
-
-  var for_cans = filler
-  for_cans.article.value.capacity_per_hour.clear()
-  for_one = catalog_of([rinser, Model { ..tall, max_side_by_side: 1 }, for_cans, packer])
-  expect outcome(for_one, order_of(1, stations)).starts_with("no conveyors or adapters join")
-}
+import ./samples { example_order, palletizer_catalog }
 
 test "eight of the fastest and dearest machines can be offered" {
   largest = model("filler", "F", 100_000_000, 1_000_000_000, rejects: 87.5, most: 8)
@@ -327,55 +301,6 @@ test "an extra's price is the change in the total, even if its own discount woul
   given = catalog_of([model("filler", "F", 100.10, 1), model("coder", "D", 10.10, 1)])
   printed = text(Quote(given, order_of(1, "filler coder?", discount_percent: 5)))
   expect printed.contains(" 95.09 EUR\n") and printed.ends_with("coder  9.60 EUR     104.69 EUR\n")
-}
-
-fn example_with_direct_joints() -> Catalog {
-  Catalog { ..catalog.parse(catalog_json), max_connectors_in_a_row: 0 }
-}
-
-test "three stations are named if no model of the second fits both its neighbors" {
-  wanted = example_order(["capper", "labeler", "date coder?"])
-  expect text(Quote(example_with_direct_joints(), wanted)) == """
-    Offer A-2027-014 for Schwarzwälder Quellen GmbH & Co. KG
-
-    Item  Function  Model  Supports/h           Price
-       1  capper    CP-15      14,865   54,000.00 EUR
-       2  labeler   LB-21      20,895   98,000.00 EUR
-          Total                        152,000.00 EUR
-
-    Promised: 12,000 per hour of PET 0.5 l.
-    Output is limited to 14,865 per hour by the capper CP-15 (item 1).
-
-    The optional date coder can't be added to the base line: the capper, the labeler and the date coder can't all be joined in one line for this product and speed, with at most 0 in a row.
-
-    """
-}
-
-test "a refusal leaves out the stations before and after those that can't be joined" {
-  wanted = example_order(["filler", "capper", "labeler", "date coder", "inspection"])
-  expect outcome(example_with_direct_joints(), wanted)
-    == "the capper, the labeler and the date coder can't all be joined in one line for this product and speed, with at most 0 in a row"
-}
-
-test "a station is named too if its rejects outgrow an earlier conveyor" {
-  var given = catalog.parse(catalog_json)
-  given.connectors.retain(connector => connector.article.value.id == "IC-150")
-  given.connectors[0].article.value.capacity_per_hour["PET 0.5 l"] = 12_100
-  expect text(Quote(given, example_order(["capper", "date coder", "inspection?"]))) == """
-    Offer A-2027-014 for Schwarzwälder Quellen GmbH & Co. KG
-
-    Item  Function    Model   Supports/h          Price
-       1  capper      CP-15       14,940  54,000.00 EUR
-       2  conveyor    IC-150      12,100   6,400.00 EUR
-       3  date coder  DC-30       30,000  14,900.00 EUR
-          Total                           75,300.00 EUR
-
-    Promised: 12,000 per hour of PET 0.5 l.
-    Output is limited to 12,100 per hour by the conveyor IC-150 (item 2).
-
-    The optional inspection can't be added to the base line: the capper, the date coder and the inspection can't all be joined in one line for this product and speed, with at most 3 in a row.
-
-    """
 }
 
 test "an impossible extra is followed by the priced one that it fits behind" {

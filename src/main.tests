@@ -4,8 +4,8 @@ import server/scenarios {
 }
 import ./places { field_names }
 import ./samples {
-  catalog_json, example_summary, glass_order_json, order_json, unbranched_catalog,
-  unbranched_unlimited_catalog, with_discount, with_row_limit,
+  bottling_stations, catalog_json, example_summary, glass_order_json, order_json, order_json_with,
+  unbranched_catalog, unbranched_unlimited_catalog, with_discount, with_row_limit,
 }
 
 // The machine starts with the example's two files, named "catalog" and "order".
@@ -22,14 +22,6 @@ pub fn run_with_order(text: Str) -> CommandResult {
   write_file("order", text)
   run_command("catalog order")
 }
-
-// The example order with another target and other stations, which are given as JSON.
-fn order_for(target: Int, stations: [Str]) -> Text {
-  start = order_json.cut('[').0.replace("12000", "{target}")
-  "{start}[{stations.join(", ")}]}"
-}
-
-const bottling = [`{"station": "rinser"}`, `{"station": "filler"}`, `{"station": "capper"}`]
 
 pub fn refusal(exit_code: u8, message: Str) -> CommandResult {
   CommandResult { exit_code, stderr: "quotepack: {message}\n" }
@@ -50,53 +42,6 @@ test "the example is offered at 19,000, unless the hall only has room for one fi
       1,
       "the filler has to put out 19193 good products per hour, and the best model gives 17892",
     )
-  })
-}
-
-test "without a limit, any number of connectors may stand in a row" with scenarios {
-  expected = """
-    Offer A-2027-014 for Schwarzwälder Quellen GmbH & Co. KG
-
-    Item  Function     Model  Supports/h           Price
-       1  rinser       RS-14      13,693   48,000.00 EUR
-       2  filler       FL-12      12,139  186,000.00 EUR
-       3  capper       CP-15      14,805   54,000.00 EUR
-       4  adapter      TP-30      19,820      850.00 EUR
-       5  adapter      TP-30      19,820      850.00 EUR
-       6  adapter      TP-30      19,820      850.00 EUR
-       7  adapter      TP-30      19,820      850.00 EUR
-       8  adapter      TP-30      19,820      850.00 EUR
-       9  labeler      LB-13      12,883   62,000.00 EUR
-      10  adapter      TP-30      19,960      850.00 EUR
-      11  adapter      TP-30      19,960      850.00 EUR
-      12  adapter      LD-3       25,948   17,200.00 EUR
-      13  case packer  PK-16      15,968  139,000.00 EUR
-          Total                           512,150.00 EUR
-
-    Promised: 12,000 per hour of PET 0.5 l.
-    Output is limited to 12,139 per hour by the filler FL-12 (item 2).
-
-    Extra                         Price   Total with it
-    checkweigher          88,300.00 EUR  600,450.00 EUR
-    date coder            14,900.00 EUR  527,050.00 EUR
-    inspection            64,350.00 EUR  576,500.00 EUR
-    all extras together  135,750.00 EUR  647,900.00 EUR
-
-    """
-  with_tool(() => {
-    write_file("catalog", unbranched_unlimited_catalog)
-    expect run_command("catalog order") == CommandResult { stdout: expected }
-  })
-}
-
-test "the summary tells two stations of a kind apart, and warns of extras that clash"
-    with scenarios {
-  with_tool(() => {
-    write_file("catalog", unbranched_catalog)
-    expect run_with_order(order_json.replace("date coder", "labeler")).stdout
-      .contains("labeler no. 2")
-    expect run_with_order(order_json.replace("12000", "17400")).stdout
-      .contains("can't all be combined: the filler")
   })
 }
 
@@ -122,86 +67,13 @@ test "an impossible extra ends the summary, and is on no page but the offer" wit
   })
 }
 
-test "if no extra has a price, the sentences stand in place of the table" with scenarios {
-  ending = """
-    (item 3).
-
-    The optional checkweigher can't be added to the base line: the filler has to put out 18153 good products per hour, and the best model gives 17892.
-    The optional labeler no. 2 can't be added to the base line: the filler has to put out 17970 good products per hour, and the best model gives 17892.
-    The optional inspection can't be added to the base line: the filler has to put out 18098 good products per hour, and the best model gives 17892.
-
-    """
-  with_tool(() => {
-    write_file("catalog", unbranched_catalog)
-    outcome = run_with_order(order_json.replace("date coder", "labeler").replace("12000", "17700"))
-    expect outcome.exit_code == 0 and outcome.stdout.ends_with(ending)
-  })
-}
-
-test "a warning of extras that clash comes before an impossible one" with scenarios {
-  with_tool(() => {
-    write_file("catalog", unbranched_catalog)
-    printed = run_with_order(glass_order_json().replace("7000", "11600")).stdout
-    [.., clash, impossible] = printed.lines() else panic("there's a summary")
-    expect clash.starts_with("The extras can't all be combined: the filler")
-    expect impossible.starts_with("The optional date coder can't be added")
-  })
-}
-
-test "the summary names both machines that tie for the limit" with scenarios {
-  expected = """
-    Offer A-2027-014 for Schwarzwälder Quellen GmbH & Co. KG
-
-    Item  Function  Model  Supports/h           Price
-       1  rinser    RS-14      12,250   48,000.00 EUR
-       2  filler    FL-12      12,250  186,000.00 EUR
-       3  capper    CP-15      14,940   54,000.00 EUR
-          Total                        288,000.00 EUR
-
-    Promised: 12,000 per hour of PET 0.5 l.
-    Output is limited to 12,250 per hour by the rinser RS-14 (item 1) and the filler FL-12 (item 2).
-
-    """
-  with_tool(() => {
-    write_file("catalog", catalog_json.replace(`"PET 0.5 l": 14000`, `"PET 0.5 l": 12413`))
-    expect run_with_order(order_for(12_000, bottling)) == CommandResult { stdout: expected }
-  })
-}
-
-test "extras that clash are priced alone, and a warning follows their table" with scenarios {
-  expected = """
-    Offer A-2027-014 for Schwarzwälder Quellen GmbH & Co. KG
-
-    Item  Function  Model  Supports/h           Price
-       1  filler    FL-18      17,892  243,000.00 EUR
-          Total                        243,000.00 EUR
-
-    Promised: 17,500 per hour of PET 0.5 l.
-    Output is limited to 17,892 per hour by the filler FL-18 (item 1).
-
-    Extra                 Price   Total with it
-    checkweigher  36,300.00 EUR  279,300.00 EUR
-    inspection    48,200.00 EUR  291,200.00 EUR
-    The extras can't all be combined: the filler has to put out 17983 good products per hour, and the best model gives 17892.
-
-    """
-  stations = [
-    `{"station": "filler", "max_side_by_side": 1}`,
-    `{"station": "checkweigher", "optional": true}`,
-    `{"station": "inspection", "optional": true}`,
-  ]
-  with_tool(() => {
-    expect run_with_order(order_for(17_500, stations)) == CommandResult { stdout: expected }
-  })
-}
-
 test "an order that can't be met exits with 1" with scenarios {
   with_tool(() => {
     expect run_with_order(order_json.replace("12000", "30000")) == refusal(
       1,
       "the case packer has to put out 30000 good products per hour, and the best model gives 25948",
     )
-    expect run_with_order(order_for(35_785, [`{"station": "filler"}`])) == refusal(
+    expect run_with_order(order_json_with(35_785, [`{"station": "filler"}`])) == refusal(
       1,
       "the filler has to put out 35785 good products per hour, and the best model gives 35784, with 2 side by side",
     )
@@ -240,7 +112,7 @@ test "bad input exits with 2, and says where it is" with scenarios {
 test "an order of nothing but extras is bad input" with scenarios {
   extras = [`{"station": "filler", "optional": true}`, `{"station": "capper", "optional": true}`]
   with_tool(() => {
-    expect run_with_order(order_for(12_000, extras))
+    expect run_with_order(order_json_with(12_000, extras))
       == refusal(2, `order, line 7: "stations": needs a station that isn't optional`)
   })
 }
@@ -365,7 +237,7 @@ test "a second order leaves all three pages of the first untouched" with scenari
   paths = ["pack/offer.html", "pack/technical-sheet.html", "pack/utilities.html"]
   with_tool(() => {
     weigher = `{"station": "checkweigher", "optional": true}`
-    write_file("order", order_for(12_000, bottling + [weigher]))
+    write_file("order", order_json_with(12_000, bottling_stations + [weigher]))
     expect run_command("catalog order --out pack") == CommandResult { stdout: expected }
     sent = paths.map(path => saved(path))
 

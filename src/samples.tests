@@ -46,6 +46,18 @@ pub fn with_discount(order_text: Str, percent: Str) -> Text {
   order_text.replace(`"stations"`, "\"discount_percent\": {percent}, \"stations\"")
 }
 
+// The example order with another target and other stations, which are given as JSON.
+pub fn order_json_with(target: Int, stations: [Str]) -> Text {
+  start = order_json.cut('[').0.replace("12000", "{target}")
+  "{start}[{stations.join(", ")}]}"
+}
+
+pub const bottling_stations = [
+  `{"station": "rinser"}`,
+  `{"station": "filler"}`,
+  `{"station": "capper"}`,
+]
+
 // A station that ends in "?" is optional.
 pub fn wish_for(name: Str) -> Wish {
   Wish { station: name.trim_suffix("?"), optional: name.ends_with("?") }

@@ -1,61 +1,12 @@
 // The proofs end at the Quote. These tests read the pages as a customer would, and check the rules
 // on what's printed there, against the catalog and the order.
-import markup
 import random
 import ./catalog { Article, Catalog }
 import ./flow { Percent }
 import ./order { Order, Wish }
+import ./page_reader { Row, Section, amounts, between, branches, number, sections }
 import ./small_catalogs { draw_catalog, draw_order, draw_wish, slow_best }
 import ./summary
-
-data Row { cells: List<Text>, is_marked: Bool }
-data Section { title: Text, html: Text, rows: List<Row> }
-
-// Returns each piece of `html` that's between `start` and the next `end`.
-fn between(html: Str, start: Str, end: Str) -> List<Text> {
-  html.split_text(start).list()[1..].map(piece => Text(piece.cut_text(end).0))
-}
-
-fn read_row(html: Str) -> Row {
-  cells = between(html, "<td", "</td>").map(cell => Text(cell.cut('>').1 else panic("a tag ends")))
-  Row { cells, is_marked: html.starts_with(" class='marked'") }
-}
-
-fn sections(page: Html) -> List<Section> {
-  between(page.text(), "<h2>", "</body>").map(html => Section {
-    title: html.cut('<').0,
-    html,
-    rows: between(html, "<tbody>", "</tbody>")
-      .flat_map(body => between(body, "<tr", "</tr>"))
-      .map(row => read_row(row)),
-  })
-}
-
-// Reads a cell such as "1,200.5 EUR" as a count of its last decimal place.
-fn number(cell: Str, places: Size = 0) -> Int {
-  (units, fraction) = cell.cut(' ').0.cut('.')
-  (units.replace(",", "") + (fraction else "").pad_end(places, '0')).to_int() else panic("a number")
-}
-
-fn find_article(given: Catalog, id: Str) -> Article {
-  articles = given.models.map(model => model.article.value)
-    + given.connectors.map(connector => connector.article.value)
-    + given.junctions.map(junction => junction.article.value)
-  articles.first_where(article => article.id == id) else panic("the id is in the catalog")
-}
-
-// On the technical sheet and the utilities list, an item is named like "S1 M4" or "S1 2 × M4".
-fn Row.id(self) -> Text { @cells[1].cut_last(' ').1 else panic("an item has an id") }
-
-fn Row.count(self) -> Int {
-  if @cells[1].words().list() is [_, count, "×", _] { number(count) } else { 1 }
-}
-
-fn Section.ids(self) -> List<Text> { @rows.flat_map(row => List.filled(row.count(), row.id())) }
-
-fn Section.cents(self, given: Catalog) -> Int {
-  @ids().sum(id => find_article(given, id).price_eur.units)
-}
 
 data Pack {
   given: Catalog,
@@ -75,6 +26,10 @@ fn read_pack(given: Catalog, offered: Quote) -> Pack {
   }
 }
 
+fn Pack.impossible_names(self) -> List<Text> {
+  @prices[1..].flat_map(section => between(section.html, "<p>The optional ", " can"))
+}
+
 fn draw_packs() -> List<Pack> {
   var rng = random.new(1), packs = List<Pack>()
   while packs.size < 400 {
@@ -85,6 +40,91 @@ fn draw_packs() -> List<Pack> {
   }
 
   packs
+}
+
+// These are too rare for `draw_packs` to have any.
+fn draw_packs_whose_extras_save_money() -> List<Pack> {
+  var rng = random.new(3), packs = List<Pack>()
+  while packs.size < 10 {
+    stations = List.filled_by(3, at => Wish { ..draw_wish(edit rng), optional: at == 1 })
+    given = draw_catalog(edit rng)
+    offered = Quote(given, Order { ..draw_order(edit rng), stations }) catch _ { continue }
+    if offered.extras.any(extra => extra.price < 0) { packs.push(read_pack(given, offered)) }
+  }
+
+  packs
+}
+
+// Quotes the pack's order again. Half of the rates are multiples of 25 %, which often leave half a
+// cent.
+fn Pack.draw_discounted(self, edit rng: random.Rng) -> Quote {
+  hundredths = if rng.below(2) == 0 { 2_500 * (1 + rng.below(3)) } else { 1 + rng.below(9_999) }
+  Quote(@given, Order { ..@wanted, discount_percent: Percent.units(hundredths) })
+}
+
+fn find_article(given: Catalog, id: Str) -> Article {
+  articles = given.models.map(model => model.article.value)
+    + given.connectors.map(connector => connector.article.value)
+    + given.junctions.map(junction => junction.article.value)
+  articles.first_where(article => article.id == id) else panic("the id is in the catalog")
+}
+
+fn Section.cents(self, given: Catalog) -> Int {
+  @ids().sum(id => find_article(given, id).price_eur.units)
+}
+
+fn survivors(intake: Int, rows: [Row]) -> Int {
+  var good = intake
+  for row in rows { good -= (good * number(row.cells[4], 2)).ceil_div(10_000) }
+  good
+}
+
+// Makes changes such as "Adds 2 × C1 Name of C1: 0.04 EUR" to a list of ids.
+fn with_changes(take ids: List<Text>, changes: Str, given: Catalog) -> List<Text> {
+  for change in changes.lines() {
+    [verb, count, "×", id, .., price, "EUR"] = change.words().list() else panic("a change")
+    expect number(price, 2) == number(count) * find_article(given, id).price_eur.units
+    for _ in 0..number(count) {
+      if verb == "Adds" {
+        ids.push(id)
+      } else {
+        _ = ids.remove(ids.find(id) else panic("it's there"))
+      }
+    }
+  }
+
+  ids.sorted()
+}
+
+// Returns the position of each optional station, by the name that the customer should read.
+fn extras_by_name(wanted: Order) -> Map<Text, Size> {
+  var positions = Map<Text, Size>(), seen = Map<Text, Int>()
+  for at, wish in wanted.stations {
+    seen.increment(wish.station)
+    if not wish.optional { continue }
+    is_repeated = wanted.stations.count(other => other.station == wish.station) > 1
+    name: Text = if is_repeated { "{wish.station} no. {seen[wish.station]}" } else { wish.station }
+    positions[name] = at
+  }
+
+  positions
+}
+
+// Whether the order gets an offer once the extras at these positions are ordinary stations.
+fn is_offered_with(given: Catalog, wanted: Order, chosen: [Size]) -> Bool {
+  var firm = copy wanted
+  for at in chosen { firm.stations[at].optional = false }
+  is_offered = (Quote(given, firm).order == firm) catch _ { false }
+
+  ordinary = firm.stations.filter(wish => not wish.optional)
+  expect is_offered == (slow_best(given, ordinary, firm.target_per_hour) is not none)
+  is_offered
+}
+
+// What the customer pays, in cents. Half a cent isn't charged.
+fn expected_total(subtotal: Int, rate: Percent) -> Int {
+  exact = subtotal * (10_000 - rate.units)
+  exact / 10_000 + if exact % 10_000 > 5_000 { 1 } else { 0 }
 }
 
 test "on the sheet, neighbors fit, the promise holds, and just the slowest machines are named" {
@@ -111,13 +151,6 @@ test "on the sheet, neighbors fit, the promise holds, and just the slowest machi
   }
 
   expect tie_count > 0
-}
-
-// Reads an inlet or an outlet, which only has a third line if it's on several branches.
-fn branches(cell: Str) -> Int {
-  [_, _, third] = cell.lines() else return 1
-  expect number(third) > 1 and third.ends_with(" branches")
-  number(third)
 }
 
 test "on the sheet, branches only change at a junction, and every count is allowed" {
@@ -154,47 +187,6 @@ test "on the sheet, branches only change at a junction, and every count is allow
   expect junction_count > 50
 }
 
-fn survivors(intake: Int, rows: [Row]) -> Int {
-  var good = intake
-  for row in rows { good -= (good * number(row.cells[4], 2)).ceil_div(10_000) }
-  good
-}
-
-// Makes changes such as "Adds 2 × C1 Name of C1: 0.04 EUR" to a list of ids.
-fn with_changes(take ids: List<Text>, changes: Str, given: Catalog) -> List<Text> {
-  for change in changes.lines() {
-    [verb, count, "×", id, .., price, "EUR"] = change.words().list() else panic("a change")
-    expect number(price, 2) == number(count) * find_article(given, id).price_eur.units
-    for _ in 0..number(count) {
-      if verb == "Adds" {
-        ids.push(id)
-      } else {
-        _ = ids.remove(ids.find(id) else panic("it's there"))
-      }
-    }
-  }
-
-  ids.sorted()
-}
-
-fn Pack.impossible_names(self) -> List<Text> {
-  @prices[1..].flat_map(section => between(section.html, "<p>The optional ", " can"))
-}
-
-// Returns the position of each optional station, by the name that the customer should read.
-fn extras_by_name(wanted: Order) -> Map<Text, Size> {
-  var positions = Map<Text, Size>(), seen = Map<Text, Int>()
-  for at, wish in wanted.stations {
-    seen.increment(wish.station)
-    if not wish.optional { continue }
-    is_repeated = wanted.stations.count(other => other.station == wish.station) > 1
-    name: Text = if is_repeated { "{wish.station} no. {seen[wish.station]}" } else { wish.station }
-    positions[name] = at
-  }
-
-  positions
-}
-
 test "the offer has each optional station once, with a price or as impossible" {
   var mixed_count = 0
   for pack in draw_packs() {
@@ -210,17 +202,6 @@ test "the offer has each optional station once, with a price or as impossible" {
   }
 
   expect mixed_count > 0
-}
-
-// Whether the order gets an offer once the extras at these positions are ordinary stations.
-fn is_offered_with(given: Catalog, wanted: Order, chosen: [Size]) -> Bool {
-  var firm = copy wanted
-  for at in chosen { firm.stations[at].optional = false }
-  is_offered = (Quote(given, firm).order == firm) catch _ { false }
-
-  ordinary = firm.stations.filter(wish => not wish.optional)
-  expect is_offered == (slow_best(given, ordinary, firm.target_per_hour) is not none)
-  is_offered
 }
 
 test "an impossible extra is paired with the first priced one that it can be ordered with" {
@@ -313,32 +294,6 @@ test "the utilities list has each line on the sheet, with the catalog's figures 
   }
 }
 
-// These are too rare for `draw_packs` to have any.
-fn draw_packs_whose_extras_save_money() -> List<Pack> {
-  var rng = random.new(3), packs = List<Pack>()
-  while packs.size < 10 {
-    stations = List.filled_by(3, at => Wish { ..draw_wish(edit rng), optional: at == 1 })
-    given = draw_catalog(edit rng)
-    offered = Quote(given, Order { ..draw_order(edit rng), stations }) catch _ { continue }
-    if offered.extras.any(extra => extra.price < 0) { packs.push(read_pack(given, offered)) }
-  }
-
-  packs
-}
-
-// Quotes the pack's order again. Half of the rates are multiples of 25 %, which often leave half a
-// cent.
-fn Pack.draw_discounted(self, edit rng: random.Rng) -> Quote {
-  hundredths = if rng.below(2) == 0 { 2_500 * (1 + rng.below(3)) } else { 1 + rng.below(9_999) }
-  Quote(@given, Order { ..@wanted, discount_percent: Percent.units(hundredths) })
-}
-
-// What the customer pays, in cents. Half a cent isn't charged.
-fn expected_total(subtotal: Int, rate: Percent) -> Int {
-  exact = subtotal * (10_000 - rate.units)
-  exact / 10_000 + if exact % 10_000 > 5_000 { 1 } else { 0 }
-}
-
 test "with a discount, the offer keeps its items and changes, and its amounts add up" {
   var rng = random.new(2), extra_signs = Set<Int>(), cent_away_count = 0
   for pack in draw_packs() + draw_packs_whose_extras_save_money() {
@@ -375,12 +330,6 @@ test "with a discount, the offer keeps its items and changes, and its amounts ad
   }
 
   expect extra_signs.size == 3 and cent_away_count > 0
-}
-
-// Returns each word that stands before " EUR".
-fn amounts(text: Str) -> List<Text> {
-  pieces = text.split_text(" EUR").list()
-  pieces[..pieces.size - 1].map(piece => Text(piece.words().last() else panic("there's an amount")))
 }
 
 test "with a discount, the summary has the offer's amounts, and the other pages stay as they were" {

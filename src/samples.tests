@@ -1,5 +1,4 @@
 // The files in examples/, for tests to read and vary.
-import markup
 import ./catalog
 import ./line { Item, Line }
 import ./order { Order, Wish }
@@ -76,10 +75,4 @@ pub fn quote_for(catalog_text: Str = catalog_json, order_text: Str = order_json)
 pub fn twin_fillers() -> Line {
   twins = Item { ..quote_for(unbranched_unlimited_catalog).base.items[1], count: 2 }
   Line.of([twins], 19_000) else panic("two fillers are fast enough")
-}
-
-// Returns a page without its tags, and with a bar after each cell.
-pub fn readable(page: Html) -> Text {
-  with_bars = page.text().replace("</td>", "|")
-  with_bars.split('<').map(piece => piece.cut('>').1 else piece).join("")
 }

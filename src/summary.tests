@@ -2,8 +2,8 @@
 import server/scenarios { CommandResult, run_command, write_file }
 import ./catalog { Connection, Model }
 import ./jar_line {
-  catalog_of, checkweigher, conveyor, filler, junction, merger, model, order_of, packer, rinser,
-  splitter,
+  catalog_of, checkweigher, conveyor, filler, junction, merger, model, order_of, outcome, packer,
+  rinser, splitter,
 }
 import ./main { run_with_order, with_tool }
 import ./samples {

@@ -1,7 +1,8 @@
 import /src/catalog
+import /src/page_reader { readable }
 import /src/samples {
   catalog_json, example_order, glass_order_json, order_json, palletizer_catalog, quote_for,
-  readable, twin_fillers, unbranched_unlimited_catalog, with_discount,
+  twin_fillers, unbranched_unlimited_catalog, with_discount,
 }
 
 fn offer_for(order_text: Str) -> Text {

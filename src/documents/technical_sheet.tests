@@ -1,4 +1,5 @@
-import /src/samples { quote_for, readable, twin_fillers, unbranched_unlimited_catalog }
+import /src/page_reader { readable }
+import /src/samples { quote_for, twin_fillers, unbranched_unlimited_catalog }
 
 test "shows each machine's connections and rates" {
   text = readable(page(quote_for(unbranched_unlimited_catalog)))

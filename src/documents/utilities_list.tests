@@ -1,4 +1,5 @@
-import /src/samples { quote_for, readable, twin_fillers, unbranched_unlimited_catalog }
+import /src/page_reader { readable }
+import /src/samples { quote_for, twin_fillers, unbranched_unlimited_catalog }
 
 test "lists what each machine uses, and adds up the stations and the connectors" {
   text = readable(list(quote_for(unbranched_unlimited_catalog).base))

@@ -3,7 +3,6 @@
 // Taking the cheapest model at each station wouldn't do. Its rejects can force a larger model
 // upstream, or leave none that's fast enough, and its heights can call for a costly conveyor. Nor
 // would taking the fewest machines that are fast enough, since one more can match a neighbor.
-import ./row_builder
 import ./candidates { are_junctions }
 import ./catalog { Catalog }
 import ./flow { Flow, Speed }
@@ -11,6 +10,7 @@ import ./line { Item, Line, has_stations, is_station_for, stations_among }
 import ./listing { are_listed, is_listed, keeps_row_limit }
 import ./no_line { NoLine, fewest_unjoined }
 import ./order { Wish }
+import ./row_builder
 import ./row_prices { RowPrices }
 import ./stage { Stage, flow_per_branch, last_stage, stage_before }
 

@@ -2,8 +2,7 @@
 //
 // This has to agree with `row_prices` on every price, and on whether there's a row at all. The
 // planner chooses a line by those prices, and only builds the chosen line's rows here. If the two
-// differed, it would offer a line that isn't the cheapest, or panic. row_prices.tests compares
-// them.
+// differed, it would offer a dearer line, or panic. So row_prices.tests compares them.
 import ./catalog { Connection, Connector, Eur, Millimeters, RowLimit }
 import ./flow { Flow }
 import ./line { Machine }

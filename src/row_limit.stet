@@ -10,7 +10,9 @@ pub fn room_used(length: Size, limit: RowLimit?) -> Size {
 // `search` returns the cheapest row under the limit that it's given. It's quicker without one, and
 // most rows keep the limit anyway. Trying that first also settles ties the same way with and
 // without a limit, wherever the limit isn't exceeded.
-pub fn cheapest_within<R>(
+//
+// It's inline for the sake of the planner's innermost loop.
+pub inline fn cheapest_within<R>(
   limit: RowLimit?,
   length: fn(R) -> Size,
   search: fn(RowLimit?) -> R?,

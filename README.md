@@ -1,53 +1,96 @@
 # quotepack
 
-Expands a customer's desired production line into a priced offer. It sizes the stations backward
-from the target output, with several machines side by side where that's allowed, puts conveyors,
-adapters and junctions wherever neighbors don't match, picks the cheapest such line, and shows which
-item limits it.
+quotepack is a command for the sales engineers of a packaging machine builder. You list the stations
+that a customer wants, the product and the target speed, and it turns them into a priced offer from
+your catalog.
 
-## Running it
+It sizes the stations backward from the target, with several machines side by side where that's
+allowed. It puts conveyors, adapters and junctions wherever neighbors don't match, picks the cheapest
+such line, and shows which item limits the output. Optional extras are priced separately.
+
+## Making an offer
+
+Build the program once, and then give it a catalog, an order and the name of a new folder. These
+commands run from the top of this project:
 
     stet release -o out/quotepack
-    out/quotepack examples/catalog.json examples/order.json
     out/quotepack examples/catalog.json examples/order.json --out A-2027-014
 
-Both runs print [this summary](examples/summary.txt). The second also makes a new folder with three
-pages, to open or print in a browser:
+The second one prints this summary:
+
+    Offer A-2027-014 for Schwarzwälder Quellen GmbH & Co. KG
+
+    Item  Function     Model   Supports/h           Price
+       1  rinser       RS-14       13,693   48,000.00 EUR
+       2  filler       FL-12       12,139  186,000.00 EUR
+       3  capper       CP-15       14,805   54,000.00 EUR
+       4  conveyor     IC-150      15,856    6,400.00 EUR
+       5  labeler      LB-13       12,883   62,000.00 EUR
+       6  adapter      TP-30       19,960      850.00 EUR
+       7  adapter      TP-30       19,960      850.00 EUR
+       8  adapter      LD-3        25,948   17,200.00 EUR
+       9  case packer  PK-16       15,968  139,000.00 EUR
+          Total                            514,300.00 EUR
+
+    Promised: 12,000 per hour of PET 0.5 l.
+    Output is limited to 12,139 per hour by the filler FL-12 (item 2).
+
+    Extra                         Price   Total with it
+    checkweigher          91,300.00 EUR  605,600.00 EUR
+    date coder            14,900.00 EUR  529,200.00 EUR
+    inspection            67,350.00 EUR  581,650.00 EUR
+    all extras together  138,750.00 EUR  653,050.00 EUR
+
+The order has five stations and three extras, and the program added the conveyor and the adapters.
+"Supports/h" is what's left of an item's capacity at the end of the line, after its own rejects and
+all later ones. An extra's price is all that it changes in the total. The checkweigher itself costs
+21,500 EUR, but its rejects call for a larger filler, which needs conveyors.
+
+The new folder is the *pack*. It has three pages, to open or print in a browser:
 
 - `offer.html` has the line's prices, and each extra's price with what it adds and removes.
 - `technical-sheet.html` has the connections, the rates and the limiting machine.
 - `utilities.html` has the power, compressed air and water.
 
-Each extra is priced alone, and then all of them together. Their prices don't simply add up, since
-they can share a larger model. To quote another selection, make those stations ordinary ones.
+Without `--out`, you only get the summary. An existing folder is never replaced.
 
-An extra that can't be added doesn't stop the offer. The summary and the offer name it and say why,
-and the others together are then "all priced extras together".
+## Writing the two files
 
-If that extra fits together with a priced one, its reason is followed by a sentence like "It can be
-added along with the optional case packer." That names the first such extra in the order. The pair
-gets no price, so order both as ordinary stations for that. Only pairs are tried, so there's no such
-sentence for an extra that needs two others. Nor is there if the one that it needs is impossible too.
+Both files are JSON, and it's easiest to start from a copy of the examples.
 
-Stations that are said not to join have no line by themselves at the order's target. That can take
-more than two, as when no labeler fits both its neighbors, or a later station's rejects outgrow a
-conveyor. The reason then names them all.
+### The order
 
-It exits with 1 if the catalog allows no base line or doesn't have an optional station at all, 2 for
-bad input, and 3 if the folder exists already or can't be written. It exits with 4 if the summary
-can't be printed, and the folder is complete by then.
+This is [the example's order](examples/order.json):
 
-A run that's killed while it writes can leave a hidden folder, `.partial-tree-of-NAME`, beside the
-one that it was making. The next run into that name removes it.
+    {
+      "offer_number": "A-2027-014",
+      "date": "2027-01-07",
+      "customer": "Schwarzwälder Quellen GmbH & Co. KG",
+      "product": "PET 0.5 l",
+      "target_per_hour": 12000,
+      "stations": [
+        {"station": "rinser"},
+        {"station": "filler"},
+        {"station": "capper"},
+        {"station": "checkweigher", "optional": true},
+        {"station": "labeler"},
+        {"station": "date coder", "optional": true},
+        {"station": "inspection", "optional": true},
+        {"station": "case packer"}
+      ]
+    }
 
-## The two files
+`target_per_hour` counts good products at the end of the line. The `stations` go from first to last,
+and one with `"optional": true` is an [extra](#extras). Spell the product and the stations as the
+catalog does. An order may also have a [`discount_percent`](#discounts), and a station may have a
+[`max_side_by_side`](#machines-side-by-side).
 
-[The order](examples/order.json) has an `offer_number`, a `date`, a `customer`, a `product`, a
-`target_per_hour` of good products, and the `stations` from first to last. One with
-`"optional": true` is an extra. It may also have a [`discount_percent`](#discounts).
+### The catalog
 
 [The catalog](examples/catalog.json) has the `supplier`'s name, its `models`, and any `connectors`
-and `junctions`.
+and `junctions`. A model is a machine that can be a station. A connector is a conveyor or an adapter,
+which leads from one height or transfer to another. The transfer is how products cross from one
+machine to the next, such as "single-lane". A junction splits the line into branches, or merges them.
 
 | In | Field | Meaning |
 |-|-|-|
@@ -70,11 +113,7 @@ of 24 bottles an hour has a capacity of `24000`.
 **Nothing is allowed for downtime.** The promised output is the order's target, even if an item has
 to run at full capacity to reach it. What the line could do at most is shown, and isn't promised.
 
-The catalog may also have `max_connectors_in_a_row` at its top level, a whole number from 0 to 100. It
-counts the conveyors and adapters from one station or junction to the next, so with 0 those have to
-match directly. Connectors side by side count once. Each line is the cheapest that keeps it. If it's
-left out, there's no limit. A limit slows the search wherever the cheapest row exceeds it, which
-shows with hundreds of connectors, or very short ones, and a limit of about 10 or more.
+### Figures and names
 
 Write thousands without a point. A `price_eur`, `air_nl_per_min` or `water_l_per_hour` with more than
 two digits after its point is bad input, even if they're zeros, and even if the order doesn't use
@@ -91,7 +130,32 @@ That covers all models, connectors and junctions, whatever the order uses, and t
 spellings, each with an id. **Other misspellings go unnoticed.** `PET 0.50 l` counts as another
 product, so a machine that lists it is passed over, which can make the line dearer.
 
-## Machines side by side
+## The finer rules
+
+### Extras
+
+The *base line* is the one without extras. Each extra is priced alone against it, and then all of
+them together. Their prices don't simply add up, since they can share a larger model. To quote
+another selection, make those stations ordinary ones. An extra that saves more than it costs has a
+negative price.
+
+An extra that can't be added doesn't stop the offer. The summary and the offer name it and say why,
+and the others together are then "all priced extras together".
+
+If that extra fits together with a priced one, its reason is followed by a sentence like "It can be
+added along with the optional case packer." That names the first such extra in the order. The pair
+gets no price, so order both as ordinary stations for that. Only pairs are tried, so there's no such
+sentence for an extra that needs two others. Nor is there if the one that it needs is impossible too.
+
+### Connectors in a row
+
+The catalog may have `max_connectors_in_a_row` at its top level, a whole number from 0 to 100. It
+counts the conveyors and adapters from one station or junction to the next, so with 0 those have to
+match directly. Connectors side by side count once. Each line is the cheapest that keeps it. If it's
+left out, there's no limit. A limit slows the search wherever the cheapest row exceeds it, which
+shows with hundreds of connectors, or very short ones, and a limit of about 10 or more.
+
+### Machines side by side
 
 A station is one or more machines of one model, each on its own branch, up to the model's
 `max_side_by_side`. For a small hall, an order's station may have that field too, as in
@@ -117,7 +181,7 @@ Each line is the cheapest over all models, counts, junctions and connectors, and
 join equal counts. Ties go to the least intake, then to the fewest machines at its stations, and then
 to the fewest junctions.
 
-## Discounts
+### Discounts
 
 An order's `discount_percent` is from 0 to 99.99, in whole hundredths of a percent, and is written
 like a reject rate. Anything else is bad input. If it's 0 or left out, no discount is shown. With
@@ -137,7 +201,23 @@ In the offer, its "Adds" and "Removes" keep their catalog prices, and a last lin
 
 The machines, the promised output, the technical sheet and the utilities list don't change.
 
-## How sure it is
+### Refusals and exit codes
+
+A run that fails says why on standard error.
+
+- It exits with 1 if the catalog allows no base line, or doesn't have an optional station at all.
+- It exits with 2 for bad input.
+- It exits with 3 if the folder exists already or can't be written.
+- It exits with 4 if the summary can't be printed. The folder is complete by then.
+
+Stations that are said not to join have no line by themselves at the order's target. That can take
+more than two, as when no labeler fits both its neighbors, or a later station's rejects outgrow a
+conveyor. The reason then names them all.
+
+A run that's killed while it writes can leave a hidden folder, `.partial-tree-of-NAME`, beside the
+one that it was making. The next run into that name removes it.
+
+## What is proved, and what is only tested
 
 **Checked on every run.** The search proposes each line, with or without extras, and a check has to
 accept it. It's proved that no line can skip that check, and that in any line that passes:
@@ -197,12 +277,13 @@ don't show that a refused order or an impossible extra has no line, or that the 
   them. This is compared with trying every combination, for 1,600 orders from small catalogs.
 - Two extras that are said to go together are offered once both are ordinary stations, and the first
   such priced extra is named. This is tried on the offers that 3,000 orders get from small catalogs.
-- Reading the files, the error messages and the exit codes. A third decimal place is tried in every
-  price, air and water figure of the example catalog, and a second spelling of each product in its
-  models, connectors and junctions. Wrong separators are tried in every figure of both examples.
-- What the summary and the documents say, including the utilities' totals, and that items which
-  tie for the limit are all named. Every table row of 400 random packs is read back and checked.
-  No test shows the pages in a browser.
+- The files are read as described, with the right error messages and exit codes. A third decimal
+  place is tried in every price, air and water figure of the example catalog, and a second spelling
+  of each product in its models, connectors and junctions. Wrong separators are tried in every figure
+  of both examples.
+- The summary and the pages give the quote's figures, add up the utilities, and name all the items
+  that tie for the limit. Every table row of 400 random packs is read back and checked. No test shows
+  the pages in a browser.
 - The summary and the offer agree on every amount, and a discount changes neither the machines nor
   the other two pages. Those 400 packs are each quoted again with a random discount.
 - A pack is whole or absent after a crash or a failing disk, and never replaces another, even if

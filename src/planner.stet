@@ -47,8 +47,11 @@ pub fn Planner.cheapest_line(edit self, stations: [Wish]) -> Line {
 
   var stages = List<Stage>()
   for at, wish in reverse stations {
+    // Each station so far has its stage, from the last one backward.
     invariant stages.size == stations.size - at
     invariant every done, stage in stages { stage.wish == stations[stations.size - 1 - done] }
+
+    // A stage only has the catalog's items, even after it gains junctions.
     invariant every stage in stages { has_listed_items(stage, @catalog, @product) }
 
     stage = @stage_for(wish, edit stages)
